@@ -1,0 +1,3 @@
+# battery-health
+
+Estimates the remaining capacity of home solar batteries from their voltage and current logs.

@@ -1,0 +1,87 @@
+// What each unit logged, and the CSV files that it comes in.
+import csv
+import time
+
+pub type Finite = F64 where it.is_finite()
+
+// The current is positive while the battery charges.
+pub data Reading { time: Moment, volts: Finite, amps: Finite }
+
+// One unit's readings, in time order.
+pub type Log { pub readonly readings: List<Reading> }
+  claim every i in 0..@readings.size {
+    every j in i..@readings.size { @readings[i].time <= @readings[j].time }
+  }
+
+// Exports often overlap, so a reading that's repeated exactly is kept once.
+pub fn Log.new(take readings: List<Reading>) -> Log {
+  readings.sort_by(reading => (reading.time, reading.volts, reading.amps))
+  readings.dedup()
+  Log { readings }
+}
+
+pub data Unit { name: Text, log: Log }
+
+// The readings that have been read so far, by the name of their unit.
+pub type Fleet { readings: Map<Text, List<Reading>> }
+
+pub fn Fleet.new() -> Fleet { Fleet { readings: Map() } }
+
+// Returns every unit that a row named, in order of name.
+pub fn Fleet.into_units(take self) -> List<Unit> {
+  var units = List<Unit>()
+  for name, readings in take @readings { units.push(Unit { name, log: Log(readings) }) }
+  units.sort_by(unit => unit.name[..])
+  units
+}
+
+pub data BadLog { line: Int, problem: Text }
+
+// Reads one CSV file a line at a time.
+pub type Parser { rows: csv.LineReader }
+
+pub fn Parser.new() -> Parser { Parser { rows: csv.named_line_reader(',') } }
+
+pub fn Parser.add_line(edit self, line: [u8], edit fleet: Fleet) {
+  @handle(@rows.add_line(line), edit fleet)
+
+  // No cell has a line break, so a stray quote is reported on its own line.
+  if @rows.is_mid_row() { @handle(@rows.end(), edit fleet) }
+}
+
+fn Parser.handle(self, outcome: csv.LineResult, edit fleet: Fleet) {
+  match outcome {
+    :row => @add_row(edit fleet)
+    :need_input => {}
+    :invalid(reason) => fail @error("{reason.message()}")
+  }
+}
+
+fn Parser.add_row(self, edit fleet: Fleet) {
+  name = @cell("unit")
+  if name.is_empty() { fail @error("the unit has no name") }
+  moment =
+    time.parse(@cell("time")) else fail @error("the time must look like 2027-01-07T06:30:00+03:00")
+  (volts, amps) = (@number("voltage"), @number("current"))
+
+  edit readings = fleet.readings.get_or_insert(name, [])
+  if volts is some(v) and amps is some(a) {
+    readings.push(Reading { time: moment, volts: v, amps: a })
+  }
+}
+
+fn Parser.cell(self, column: Str) -> Str {
+  from self
+
+  (@rows.get(column) else fail @error("the header has no column named {column}")).trim()
+}
+
+// Returns none for an empty cell, which is a measurement that the logger missed.
+fn Parser.number(self, column: Str) -> F64? {
+  text = @cell(column)
+  if text.is_empty() { return none }
+  number = text.to_float() else fail @error("the {column} isn't a number")
+  number
+}
+
+fn Parser.error(self, problem: Str) -> BadLog { BadLog { line: @rows.line, problem } }

@@ -1,0 +1,52 @@
+const header = "unit,time,voltage,current\n"
+
+fn parse(text: Str) -> List<Unit> {
+  var fleet = Fleet(), parser = Parser()
+  for line in text.lines() { parser.add_line(line, edit fleet) }
+  fleet.into_units()
+}
+
+fn at(seconds: Int, volts: F64, amps: F64) -> Reading {
+  Reading { time: Moment.from_seconds(seconds), volts, amps }
+}
+
+test "columns are found by name, and times may have any offset" {
+  units =
+    parse("current,site,time,unit,voltage\r\n-1.5,x,1970-01-01T03:01:00+03:00,\"a,b\", 12.4\r\n")
+  expect units.map(unit => unit.name) == ["a,b"]
+  expect units[0].log.readings == [at(60, 12.4, -1.5)]
+}
+
+test "a row with an empty measurement names its unit, but isn't a reading" {
+  units = parse(header + "b,1970-01-01T00:00:00Z,,1\na,1970-01-01T00:00:00Z,12,\n")
+  expect units.map(unit => (unit.name, unit.log.readings.size)) == [("a", 0), ("b", 0)]
+}
+
+test "a bad row is refused, with its line" {
+  (row, problem) = each(
+    (",1970-01-01T00:00:00Z,12,0", "the unit has no name"),
+    ("a,1970-01-01 00:00,12,0", "the time must look like 2027-01-07T06:30:00+03:00"),
+    ("a,1970-01-01T00:00:00Z,NaN,0", "the voltage isn't a number"),
+    ("a,1970-01-01T00:00:00Z,,1e999", "the current isn't a number"),
+    ("\"a,1970-01-01T00:00:00Z,12,0", "a quote isn't closed"),
+  )
+
+  expect parse("{header}\n{row}\n") fails BadLog { line: 3, problem }
+}
+
+test "a missing column is named" {
+  expect parse("unit,time,voltage\na,1970-01-01T00:00:00Z,12\n") fails BadLog {
+    line: 2,
+    problem: "the header has no column named current",
+  }
+}
+
+type Few = Int where 0 <= it <= 2
+
+test "the order of readings and their repeats make no difference" (rows: List<(Few, Few, Few)>) {
+  readings = rows.map(((time, volts, amps)) => at(time, F64(volts), F64(amps)))
+  log = Log(readings)
+  expect Log(readings.reversed() + readings).readings == log.readings
+  expect log.readings.size == Set.of(rows).size
+  expect readings.all(reading => log.readings.has(reading))
+}
