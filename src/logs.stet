@@ -20,6 +20,12 @@ pub fn Log.new(take readings: List<Reading>) -> Log {
   Log { readings }
 }
 
+// Says whether the log is broken between two neighboring readings. Two different readings at one
+// time break it too, since the clock or the logger must have been wrong there.
+pub fn is_gap(earlier: Reading, later: Reading, max_gap: Duration) -> Bool {
+  later.time == earlier.time or later.time - earlier.time > max_gap
+}
+
 pub data Unit { name: Text, log: Log }
 
 // The readings that have been read so far, by the name of their unit.
