@@ -23,7 +23,7 @@ pub fn Log.new(take readings: List<Reading>) -> Log {
 // Says whether the log is broken between two neighboring readings. Two different readings at one
 // time break it too, since the clock or the logger must have been wrong there.
 pub fn is_gap(earlier: Reading, later: Reading, max_gap: Duration) -> Bool {
-  later.time == earlier.time or later.time - earlier.time > max_gap
+  later.time <= earlier.time or later.time - earlier.time > max_gap
 }
 
 pub data Unit { name: Text, log: Log }

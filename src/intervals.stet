@@ -1,0 +1,99 @@
+// The intervals from one rest to the next, and the charge that the sensor counted in each.
+//
+// Shallow intervals are kept too. Picking only those that look deep would favor the ones that a
+// voltage error had exaggerated, and so make batteries look smaller than they are.
+import ./curve { Percent }
+import ./logs { Log, Reading, is_gap }
+import ./rests { Rest }
+
+pub data Interval {
+  opening: Rest,
+  closing: Rest,
+  start: Moment,
+  end: Moment,
+  net_ah: F64,    // charge in less charge out, as the sensor saw it
+  gross_ah: F64,  // charge in plus charge out
+}
+
+// The change in charge level, which is negative if the battery ended emptier.
+pub fn Interval.swing(self) -> Percent { @closing.level - @opening.level }
+
+pub fn Interval.hours(self) -> F64 { hours(@end - @start) }
+
+pub fn hours(span: Duration) -> F64 { span.float_seconds() / 3600.0 }
+
+// The charge between two neighboring readings, by the trapezoid rule.
+pub fn step_ah(earlier: Reading, later: Reading) -> F64 {
+  (earlier.amps + later.amps) / 2.0 * hours(later.time - earlier.time)
+}
+
+// The interval runs from one of the log's readings to a later one, and time never stands still or
+// jumps by more than max_gap on the way.
+pub spec fn is_fully_logged(interval: Interval, readings: [Reading], max_gap: Duration) -> Bool {
+  interval.opening.index < interval.closing.index < readings.size
+    and interval.start == readings[interval.opening.index].time
+    and interval.end == readings[interval.closing.index].time
+    and is_unbroken(readings, interval.opening.index, interval.closing.index, max_gap)
+}
+
+spec fn is_unbroken(readings: [Reading], first: Int, last: Int, max_gap: Duration) -> Bool {
+  0 <= first
+    and last < readings.size
+    and every i in first..last { 0s < readings[i + 1].time - readings[i].time <= max_gap }
+}
+
+// Each interval is over by the time that any later one starts.
+pub spec fn never_overlap(intervals: [Interval]) -> Bool {
+  every i in 0..intervals.size {
+    every j in i + 1..intervals.size { intervals[i].end <= intervals[j].start }
+  }
+}
+
+pub fn between(rests: [Rest], log: Log, max_gap: Duration) -> List<Interval> {
+  require every rest in rests { rest.index < log.readings.size }
+  require every i in 1..rests.size { rests[i - 1].index < rests[i].index }
+
+  claim every interval in result { is_fully_logged(interval, log.readings, max_gap) }
+  claim never_overlap(result)
+
+  // Only a gap keeps an interval out.
+  claim every i in 1..rests.size {
+    if is_unbroken(log.readings, rests[i - 1].index, rests[i].index, max_gap) {
+      any interval in result {
+        interval.opening.index == rests[i - 1].index and interval.closing.index == rests[i].index
+      }
+    }
+  }
+
+  var intervals = List<Interval>()
+  for i in 1..rests.size {
+    if total(rests[i - 1], rests[i], log.readings, max_gap) is some(interval) {
+      intervals.push(interval)
+    }
+  }
+
+  intervals
+}
+
+// Returns none if there's a gap between the two rests.
+fn total(opening: Rest, closing: Rest, readings: [Reading], max_gap: Duration) -> Interval? {
+  require opening.index < closing.index < readings.size
+
+  claim (result is not none) == is_unbroken(readings, opening.index, closing.index, max_gap)
+  claim if result is some(interval) {
+    is_fully_logged(interval, readings, max_gap)
+      and interval.opening.index == opening.index
+      and interval.closing.index == closing.index
+  }
+
+  var net_ah = 0.0, gross_ah = 0.0
+  for i in opening.index..closing.index {
+    if is_gap(readings[i], readings[i + 1], max_gap) { return none }
+    step = step_ah(readings[i], readings[i + 1])
+    net_ah += step
+    gross_ah += step.abs()
+  }
+
+  (start, end) = (readings[opening.index].time, readings[closing.index].time)
+  Interval { opening, closing, start, end, net_ah, gross_ah }
+}
