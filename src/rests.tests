@@ -1,4 +1,4 @@
-const strict = Settings { rest_current: 1.0 }
+const strict = Settings { rated_ah: 100.0, rest_current: 1.0 }
 
 // Each stretch is a count of readings, ten minutes apart, with their voltage and current.
 fn log_of(stretches: [(Int, F64, F64)]) -> List<Reading> {

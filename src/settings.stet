@@ -1,13 +1,17 @@
 // What the operator knows about the batteries, and how strict to be. main.stet describes each
 // field, as the help for its option.
-import ./curve { Curve, Positive }
+import ./curve { Curve, Percent, Positive }
 
 pub type Span = Duration where it > 0s, "must be above 0"
+pub type Share = Percent where 0 <= it <= 100
 
 pub data Settings {
+  rated_ah: Positive,
   curve: Curve = Curve.lead_acid(),
   max_gap: Span = 15m,
   rest_time: Span = 2h,
   rest_current: Positive,
   voltage_error: Positive = 0.02,
+  current_error: Share = 2,
+  calibration_error: Share = 3,
 }

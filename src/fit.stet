@@ -1,0 +1,112 @@
+// Fits capacity and sensor bias to the intervals. For each one,
+//
+//     counted charge = capacity × swing in level + bias × hours
+//
+// Both the charge and the swing have errors, so this is weighted total least squares. An ordinary
+// regression would take the swings as exact, and their noise would shrink every battery.
+import ./curve { Percent }
+import ./intervals { Interval }
+import ./settings { Settings }
+
+// Capacities are percentages of the rated one. The range is rounded outward.
+pub data Estimate { low: Percent, best: Percent, high: Percent, bias_amps: F64 }
+  where low <= best <= high
+
+// Every tenth of a percent is tried, up to this.
+const largest_capacity: Percent = 200
+
+// How well one capacity explains the intervals, with the bias that suits it best.
+data Trial { capacity: Percent, bias_amps: F64, chi_squared: F64 }
+
+// Returns none if the intervals don't pin the capacity down. That includes a sensor that's wired
+// backward, whose best fit is at an end of the search and mustn't pass for a dead battery.
+pub fn estimate(intervals: [Interval], settings: Settings) -> Estimate? {
+  freedom = intervals.size - 2
+  if freedom < 1 { return none }
+
+  trials = List.filled_by(largest_capacity.units, i => {
+    try_capacity(Percent.units(i + 1), intervals, settings)
+  })
+
+  if not trials.all(trial => trial.chi_squared.is_finite()) { return none }
+  best = trials.min_by(trial => trial.chi_squared) else panic("there are trials")
+
+  // Scatter beyond the stated errors widens the range, but a lucky fit never narrows it.
+  scatter = max(best.chi_squared / F64(freedom), 1.0)
+  limit = best.chi_squared + student_t(freedom).powi(2) * scatter
+  first = trials.find_where(trial => trial.chi_squared <= limit) else panic("the best passes")
+  last = trials.find_last_where(trial => trial.chi_squared <= limit) else panic("the best passes")
+  (below, above) = (try trials.get(first - 1), try trials.get(last + 1))
+
+  // These two errors are the same in every interval, so more data doesn't reduce them.
+  margin = fraction(settings.calibration_error) + unsettled_share(intervals, best.bias_amps)
+  if not (margin < 1.0) { return none }
+
+  Estimate {
+    low: try Percent.from_float(F64(below.capacity) * (1.0 - margin), :down),
+    best: best.capacity,
+    high: try Percent.from_float(F64(above.capacity) / (1.0 - margin), :up),
+    bias_amps: best.bias_amps,
+  }
+}
+
+pub fn capacity_ah(capacity: Percent, settings: Settings) -> F64 {
+  fraction(capacity) * settings.rated_ah
+}
+
+fn fraction(percent: Percent) -> F64 { F64(percent) / 100.0 }
+
+// Neighboring intervals share a rest, whose error lengthens one swing as it shortens the other.
+// Counting them as independent would overstate the certainty, so each one's misfit and hours have
+// the part that the previous one predicts taken out (an LDL factoring of their covariance).
+fn try_capacity(capacity: Percent, intervals: [Interval], settings: Settings) -> Trial {
+  ah_per_point = capacity_ah(capacity, settings) / 100.0
+  var misfit = 0.0, hours = 0.0, variance = 0.0
+  var misfit_squares = 0.0, products = 0.0, hour_squares = 0.0
+  for i, interval in intervals {
+    opening_variance = (ah_per_point * interval.opening.level_error).powi(2)
+    closing_variance = (ah_per_point * interval.closing.level_error).powi(2)
+    count_variance = (fraction(settings.current_error) * interval.gross_ah).powi(2)
+    shares_rest = i > 0 and intervals[i - 1].end == interval.start
+    carry = if shares_rest { opening_variance / variance } else { 0.0 }
+
+    misfit = interval.net_ah - ah_per_point * F64(interval.swing()) + carry * misfit
+    hours = interval.hours() + carry * hours
+    variance = count_variance + closing_variance + opening_variance * (1.0 - carry)
+
+    misfit_squares += misfit * misfit / variance
+    products += misfit * hours / variance
+    hour_squares += hours * hours / variance
+  }
+
+  bias_amps = products / hour_squares
+  Trial { capacity, bias_amps, chi_squared: misfit_squares - bias_amps * products }
+}
+
+// A voltage that hasn't settled reads high after a charge and low after a discharge, which
+// exaggerates every swing. Returns the share by which the swings would change if each rest drifted
+// as far again.
+fn unsettled_share(intervals: [Interval], bias_amps: F64) -> F64 {
+  var drifts = 0.0, swings = 0.0
+  for interval in intervals {
+    weight = interval.net_ah - bias_amps * interval.hours()
+    drifts += weight * F64(interval.closing.drift - interval.opening.drift)
+    swings += weight * F64(interval.swing())
+  }
+
+  (drifts / swings).abs()
+}
+
+// Student's t for a two-sided 95% range, never less than the exact value.
+table student_t(freedom: Int) -> F64 {
+  1       => 12.71
+  2       => 4.31
+  3       => 3.19
+  4       => 2.78
+  5       => 2.58
+  6       => 2.45
+  7..=9   => 2.37
+  10..=14 => 2.23
+  15..=29 => 2.14
+  else    => 2.05
+}
