@@ -14,4 +14,5 @@ pub data Settings {
   voltage_error: Positive = 0.02,
   current_error: Share = 2,
   calibration_error: Share = 3,
+  full_at: Share = 90,
 }

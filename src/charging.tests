@@ -1,0 +1,43 @@
+import ./curve { Level }
+import ./logs { Log }
+import ./rests { Rest }
+
+// Hourly readings for three days, in each of which 20 Ah go in by noon and come out by night. The
+// sensor reads 2 A too high.
+fn three_days() -> Log {
+  Log(List.filled_by(73, hour => {
+    amps = match hour % 24 {
+      8..=11 => 5.0
+      18..=21 => -5.0
+      else => 0.0
+    }
+
+    Reading { time: Moment.epoch() + 1h * hour, volts: 12.0, amps: amps + 2.0 }
+  }))
+}
+
+// The battery holds 50 Ah, so that's 40 points a day.
+fn days_between(rest_hours: [Size], level: Level) -> Days {
+  log = three_days()
+  rests = rest_hours.map(index => Rest { index, level, level_error: 1.0, drift: 0 })
+  estimate = Estimate { low: 45, best: 50, high: 55, bias_amps: 2.0 }
+  settings = Settings { rated_ah: 100.0, rest_current: 3.0 }
+  count_days(intervals.between(rests, log, 1h), log.readings, estimate, settings)
+}
+
+test "a battery can fill between rests that never show it" {
+  expect days_between([0, 72], 50.1) == Days { full: 3 }
+  expect days_between([0, 72], 49.9) == Days { short: 3 }
+}
+
+test "a day is short only if the intervals cover all of it" {
+  expect days_between([5, 29, 53], 30) == Days { short: 1, unclear: 2 }
+  expect days_between([5, 29, 53], 55) == Days { full: 2, unclear: 1 }
+}
+
+expect Days {}.charging() == :unclear
+expect Days { full: 2, short: 8 }.charging() == :enough
+expect Days { full: 2, short: 9 }.charging() == :chronically_short
+expect Days { full: 2, short: 8, unclear: 1 }.charging() == :unclear
+expect Days { short: 7, unclear: 2 }.charging() == :chronically_short
+expect Days { short: 6, unclear: 20 }.charging() == :unclear
