@@ -4,6 +4,8 @@ import ./curve { Curve, Percent, Positive }
 
 pub type Span = Duration where it > 0s, "must be above 0"
 pub type Share = Percent where 0 <= it <= 100
+pub type Depth = Percent where 0 < it <= 100
+pub type Count = Int where it >= 1
 
 pub data Settings {
   rated_ah: Positive,
@@ -14,5 +16,8 @@ pub data Settings {
   voltage_error: Positive = 0.02,
   current_error: Share = 2,
   calibration_error: Share = 3,
+  min_depth: Depth = 20,
+  min_cycles: Count = 6,
+  worn_below: Share = 80,
   full_at: Share = 90,
 }

@@ -1,0 +1,96 @@
+// Goes from one unit's log to its label.
+import ./charging { Charging, Days }
+import ./curve { Percent }
+import ./fit { Estimate }
+import ./intervals { Interval, is_fully_logged, never_overlap }
+import ./logs { Log }
+import ./rests
+import ./settings { Settings }
+
+pub type Label = healthy | worn | undercharged | unknown
+
+pub table Finding  | label: Label  | reason: Str {
+  few_cycles       | :unknown      | "there are too few deep cycles"
+  no_fit           | :unknown      | "the intervals don't pin the capacity down"
+  near_threshold   | :unknown      | "the range includes the threshold"
+  charging_unclear | :unknown      | "the capacity is good, but too few whole days show the charging"
+  low_capacity     | :worn         | "the whole range is below the threshold"
+  seldom_full      | :undercharged | "the capacity is good, but the battery seldom gets a full charge"
+  sound            | :healthy      | "the capacity is good, and the battery gets full charges"
+}
+
+pub data Assessment {
+  finding: Finding,
+  used: List<Interval>,
+  estimate: Estimate? = none,
+  days: Days? = none,
+}
+
+pub fn assess(log: Log, settings: Settings) -> Assessment {
+  claim every interval in result.used { is_fully_logged(interval, log.readings, settings.max_gap) }
+  claim never_overlap(result.used)
+
+  // The same rule from the log's side: a silence is never inside a used interval.
+  claim every interval in result.used {
+    every i in 1..log.readings.size {
+      if log.readings[i].time - log.readings[i - 1].time > settings.max_gap {
+        interval.end <= log.readings[i - 1].time or log.readings[i].time <= interval.start
+      }
+    }
+  }
+
+  claim (result.finding.label == :worn)
+    == (result.estimate is some(range) and range.high < settings.worn_below)
+  claim if result.finding.label is :healthy | :undercharged {
+    result.estimate is some(range) and range.low >= settings.worn_below
+  }
+
+  claim if result.finding.label == :undercharged {
+    result.days is some(days) and days.short >= 7 and days.short > 4 * days.full
+  }
+
+  claim if result.finding.label == :healthy { result.days is some(days) and days.full > 0 }
+  claim if result.finding.label != :unknown {
+    result.used.count(it => (it.closing.level - it.opening.level).abs() >= settings.min_depth)
+      >= settings.min_cycles
+  }
+
+  used = intervals.between(rests.find(log.readings, settings), log, settings.max_gap)
+  if deep_cycles(used, settings) < settings.min_cycles {
+    return Assessment { finding: :few_cycles, used }
+  }
+
+  estimate = fit.estimate(used, settings) else return Assessment { finding: :no_fit, used }
+  days = charging.count_days(used, log.readings, estimate, settings)
+  Assessment {
+    finding: judge(estimate, days.charging(), settings.worn_below),
+    used,
+    estimate,
+    days,
+  }
+}
+
+pub fn is_deep(interval: Interval, settings: Settings) -> Bool {
+  interval.swing().abs() >= settings.min_depth
+}
+
+pub fn deep_cycles(used: [Interval], settings: Settings) -> Int {
+  used.count(interval => is_deep(interval, settings))
+}
+
+fn judge(estimate: Estimate, charged: Charging, worn_below: Percent) -> Finding {
+  // No capacity that the range allows contradicts the label.
+  claim every capacity: Percent {
+    if estimate.low <= capacity <= estimate.high {
+      if capacity >= worn_below { result.label != :worn } else { result.label is :worn | :unknown }
+    }
+  }
+
+  if estimate.high < worn_below { return :low_capacity }
+  if estimate.low < worn_below { return :near_threshold }
+  match charged {
+    :enough => :sound
+    :chronically_short => :seldom_full
+    :unclear => :charging_unclear
+  }
+}

@@ -1,0 +1,85 @@
+import ./homes { Home }
+
+const usual = Settings { rated_ah: 100.0, rest_current: 1.0 }
+
+fn assessed(home: Home, settings: Settings = usual) -> Assessment {
+  assess(Log(home.readings()), settings)
+}
+
+test "each kind of battery gets its label, whichever way its sensor is off" {
+  (home, finding) = each(
+    (Home {}, Finding.sound),
+    (Home { capacity_ah: 55.0 }, Finding.low_capacity),
+    (Home { capacity_ah: 12.0 }, Finding.low_capacity),
+    (Home { sun_ah: 30.0 }, Finding.seldom_full),
+    (Home { capacity_ah: 65.0, sun_ah: 25.0 }, Finding.low_capacity),
+    (Home { capacity_ah: 79.0 }, Finding.near_threshold),
+    (Home { lights_ah: 8.0 }, Finding.few_cycles),
+    (Home { days: 0 }, Finding.few_cycles),
+    (Home { sensor_gain: -1.0 }, Finding.no_fit),
+    (Home { sun_ah: 30.0, days: 6 }, Finding.charging_unclear),
+  )
+
+  expect assessed(Home { ..home, bias_amps: each(-0.7, 0.0, 0.7) }).finding == finding
+}
+
+test "a lossless battery's capacity and bias are recovered" {
+  home = Home { capacity_ah: 62.0, bias_amps: -0.4, charge_efficiency: 1.0, settling_hours: 0.3 }
+  estimate = assessed(home).estimate else panic("a month is enough")
+  expect 61 <= estimate.best <= 63
+  expect (estimate.bias_amps + 0.4).abs() < 0.02
+}
+
+type Tenths = Int where 0 <= it <= 10
+
+test "a battery that's just good enough is never called worn" (
+  sun: Tenths,
+  lights: Tenths,
+  bias: Tenths,
+  settling: Tenths,
+  noise: Tenths,
+  losses: Tenths,
+  seed: u16,
+) {
+  home = Home {
+    capacity_ah: 82.0,
+    sun_ah: 10.0 + 6.0 * F64(sun),
+    lights_ah: 10.0 + 5.0 * F64(lights),
+    bias_amps: 0.16 * F64(bias - 5),
+    settling_hours: 0.2 + 0.13 * F64(settling),
+    volts_noise: 0.004 * F64(noise),
+    charge_efficiency: 1.0 - 0.015 * F64(losses),
+    days: 20,
+    seed,
+  }
+
+  expect assessed(home).finding.label != :worn
+}
+
+test "one wild reading of current doesn't condemn a good battery" {
+  var readings = Home {}.readings()
+  readings[144 * 9 + each(20, 60, 120)].amps = each(-9999.0, -200.0, 200.0, 65535.0, 1e308)
+  expect assess(Log(readings), usual).finding.label is :healthy | :unknown
+}
+
+test "one cycle too few means unknown, however worn the battery is" {
+  home = Home { capacity_ah: 40.0, days: 4 }  // It has eight rests, so seven cycles.
+  expect assessed(home, Settings { ..usual, min_cycles: 7 }).finding == :low_capacity
+  expect assessed(home, Settings { ..usual, min_cycles: 8 }).finding == :few_cycles
+}
+
+test "a gap drops its interval, and the rest still give the label" {
+  var readings = Home {}.readings()
+  readings.remove_range(144 * 9 + 40, 144 * 9 + 60)
+  found = assess(Log(readings), usual)
+  expect found.used.size == assessed(Home {}).used.size - 1
+  expect found.finding == :sound
+}
+
+test "a range that touches the threshold isn't below it" {
+  expect judge(Estimate { low: 70, best: 75, high: 79.9, bias_amps: 0.0 }, :enough, 80)
+    == :low_capacity
+  expect judge(Estimate { low: 70, best: 75, high: 80, bias_amps: 0.0 }, :enough, 80)
+    == :near_threshold
+  expect judge(Estimate { low: 80, best: 85, high: 90, bias_amps: 0.0 }, :enough, 80) == :sound
+}

@@ -1,0 +1,57 @@
+// A simulated solar home, whose true capacity and bias are known. It shares no code with the
+// estimate, and has faults that the estimate doesn't model.
+import random
+import ./logs { Reading }
+
+// The sun shines from 6:00 to 14:00, the lights are on from 18:00 to 22:00, and each day's amounts
+// vary by up to 30%. Readings are ten minutes apart.
+pub data Home {
+  capacity_ah: F64 = 100.0,
+  sun_ah: F64 = 60.0,
+  lights_ah: F64 = 35.0,
+  bias_amps: F64 = 0.3,
+  sensor_gain: F64 = 1.0,
+  charge_efficiency: F64 = 0.95,
+  settling_hours: F64 = 0.7,
+  volts_noise: F64 = 0.01,
+  first_day: Int = 0,
+  days: Int = 30,
+  seed: Int = 0,
+}
+
+const resting_volts = [11.36, 11.51, 11.66, 11.81, 11.96, 12.10, 12.24, 12.37, 12.50, 12.62, 12.73]
+const step_hours = 1.0 / 6.0
+
+pub fn Home.readings(self) -> List<Reading> {
+  var rng = random.new(@seed), readings = List<Reading>(), level = 0.5, lag_volts = 0.0
+  for day in @first_day..@first_day + @days {
+    sun_amps = @sun_ah / 8.0 * (0.7 + 0.6 * rng.float())
+    light_amps = @lights_ah / 4.0 * (0.7 + 0.6 * rng.float())
+    for step in 0..144 {
+      // The controller stops charging near the top, and cuts the lights near the bottom.
+      amps = match step / 6 {
+        6..=13 => min(sun_amps, (0.99 - level) * @capacity_ah / step_hours)
+        18..=21 => max(-light_amps, (0.15 - level) * @capacity_ah / step_hours)
+        else => 0.0
+      }
+
+      lag_volts += (0.02 * amps - lag_volts) * (1.0 - (-step_hours / @settling_hours).exp())
+      readings.push(Reading {
+        time: Moment.epoch() + 24h * day + 10m * step,
+        volts: volts_at(level) + 0.02 * amps + lag_volts + @volts_noise * rng.normal(),
+        amps: @sensor_gain * amps + @bias_amps + 0.03 * rng.normal(),
+      })
+
+      level += (if amps > 0.0 { amps * @charge_efficiency } else { amps }) * step_hours
+        / @capacity_ah
+    }
+  }
+
+  readings
+}
+
+fn volts_at(level: F64) -> F64 {
+  tenth = (level * 10.0).floor().to_int(0, 9) else panic("the controller keeps the level in range")
+  share = level * 10.0 - F64(tenth)
+  resting_volts[tenth] * (1.0 - share) + resting_volts[tenth + 1] * share
+}
