@@ -2,19 +2,86 @@
 import cli
 import io
 import system
+import ./curve { Curve, Positive }
+import ./health
 import ./logs
+import ./report
+import ./settings { Count, Depth, Settings, Share, Span }
+
+// This is here for its other fields, whose defaults the options share.
+const defaults = Settings { rated_ah: 1.0, rest_current: 1.0 }
 
 // Estimates the remaining capacity of solar batteries from their voltage and current logs.
 data Options {
   // CSV files with the columns unit, time, voltage and current, or - for standard input
   logs: Files,
+  // the batteries' capacity when new, in amp-hours
+  rated_ah: Positive,
+  // CSV of resting voltage and percent charge, if the batteries aren't 12 V lead-acid
+  curve: cli.File?,
+  // the percentage of the rated capacity below which a battery is worn
+  worn_below: Share = defaults.worn_below,
+  // the charge level that counts as a full charge
+  full_at: Share = defaults.full_at,
+  // how far the charge level moves in a deep cycle
+  min_depth: Depth = defaults.min_depth,
+  // how many deep cycles a label needs
+  min_cycles: Count = defaults.min_cycles,
+  // the longest time between readings that isn't a gap
+  max_gap: Span = defaults.max_gap,
+  // how long a rest has to last
+  rest_time: Span = defaults.rest_time,
+  // the most current in a rest, sensor bias included (default: the rated capacity / 100 h)
+  rest_current: Positive?,
+  // the random error in a resting voltage
+  voltage_error: Positive = defaults.voltage_error,
+  // the random error in the charge that's counted between two rests
+  current_error: Share = defaults.current_error,
+  // the allowance for errors in the sensor's gain and the curve's slope
+  calibration_error: Share = defaults.calibration_error,
 }
 
 type Files = List<cli.FileOrDash> where it.size > 0
 
-Options is cli.Cli { logs as "LOG" }
+Options is cli.Cli {
+  logs as "LOG"
+  rated_ah as "--rated-ah AH"
+  worn_below as "--worn-below PERCENT"
+  full_at as "--full-at PERCENT"
+  min_depth as "--min-depth PERCENT"
+  rest_current as "--rest-current AMPS"
+  voltage_error as "--voltage-error VOLTS"
+  current_error as "--current-error PERCENT"
+  calibration_error as "--calibration-error PERCENT"
+}
 
 type Failure = bad_input(Text) | read_failed(Text) | write_failed(Text)
+
+fn read_curve(file: cli.File) -> Curve {
+  Curve.parse(io.read_text(file.path())) catch e {
+    match e {
+      curve.BadCurve(bad) => fail Failure.bad_input("{file.text()}: {bad.problem}")
+      io.Error(reason) => fail Failure.read_failed(reason.unquoted())
+    }
+  }
+}
+
+fn read_settings(options: Options) -> Settings {
+  Settings {
+    rated_ah: options.rated_ah,
+    curve: if options.curve is some(file) { read_curve(file) } else { defaults.curve },
+    max_gap: options.max_gap,
+    rest_time: options.rest_time,
+    rest_current: options.rest_current else (options.rated_ah / 100.0),
+    voltage_error: options.voltage_error,
+    current_error: options.current_error,
+    calibration_error: options.calibration_error,
+    min_depth: options.min_depth,
+    min_cycles: options.min_cycles,
+    worn_below: options.worn_below,
+    full_at: options.full_at,
+  }
+}
 
 fn read_units(files: [cli.FileOrDash]) -> List<logs.Unit> {
   var fleet = logs.Fleet()
@@ -32,10 +99,12 @@ fn read_units(files: [cli.FileOrDash]) -> List<logs.Unit> {
 }
 
 fn run(options: Options) {
+  chosen = read_settings(options)
   units = read_units(options.logs)
   io.with_stdout(add => {
-    for unit in units {
-      add("{unit.name}: {unit.log.readings.size.with_noun("reading", "readings")}\n")
+    for i, unit in units {
+      if i > 0 { add("\n") }
+      add(report.details(unit.name, health.assess(unit.log, chosen), chosen))
     }
   }) catch e {
     fail Failure.write_failed("the output is incomplete: {e.unquoted()}")

@@ -12,7 +12,7 @@ pub data Settings {
   curve: Curve = Curve.lead_acid(),
   max_gap: Span = 15m,
   rest_time: Span = 2h,
-  rest_current: Positive,
+  rest_current: F64,
   voltage_error: Positive = 0.02,
   current_error: Share = 2,
   calibration_error: Share = 3,

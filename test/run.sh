@@ -19,10 +19,10 @@ expect_text() {
 }
 
 printf 'unit,time,voltage,current\na,2027-01-01T00:00:00Z,12.5,0\n' > one.csv
-expect_exit 0 "$PROGRAM" one.csv
-expect_text out 'a: 1 reading'
+expect_exit 0 "$PROGRAM" --rated-ah 100 one.csv
+expect_text out 'a: unknown'
 
-expect_exit 2 "$PROGRAM" missing
+expect_exit 2 "$PROGRAM" --rated-ah 100 missing
 expect_text err 'no such file or folder'
 
 expect_exit 0 "$PROGRAM" --help
