@@ -43,6 +43,8 @@ pub fn Curve.parse(text: Str) -> Curve {
   Curve { points }
 }
 
+pub fn Curve.top_volts(self) -> F64 { @points[@points.size - 1].voltage }
+
 // Returns none for a voltage that's off the curve, as when a charger is holding it up.
 pub fn Curve.level(self, volts: F64) -> Level? {
   for i in 1..@points.size {

@@ -46,20 +46,23 @@ fn measure(quiet: [Reading], index: Size, settings: Settings) -> Rest? {
   if end - quiet[0].time < settings.rest_time { return none }
 
   earlier = quiet[..quiet.partition_point(it => it.time <= end - settings.rest_time / 2)]
-  volts = closing_volts(quiet, settings.rest_time / 4)
+  volts = closing_volts(quiet, settings)
   level = try settings.curve.level(volts)
-  drift = level - try settings.curve.level(closing_volts(earlier, settings.rest_time / 4))
+  drift = level - try settings.curve.level(closing_volts(earlier, settings))
   if drift.abs() > max_drift { return none }
 
   level_error = settings.curve.level_error(volts, settings.voltage_error)
   Rest { index, level, level_error, drift }
 }
 
-// The median voltage over the readings' last `span`, so that one spike can't set a level.
-fn closing_volts(readings: [Reading], span: Duration) -> F64 {
+// The median voltage over the last quarter of the rest time, so that one spike can't set a level.
+fn closing_volts(readings: [Reading], settings: Settings) -> F64 {
   end = (readings.last() else panic("a rest has a reading in each half")).time
-  closing = readings[readings.partition_point(it => it.time < end - span)..]
+  closing = readings[readings.partition_point(it => it.time < end - settings.rest_time / 4)..]
   medians = sorted.quantiles(closing.map(it => it.volts), [0.5])
     else panic("the last reading is among them")
-  medians[0]
+
+  // A full battery rests at the very top of the curve, so its error often puts it just above.
+  (volts, top) = (medians[0], settings.curve.top_volts())
+  if top < volts <= top + 3.0 * settings.voltage_error { top } else { volts }
 }

@@ -25,6 +25,11 @@ test "a rest that's too short, too busy or off the curve isn't one" {
   expect found(log_of([each((12, 12.5, 0.0), (30, 12.5, -1.01), (30, 13.6, 0.1))])) == []
 }
 
+test "a voltage within its error of the curve's top is a full battery" {
+  expect found(log_of([(13, 12.78, 0.0)])) == [(12, 100)]
+  expect found(log_of([(13, 12.80, 0.0)])) == []
+}
+
 test "time in a logging gap doesn't count as rest" {
   var readings = log_of([(24, 12.5, 0.0)])
   _ = readings.remove(12)
