@@ -4,6 +4,7 @@ import ./curve { Percent }
 import ./fit { Estimate }
 import ./intervals { Interval, is_fully_logged, never_overlap }
 import ./logs { Log }
+import ./period { Period }
 import ./rests
 import ./settings { Settings }
 
@@ -24,6 +25,7 @@ pub data Assessment {
   used: List<Interval>,
   estimate: Estimate? = none,
   days: Days? = none,
+  follows_change: Bool = false,
 }
 
 pub fn assess(log: Log, settings: Settings) -> Assessment {
@@ -55,27 +57,18 @@ pub fn assess(log: Log, settings: Settings) -> Assessment {
       >= settings.min_cycles
   }
 
-  used = intervals.between(rests.find(log.readings, settings), log, settings.max_gap)
-  if deep_cycles(used, settings) < settings.min_cycles {
+  last = log.readings.last() else return Assessment { finding: :few_cycles, used: [] }
+  found = intervals.between(rests.find(log.readings, settings), log, settings.max_gap)
+  Period { first, follows_change } = period.current(found, last.time, settings)
+  used = found[first..]
+  if intervals.deep_cycles(used, settings) < settings.min_cycles {
     return Assessment { finding: :few_cycles, used }
   }
 
   estimate = fit.estimate(used, settings) else return Assessment { finding: :no_fit, used }
   days = charging.count_days(used, log.readings, estimate, settings)
-  Assessment {
-    finding: judge(estimate, days.charging(), settings.worn_below),
-    used,
-    estimate,
-    days,
-  }
-}
-
-pub fn is_deep(interval: Interval, settings: Settings) -> Bool {
-  interval.swing().abs() >= settings.min_depth
-}
-
-pub fn deep_cycles(used: [Interval], settings: Settings) -> Int {
-  used.count(interval => is_deep(interval, settings))
+  finding = judge(estimate, days.charging(), settings.worn_below)
+  Assessment { finding, used, estimate, days, follows_change }
 }
 
 fn judge(estimate: Estimate, charged: Charging, worn_below: Percent) -> Finding {

@@ -1,4 +1,5 @@
 import ./homes { Home }
+import ./logs { Reading }
 
 const usual = Settings { rated_ah: 100.0, rest_current: 1.0 }
 
@@ -74,6 +75,25 @@ test "a gap drops its interval, and the rest still give the label" {
   found = assess(Log(readings), usual)
   expect found.used.size == assessed(Home {}).used.size - 1
   expect found.finding == :sound
+}
+
+test "a battery that has been replaced, or has suddenly failed, is judged as it is now" {
+  (before, after, label) = each((50.0, 100.0, Label.healthy), (100.0, 50.0, Label.worn))
+  earlier = Home { capacity_ah: before, days: 50 }.readings()
+  later = Home { capacity_ah: after, first_day: 51, days: 5 }.readings()
+  found = assess(Log(earlier + later), usual)
+  expect (found.finding.label, found.follows_change, found.used.size) == (label, true, 6)
+}
+
+test "a steady battery is judged on its last 60 days" {
+  found = assessed(Home { days: 100 })
+  expect (found.follows_change, found.used.size) == (false, 119)
+  expect found.used[0].start == Moment.epoch() + 24h * 40 + 350m
+}
+
+test "old cycles don't speak for a log that has gone on without any" {
+  stray = Reading { time: Moment.epoch() + 24h * 100_000, volts: 12.5, amps: 0.0 }
+  expect assess(Log(Home { capacity_ah: 50.0 }.readings() + [stray]), usual).finding == :few_cycles
 }
 
 test "a range that touches the threshold isn't below it" {

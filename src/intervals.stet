@@ -5,6 +5,7 @@
 import ./curve { Percent }
 import ./logs { Log, Reading, is_gap }
 import ./rests { Rest }
+import ./settings { Settings }
 
 pub data Interval {
   opening: Rest,
@@ -17,6 +18,14 @@ pub data Interval {
 
 // The change in charge level, which is negative if the battery ended emptier.
 pub fn Interval.swing(self) -> Percent { @closing.level - @opening.level }
+
+pub fn is_deep(interval: Interval, settings: Settings) -> Bool {
+  interval.swing().abs() >= settings.min_depth
+}
+
+pub fn deep_cycles(used: [Interval], settings: Settings) -> Int {
+  used.count(interval => is_deep(interval, settings))
+}
 
 pub fn Interval.hours(self) -> F64 { hours(@end - @start) }
 

@@ -27,6 +27,8 @@ data Options {
   min_depth: Depth = defaults.min_depth,
   // how many deep cycles a label needs
   min_cycles: Count = defaults.min_cycles,
+  // how many days to use, from the end of each unit's log
+  last_days: Count = defaults.last_days,
   // the longest time between readings that isn't a gap
   max_gap: Span = defaults.max_gap,
   // how long a rest has to last
@@ -70,6 +72,7 @@ fn read_settings(options: Options) -> Settings {
   Settings {
     rated_ah: options.rated_ah,
     curve: if options.curve is some(file) { read_curve(file) } else { defaults.curve },
+    last_days: options.last_days,
     max_gap: options.max_gap,
     rest_time: options.rest_time,
     rest_current: options.rest_current else (options.rated_ah / 100.0),

@@ -38,12 +38,22 @@ test "rows may be out of order, repeated and spread over files" with scenarios {
   })
 }
 
+test "a change of capacity is pointed out" with scenarios {
+  rows = rows_of("b", Home { days: 20 }) + rows_of("b", Home { ..worn_home, first_day: 21 })
+  with_tool(() => {
+    expect run_command("--rated-ah 100 -", input: header + rows.join("")).stdout
+      .contains("\n  the capacity has changed, so only the latest cycles are used\n")
+  })
+}
+
 test "each option reaches the estimate" with scenarios {
   (options, expected) = each(
     ("--worn-below 40", "b: healthy"),
     ("--full-at 100", "days: 1 full, 2 short"),
     ("--min-cycles 8", "too few deep cycles"),
     ("--min-depth 95", "deep cycles: 0"),
+    ("--last-days 2", "intervals: 3,"),
+    ("--last-days 9223372036854775807", "intervals: 7,"),
     ("--max-gap 9m", "intervals: 0"),
     ("--rest-time 9h", "intervals: 0"),
     ("--rest-current 0.1", "intervals: 0"),

@@ -10,7 +10,7 @@ import ./settings { Settings }
 
 // A unit's label, the numbers behind it, and every interval that was used.
 pub fn details(name: Str, assessment: Assessment, settings: Settings) -> Text {
-  Assessment { finding, used, estimate, days } = assessment
+  Assessment { finding, used, estimate, days, follows_change } = assessment
   var text = "{printf.replace_control_chars(name)}: {finding.label.name} ({finding.reason})\n"
   if estimate is some(found) {
     text.add("  capacity: {capacity(found.best, settings)}")
@@ -19,11 +19,15 @@ pub fn details(name: Str, assessment: Assessment, settings: Settings) -> Text {
     text.add("  sensor bias: {found.bias_amps.to_fixed(3)} A\n")
   }
 
+  if follows_change {
+    text.add("  the capacity has changed, so only the latest cycles are used\n")
+  }
+
   if days is some(counted) {
     text.add("  days: {counted.full} full, {counted.short} short, {counted.unclear} unclear\n")
   }
 
-  text.add("  intervals: {used.size}, deep cycles: {health.deep_cycles(used, settings)}")
+  text.add("  intervals: {used.size}, deep cycles: {intervals.deep_cycles(used, settings)}")
   text.add(" ({settings.min_cycles} needed)\n")
   if not used.is_empty() {
     for line in interval_table(used, settings).lines() { text.add("    {line}\n") }
@@ -45,7 +49,7 @@ fn interval_table(used: [Interval], settings: Settings) -> Text {
       "{interval.opening.level}",
       "{interval.closing.level}",
       interval.net_ah.to_fixed(2),
-      if health.is_deep(interval, settings) { "yes" } else { "no" },
+      if intervals.is_deep(interval, settings) { "yes" } else { "no" },
     ])
   }
 

@@ -10,6 +10,7 @@ pub type Count = Int where it >= 1
 pub data Settings {
   rated_ah: Positive,
   curve: Curve = Curve.lead_acid(),
+  last_days: Count = 60,
   max_gap: Span = 15m,
   rest_time: Span = 2h,
   rest_current: F64,

@@ -1,0 +1,42 @@
+// Chooses the intervals that describe the battery as it is now. Averaging over its whole history
+// would hide recent wear, and would blame a new battery for the one that it replaced.
+import ./fit
+import ./intervals { Interval, is_deep }
+import ./settings { Settings }
+
+// The intervals from position `first` on. `follows_change` is set if the days before them were
+// left out because they showed a different capacity.
+pub data Period { first: Size, follows_change: Bool = false }
+
+pub fn current(found: [Interval], log_end: Moment, settings: Settings) -> Period {
+  claim result.first <= found.size
+
+  cutoff = log_end - 24h * settings.last_days
+  recent = Period { first: found.partition_point(interval => interval.start < cutoff) }
+  latest = latest_cycles(found, settings) else return recent
+  if latest > recent.first and disagree(found[recent.first..], found[latest..], settings) {
+    return Period { first: latest, follows_change: true }
+  }
+
+  recent
+}
+
+// Returns where the shortest ending with enough deep cycles starts.
+fn latest_cycles(found: [Interval], settings: Settings) -> Size? {
+  claim if result is some(first) { first < found.size }
+
+  var cycles = 0
+  for i, interval in reverse found {
+    if is_deep(interval, settings) { cycles += 1 }
+    if cycles == settings.min_cycles { return i }
+  }
+
+  none
+}
+
+// Says whether both give a range of capacities, and no capacity is in both.
+fn disagree(these: [Interval], those: [Interval], settings: Settings) -> Bool {
+  one = fit.estimate(these, settings) else return false
+  other = fit.estimate(those, settings) else return false
+  one.high < other.low or other.high < one.low
+}
