@@ -7,6 +7,7 @@ import ./health
 import ./logs
 import ./report
 import ./settings { Count, Depth, Settings, Share, Span }
+import ./summary
 
 // This is here for its other fields, whose defaults the options share.
 const defaults = Settings { rated_ah: 1.0, rest_current: 1.0 }
@@ -17,6 +18,8 @@ data Options {
   logs: Files,
   // the batteries' capacity when new, in amp-hours
   rated_ah: Positive,
+  // print one row of CSV for each unit, without its intervals
+  summary: Bool,
   // CSV of resting voltage and percent charge, if the batteries aren't 12 V lead-acid
   curve: cli.File?,
   // the percentage of the rated capacity below which a battery is worn
@@ -105,9 +108,15 @@ fn run(options: Options) {
   chosen = read_settings(options)
   units = read_units(options.logs)
   io.with_stdout(add => {
+    if options.summary { add(summary.header) }
     for i, unit in units {
-      if i > 0 { add("\n") }
-      add(report.details(unit.name, health.assess(unit.log, chosen), chosen))
+      assessment = health.assess(unit.log, chosen)
+      if options.summary {
+        add(summary.row(unit.name, assessment, chosen))
+      } else {
+        if i > 0 { add("\n") }
+        add(report.details(unit.name, assessment, chosen))
+      }
     }
   }) catch e {
     fail Failure.write_failed("the output is incomplete: {e.unquoted()}")

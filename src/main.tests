@@ -38,6 +38,29 @@ test "rows may be out of order, repeated and spread over files" with scenarios {
   })
 }
 
+test "the summary has a row for each unit" with scenarios {
+  expected = """
+    unit,label,capacity_percent,low_percent,high_percent,bias_amps,full_days,short_days,intervals,deep_cycles,reason
+    a,unknown,,,,,,,0,0,there are too few deep cycles
+    b,worn,56.6,52.0,61.5,0.380,4,0,7,7,the whole range is below the threshold
+
+    """
+  with_tool(() => {
+    write_file("b.csv", header + rows_of("b", worn_home).join(""))
+    expect run_command("--rated-ah 100 --summary b.csv one.csv")
+      == CommandResult { stdout: expected }
+  })
+}
+
+test "a unit's name can't run as a formula or control the terminal" with scenarios {
+  input = header + "=1\u{1b}c,2027-01-01T00:00:00Z,12.5,0\n"
+  with_tool(() => {
+    expect run_command("--rated-ah 100 --summary -", input: input).stdout.contains("'=1")
+    expect not run_command("--rated-ah 100 {each("", "--summary")} -", input: input).stdout
+      .contains("\u{1b}")
+  })
+}
+
 test "a change of capacity is pointed out" with scenarios {
   rows = rows_of("b", Home { days: 20 }) + rows_of("b", Home { ..worn_home, first_day: 21 })
   with_tool(() => {

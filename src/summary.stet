@@ -1,0 +1,30 @@
+// One row of CSV for each unit, to sort and filter in a spreadsheet.
+import csv
+import printf
+import ./health { Assessment }
+import ./intervals
+import ./settings { Settings }
+
+pub const header = "unit,label,capacity_percent,low_percent,high_percent,bias_amps,"
+  + "full_days,short_days,intervals,deep_cycles,reason\n"
+
+pub fn row(name: Str, assessment: Assessment, settings: Settings) -> Text {
+  Assessment { finding, used, estimate, days, .. } = assessment
+  var cells: List<Text> = [printf.replace_control_chars(name), finding.label.name]
+  cells += match estimate {
+    some(it) => ["{it.best}", "{it.low}", "{it.high}", it.bias_amps.to_fixed(3)]
+    none => ["", "", "", ""]
+  }
+
+  cells += match days {
+    some(it) => ["{it.full}", "{it.short}"]
+    none => ["", ""]
+  }
+
+  cells += ["{used.size}", "{intervals.deep_cycles(used, settings)}", finding.reason]
+
+  // A name comes from a device in the field, so it mustn't run as a formula.
+  var writer = csv.Writer.for_people(',', line_ending: :lf)
+  writer.write_row(cells)
+  writer.take_text()
+}
