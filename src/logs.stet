@@ -58,8 +58,15 @@ pub fn Parser.add_line(edit self, line: [u8], edit fleet: Fleet) {
 fn Parser.handle(self, outcome: csv.LineResult, edit fleet: Fleet) {
   match outcome {
     :row => @add_row(edit fleet)
-    :need_input => {}
+    // This was the header or a blank line.
+    :need_input => if not @rows.names.is_empty() { @check_header() }
     :invalid(reason) => fail @error("{reason.message()}")
+  }
+}
+
+fn Parser.check_header(self) {
+  for column in ["unit", "time", "voltage", "current"] {
+    if not @rows.names.has(column) { fail @error("the header has no column named {column}") }
   }
 }
 
@@ -79,7 +86,7 @@ fn Parser.add_row(self, edit fleet: Fleet) {
 fn Parser.cell(self, column: Str) -> Str {
   from self
 
-  (@rows.get(column) else fail @error("the header has no column named {column}")).trim()
+  (@rows.get(column) else panic("the header was checked")).trim()
 }
 
 // Returns none for an empty cell, which is a measurement that the logger missed.

@@ -34,11 +34,27 @@ test "a bad row is refused, with its line" {
   expect parse("{header}\n{row}\n") fails BadLog { line: 3, problem }
 }
 
-test "a missing column is named" {
-  expect parse("unit,time,voltage\na,1970-01-01T00:00:00Z,12\n") fails BadLog {
+test "a missing column is named, even if no rows follow" {
+  expect parse("\nunit,time,voltage\n" + each("", "a,1970-01-01T00:00:00Z,12\n")) fails BadLog {
     line: 2,
     problem: "the header has no column named current",
   }
+}
+
+test "a damaged file is read or refused, without a panic" (position: u16, new_byte: u8?) {
+  var input = copy "{header}\"a\",1970-01-01T00:00:00Z,12.5,-1\r\nb,1970-01-01T00:00:00Z,,\n".bytes
+  index = Int(position) % input.size
+  if new_byte is some(byte) { input[index] = byte } else { input.truncate(index) }
+
+  var fleet = Fleet(), parser = Parser()
+  for line in input.split('\n') {
+    parser.add_line(line, edit fleet) catch bad {
+      expect 1 <= bad.line <= 4
+      return
+    }
+  }
+
+  expect fleet.into_units().size <= 2
 }
 
 type Few = Int where 0 <= it <= 2
