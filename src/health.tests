@@ -33,7 +33,7 @@ test "a lossless battery's capacity and bias are recovered" {
 
 type Tenths = Int where 0 <= it <= 10
 
-test "a battery that's just good enough is never called worn" (
+data Conditions {
   sun: Tenths,
   lights: Tenths,
   bias: Tenths,
@@ -41,20 +41,28 @@ test "a battery that's just good enough is never called worn" (
   noise: Tenths,
   losses: Tenths,
   seed: u16,
-) {
-  home = Home {
-    capacity_ah: 82.0,
-    sun_ah: 10.0 + 6.0 * F64(sun),
-    lights_ah: 10.0 + 5.0 * F64(lights),
-    bias_amps: 0.16 * F64(bias - 5),
-    settling_hours: 0.2 + 0.13 * F64(settling),
-    volts_noise: 0.004 * F64(noise),
-    charge_efficiency: 1.0 - 0.015 * F64(losses),
-    days: 20,
-    seed,
-  }
+}
 
-  expect assessed(home).finding.label != :worn
+fn Conditions.home(self, capacity_ah: F64) -> Home {
+  Home {
+    capacity_ah,
+    sun_ah: 10.0 + 6.0 * F64(@sun),
+    lights_ah: 10.0 + 5.0 * F64(@lights),
+    bias_amps: 0.16 * F64(@bias - 5),
+    settling_hours: 0.2 + 0.13 * F64(@settling),
+    volts_noise: 0.004 * F64(@noise),
+    charge_efficiency: 1.0 - 0.015 * F64(@losses),
+    days: 20,
+    seed: @seed,
+  }
+}
+
+test "a battery that's just good enough is never called worn" (conditions: Conditions) {
+  expect assessed(conditions.home(82.0)).finding.label != :worn
+}
+
+test "a worn battery is never called healthy or merely undercharged" (conditions: Conditions) {
+  expect assessed(conditions.home(72.0)).finding.label is :worn | :unknown
 }
 
 test "one wild reading of current doesn't condemn a good battery" {
