@@ -42,8 +42,12 @@ pub fn estimate(intervals: [Interval], settings: Settings) -> Estimate? {
   margin = fraction(settings.calibration_error) + unsettled_share(intervals, best.bias_amps)
   if not (margin < 1.0) { return none }
 
+  // Charge that's lost on the way in is counted but not stored, which can only make the battery
+  // look larger. It affects the half of the counted charge that flows in.
+  stored_share = 1.0 - fraction(settings.charge_loss) / 2.0
+
   Estimate {
-    low: try Percent.from_float(F64(below.capacity) * (1.0 - margin), :down),
+    low: try Percent.from_float(F64(below.capacity) * (1.0 - margin) * stored_share, :down),
     best: best.capacity,
     high: try Percent.from_float(F64(above.capacity) / (1.0 - margin), :up),
     bias_amps: best.bias_amps,

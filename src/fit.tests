@@ -2,7 +2,7 @@ import random
 import ./rests { Rest }
 
 const rated = Settings { rated_ah: 100.0, rest_current: 1.0 }
-const no_margin = Settings { ..rated, calibration_error: 0 }
+const no_margin = Settings { ..rated, calibration_error: 0, charge_loss: 0 }
 
 // A battery that goes up for 8 hours and down for 16, by about `depth` points.
 data Cycling {
@@ -74,7 +74,7 @@ test "noisy, shallow swings don't shrink the capacity" {
 test "calibration error and unsettled rests widen the range" {
   var intervals = Cycling {}.intervals()
   plain = fitted(intervals)
-  calibrated = fitted(intervals, Settings { ..rated, calibration_error: 50 })
+  calibrated = fitted(intervals, Settings { ..no_margin, calibration_error: 50 })
   expect calibrated.high == plain.high * 2
   expect plain.low - 0.1 <= calibrated.low * 2 <= plain.low
 

@@ -31,6 +31,12 @@ test "a lossless battery's capacity and bias are recovered" {
   expect (estimate.bias_amps + 0.4).abs() < 0.02
 }
 
+test "the range still holds the truth when charging is lossy" {
+  home = Home { capacity_ah: 78.0, charge_efficiency: 0.85, sun_ah: each(30.0, 60.0), days: 60 }
+  estimate = assessed(home).estimate else panic("two months are enough")
+  expect estimate.low <= 78 <= estimate.high
+}
+
 type Tenths = Int where 0 <= it <= 10
 
 data Conditions {

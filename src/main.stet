@@ -44,6 +44,8 @@ data Options {
   current_error: Share = defaults.current_error,
   // the allowance for errors in the sensor's gain and the curve's slope
   calibration_error: Share = defaults.calibration_error,
+  // the most of the charging current that the battery fails to store
+  charge_loss: Share = defaults.charge_loss,
 }
 
 type Files = List<cli.FileOrDash> where it.size > 0
@@ -58,6 +60,7 @@ Options is cli.Cli {
   voltage_error as "--voltage-error VOLTS"
   current_error as "--current-error PERCENT"
   calibration_error as "--calibration-error PERCENT"
+  charge_loss as "--charge-loss PERCENT"
 }
 
 type Failure = bad_input(Text) | read_failed(Text) | write_failed(Text)
@@ -82,6 +85,7 @@ fn read_settings(options: Options) -> Settings {
     voltage_error: options.voltage_error,
     current_error: options.current_error,
     calibration_error: options.calibration_error,
+    charge_loss: options.charge_loss,
     min_depth: options.min_depth,
     min_cycles: options.min_cycles,
     worn_below: options.worn_below,

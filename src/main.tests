@@ -42,7 +42,7 @@ test "the summary has a row for each unit" with scenarios {
   expected = """
     unit,label,capacity_percent,low_percent,high_percent,bias_amps,full_days,short_days,intervals,deep_cycles,reason
     a,unknown,,,,,,,0,0,there are too few deep cycles
-    b,worn,56.6,52.0,61.5,0.380,4,0,7,7,the whole range is below the threshold
+    b,worn,56.6,49.4,61.5,0.380,4,0,7,7,the whole range is below the threshold
 
     """
   with_tool(() => {
@@ -83,6 +83,7 @@ test "each option reaches the estimate" with scenarios {
     ("--voltage-error 0.3", "b: unknown"),
     ("--current-error 60", "b: unknown"),
     ("--calibration-error 40", "includes the threshold"),
+    ("--charge-loss 0", "from 52.0% (52.0 Ah) to 61.5%"),
     ("--curve wide.csv", "b: healthy"),
   )
 

@@ -17,6 +17,7 @@ pub data Settings {
   voltage_error: Positive = 0.02,
   current_error: Share = 2,
   calibration_error: Share = 3,
+  charge_loss: Share = 10,
   min_depth: Depth = 20,
   min_cycles: Count = 6,
   worn_below: Share = 80,

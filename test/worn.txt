@@ -2,7 +2,7 @@ a: unknown (there are too few deep cycles)
   intervals: 0, deep cycles: 0 (6 needed)
 
 b: worn (the whole range is below the threshold)
-  capacity: 56.6% (56.6 Ah), from 52.0% (52.0 Ah) to 61.5% (61.5 Ah); worn is below 80.0%
+  capacity: 56.6% (56.6 Ah), from 49.4% (49.4 Ah) to 61.5% (61.5 Ah); worn is below 80.0%
   sensor bias: 0.380 A
   days: 4 full, 0 short, 0 unclear
   intervals: 7, deep cycles: 7 (6 needed)
