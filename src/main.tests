@@ -1,5 +1,6 @@
 // These tests run the real main on a simulated machine.
 import server/scenarios { CommandResult, run_command, start_command, write_file }
+import ./diaries { Spell, full, short }
 import ./homes { Home }
 
 const header = "unit,time,voltage,current\n"
@@ -67,6 +68,85 @@ test "a change of capacity is pointed out" with scenarios {
     expect run_command("--rated-ah 100 -", input: header + rows.join("")).stdout
       .contains("\n  the capacity has changed, so only the latest cycles are used\n")
   })
+}
+
+// Names the units a, b, c and so on.
+fn diary_log(units: [List<Spell>]) -> Text {
+  var text: Text = header
+  for i, spells in units {
+    name = Char(u8('a' + i))
+    for it in diaries.readings(spells) { text.add("{name},{it.time},{it.volts},{it.amps}\n") }
+  }
+
+  text
+}
+
+fn expect_summary(units: [List<Spell>], rows: Str) {
+  with_tool(() => {
+    expect run_command("--rated-ah 100 --max-gap 4h --summary -", input: diary_log(units))
+      == CommandResult { stdout: summary.header + rows }
+  })
+}
+
+test "old full days don't hide a shaded panel" with scenarios {
+  expected = """
+    a,undercharged,100.0,91.0,104.4,0.250,20,40,120,120,"the capacity is good, but the battery has lately gone short of charge"
+
+    """
+  expect_summary([[full(20), short(40)]], expected)
+}
+
+const shaded_report: [u8] = embed "../test/shaded.txt"
+
+test "the report of a shaded panel still has every day and interval" with scenarios {
+  with_tool(() => {
+    expect run_command("--rated-ah 100 --max-gap 4h -", input: diary_log([[full(6), short(12)]]))
+      == CommandResult { stdout: shaded_report.utf8_lossy() }
+  })
+}
+
+test "it takes 12 short days of the latest 14, in a row or not" with scenarios {
+  expected = """
+    a,healthy,100.0,90.7,104.7,0.250,20,11,62,62,"the capacity is good, and the battery gets full charges"
+    b,undercharged,100.0,90.8,104.6,0.250,22,12,68,68,"the capacity is good, but the battery has lately gone short of charge"
+    c,undercharged,100.0,90.1,105.4,0.250,4,16,40,40,"the capacity is good, but the battery has lately gone short of charge"
+
+    """
+  expect_summary(
+    [[full(20), short(11)], [full(20), short(6), full(1), short(6), full(1)], [full(4), short(16)]],
+    expected,
+  )
+}
+
+test "a starved home is healthy after a week of full charges" with scenarios {
+  expected = """
+    a,healthy,100.0,90.7,104.7,0.250,7,39,94,94,"the capacity is good, and the battery now gets full charges"
+    b,undercharged,100.0,90.7,104.7,0.250,6,39,92,92,"the capacity is good, but the battery seldom gets a full charge"
+
+    """
+  expect_summary([[short(40), full(7)], [short(40), full(6)]], expected)
+}
+
+test "unclear days are passed over" with scenarios {
+  patchy = Spell { ..short(2), missed_hour: 20 }  // The day after these is unclear too.
+  expected = """
+    a,undercharged,100.0,90.8,104.7,0.250,20,12,68,68,"the capacity is good, but the battery has lately gone short of charge"
+    b,healthy,100.0,90.8,104.7,0.250,20,11,66,66,"the capacity is good, and the battery gets full charges"
+
+    """
+  expect_summary(
+    [[full(20), short(6), patchy, short(7)], [full(20), short(6), patchy, short(6)]],
+    expected,
+  )
+}
+
+test "short days don't relabel a battery that is or may be worn" with scenarios {
+  expected = """
+    a,worn,55.0,49.9,57.6,0.250,20,20,80,80,the whole range is below the threshold
+    b,unknown,80.0,72.7,83.7,0.250,20,20,80,80,the range includes the threshold
+
+    """
+  expect_summary([[full(20, 55.0), short(20, 55.0)], [full(20, 80.0), short(20, 80.0)]], expected)
 }
 
 test "each option reaches the estimate" with scenarios {

@@ -1,0 +1,52 @@
+// Exact logs, written a day at a time, so that a test knows what each day has to count as.
+import ./logs { Reading }
+
+// A run of like days. Each starts at 30%, is charged in the morning, and is back at 30% by night.
+pub data Spell {
+  days: Size,
+  fills: Bool,  // It's charged to 100%, or else to 70%.
+  capacity_ah: F64 = 100.0,
+  missed_hour: Int? = none,
+}
+
+pub fn full(days: Size, capacity_ah: F64 = 100.0) -> Spell {
+  Spell { days, fills: true, capacity_ah }
+}
+
+pub fn short(days: Size, capacity_ah: F64 = 100.0) -> Spell {
+  Spell { days, fills: false, capacity_ah }
+}
+
+const first_midnight = Moment.from_seconds(1_793_491_200)  // 2026-11-01
+const bias_amps = 0.25
+const dawn_volts = 11.81
+
+// The readings are four hours apart, and the log closes with the rest at the next dawn.
+pub fn readings(spells: [Spell]) -> List<Reading> {
+  var log = List<Reading>(), midnight = first_midnight
+  for spell in spells {
+    for _ in 0..spell.days {
+      log += spell.day(midnight)
+      midnight += 24h
+    }
+  }
+
+  log + [0h, 4h].map(hour => Reading { time: midnight + hour, volts: dawn_volts, amps: bias_amps })
+}
+
+fn Spell.day(self, midnight: Moment) -> List<Reading> {
+  (swing, noon_volts) = if @fills { (0.7, 12.73) } else { (0.4, 12.37) }
+  flow = @capacity_ah * swing / 4.0
+  rows = [
+    (0, dawn_volts, 0.0),
+    (4, dawn_volts, 0.0),
+    (8, 13.2, flow),
+    (12, noon_volts, 0.0),
+    (16, noon_volts, 0.0),
+    (20, 11.9, -flow),
+  ]
+
+  rows.filter(row => @missed_hour != row.0).map(((hour, volts, amps)) => {
+    Reading { time: midnight + 1h * hour, volts, amps: amps + bias_amps }
+  })
+}
