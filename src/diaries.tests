@@ -7,6 +7,7 @@ pub data Spell {
   fills: Bool,  // It's charged to 100%, or else to 70%.
   capacity_ah: F64 = 100.0,
   missed_hour: Int? = none,
+  rests: Bool = true,  // If it doesn't, one interval spans all of these days.
 }
 
 pub fn full(days: Size, capacity_ah: F64 = 100.0) -> Spell {
@@ -37,12 +38,13 @@ pub fn readings(spells: [Spell]) -> List<Reading> {
 fn Spell.day(self, midnight: Moment) -> List<Reading> {
   (swing, noon_volts) = if @fills { (0.7, 12.73) } else { (0.4, 12.37) }
   flow = @capacity_ah * swing / 4.0
+  stir = if @rests { 0.0 } else { 2.0 }
   rows = [
-    (0, dawn_volts, 0.0),
-    (4, dawn_volts, 0.0),
+    (0, dawn_volts, stir),
+    (4, dawn_volts, -stir),
     (8, 13.2, flow),
-    (12, noon_volts, 0.0),
-    (16, noon_volts, 0.0),
+    (12, noon_volts, -stir),
+    (16, noon_volts, stir),
     (20, 11.9, -flow),
   ]
 

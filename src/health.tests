@@ -1,3 +1,4 @@
+import ./diaries { Spell, full, short }
 import ./homes { Home }
 import ./logs { Reading }
 
@@ -116,4 +117,69 @@ test "a range that touches the threshold isn't below it" {
   expect judge(Estimate { low: 70, best: 75, high: 80, bias_amps: 0.0 }, :enough, 80)
     == :near_threshold
   expect judge(Estimate { low: 80, best: 85, high: 90, bias_amps: 0.0 }, :enough, 80) == :sound
+}
+
+fn assessed_diary(spells: [Spell], settings: Settings = usual) -> Assessment {
+  assess(Log(diaries.readings(spells)), Settings { ..settings, max_gap: 4h })
+}
+
+type Weather = sunny | shaded | unlogged
+type Length = Int where 1 <= it <= 13
+data Stretch { weather: Weather, days: Length, rests: Bool }
+type History = List<Stretch> where it.size <= 4
+
+fn Stretch.spell(self) -> Spell {
+  match @weather {
+    :sunny => Spell { ..full(@days), rests: @rests }
+    :shaded => Spell { ..short(@days), rests: @rests }
+    :unlogged => Spell { ..short(@days), missed_hour: 8 }  // The gap hides the day's charge.
+  }
+}
+
+// What the owner asks of a battery whose capacity is good, given each day's weather in order.
+fn expected_verdict(days: [Weather]) -> (Label, Str) {
+  clear = days.filter(day => day != :unlogged)
+  sunny = clear.count(day => day == :sunny)
+  shaded = clear.size - sunny
+  overall: (Label, Str) = if sunny > 0 and days.size <= 5 * sunny {
+    (:healthy, "the capacity is good, and the battery gets full charges")
+  } else if shaded >= 7 and shaded > 4 * sunny {
+    (:undercharged, "the capacity is good, but the battery seldom gets a full charge")
+  } else {
+    (:unknown, "the capacity is good, but too few whole days show the charging")
+  }
+
+  if clear.size < 14 { return overall }
+  latest = clear[clear.size - 14..]
+  if latest.count(day => day == :shaded) >= 12 and overall.0 != :undercharged {
+    return (:undercharged, "the capacity is good, but the battery has lately gone short of charge")
+  }
+
+  if latest.count(day => day == :sunny) >= 7 and overall.0 != :healthy {
+    return (:healthy, "the capacity is good, and the battery now gets full charges")
+  }
+
+  overall
+}
+
+test "a good battery is labeled by its latest days, whatever came before" (
+  was_sunny: Bool,
+  history: History,
+) {
+  // The opening has enough deep cycles, and enough days to outweigh the history.
+  opening = if was_sunny {
+    Stretch { weather: :sunny, days: 7, rests: true }
+  } else {
+    Stretch { weather: :shaded, days: 13, rests: true }
+  }
+
+  stretches = List.filled(each(1, 3), opening) + history
+  var days = stretches.flat_map(it => List.filled(it.days, it.weather))
+
+  // The log covers only a part of its first and last days.
+  if not was_sunny { days[0] = :unlogged }
+  days.push(:unlogged)
+
+  found = assessed_diary(stretches.map(it => it.spell()), Settings { ..usual, last_days: 100 })
+  expect (found.finding.label, found.finding.reason) == expected_verdict(days)
 }
