@@ -7,16 +7,69 @@ import ./intervals { Interval }
 import ./logs { Reading }
 import ./settings { Settings }
 
-// The days in UTC that the intervals touch. A day is short only if they cover all of it, since
-// otherwise the battery may have filled unseen.
+// A day in UTC that the intervals touch. It's short only if they cover all of it, since otherwise
+// the battery may have filled unseen.
+pub type Day = full | short | unclear
+
 pub data Days { full: Size = 0, short: Size = 0, unclear: Size = 0 }
+
+pub fn Days.of(history: [Day]) -> Days {
+  Days {
+    full: history.count(day => day == :full),
+    short: history.count(day => day == :short),
+    unclear: history.count(day => day == :unclear),
+  }
+}
 
 pub fn Days.total(self) -> Int { @full + @short + @unclear }
 
-pub type Charging = enough | chronically_short | unclear
+// `now_enough` and `lately_short` mean that the latest days overrule the period as a whole.
+pub type Charging = enough | now_enough | chronically_short | lately_short | unclear
+
+// How many of the latest 14 full or short days were of this kind.
+pub spec fn lately(history: [Day], kind: Day) -> Int {
+  clear = history.filter(day => day != :unclear)
+  clear[max(clear.size - 14, 0)..].count(day => day == kind)
+}
+
+// The days are in order of date.
+pub fn judge(history: [Day]) -> Charging {
+  spec full = history.count(day => day == :full)
+  spec short = history.count(day => day == :short)
+  spec is_starved = lately(history, :short) >= 12
+  spec is_fed = lately(history, :full) >= 7
+  claim match result {
+    :enough => not is_starved and full > 0 and history.size <= 5 * full
+    :now_enough => not is_starved and is_fed and full >= 7
+    :chronically_short => not is_fed and short >= 7 and short > 4 * full
+    :lately_short => not is_fed and is_starved and short >= 12
+    :unclear => full + short < 14 or not (is_starved or is_fed)
+  }
+
+  overall = Days.of(history).charging()
+  clear = history.filter(day => day != :unclear)
+  proof clear_days_add_up(history)
+  if clear.size < 14 { return overall }
+
+  latest = Days.of(clear.last_items(14))
+  proof clear_days_add_up(clear.last_items(14))
+  prove latest.full + latest.short <= 14
+  prove latest.full == lately(history, :full) and latest.short == lately(history, :short)
+  if latest.short >= 12 and overall != :chronically_short { return :lately_short }
+  if latest.full >= 7 and overall != :enough { return :now_enough }
+  overall
+}
+
+proof fn clear_days_add_up(history: [Day]) {
+  spec clear = history.filter(day => day != :unclear)
+  claim clear.size == history.count(day => day == :full) + history.count(day => day == :short)
+  claim clear.count(day => day == :full) == history.count(day => day == :full)
+  claim clear.count(day => day == :short) == history.count(day => day == :short)
+  if history.size > 0 { clear_days_add_up(history[..history.size - 1]) }
+}
 
 // One full day in five is enough. Falling short of that is chronic once it's seen for a week.
-pub fn Days.charging(self) -> Charging {
+fn Days.charging(self) -> Charging {
   claim if @full == 0 { result != :enough }
   claim if @short < 7 or @full >= @short { result != :chronically_short }
 
@@ -25,16 +78,21 @@ pub fn Days.charging(self) -> Charging {
   :unclear
 }
 
-data Day { covered: Duration = 0s, got_full: Bool = false }
+data Seen { covered: Duration = 0s, got_full: Bool = false }
 
-pub fn count_days(
+fn Seen.day(self) -> Day {
+  if @got_full { :full } else if @covered == 24h { :short } else { :unclear }
+}
+
+// Returns each day that the intervals touch, in order of date.
+pub fn daily(
   used: [Interval],
   readings: [Reading],
   estimate: Estimate,
   settings: Settings,
-) -> Days {
+) -> List<Day> {
   ah_per_point = fit.capacity_ah(estimate.best, settings) / 100.0
-  var days = Map<Moment, Day>()
+  var days = Map<Moment, Seen>()
   for interval in used {
     var level = F64(interval.opening.level)
     for i in interval.opening.index..interval.closing.index {
@@ -42,19 +100,18 @@ pub fn count_days(
       bias_ah = estimate.bias_amps * intervals.hours(later.time - earlier.time)
       level += (intervals.step_ah(earlier, later) - bias_ah) / ah_per_point
       if level >= F64(settings.full_at) {
-        days.get_or_insert(earlier.time.round_down(24h), Day {}).got_full = true
+        days.get_or_insert(earlier.time.round_down(24h), Seen {}).got_full = true
       }
     }
 
     var midnight = interval.start.round_down(24h)
     while midnight < interval.end {
       overlap = min(interval.end, midnight + 24h) - max(interval.start, midnight)
-      days.get_or_insert(midnight, Day {}).covered += overlap
+      days.get_or_insert(midnight, Seen {}).covered += overlap
       midnight += 24h
     }
   }
 
-  full = days.count((_, day) => day.got_full)
-  short = days.count((_, day) => not day.got_full and day.covered == 24h)
-  Days { full, short, unclear: days.size - full - short }
+  // An interval that spans several days adds its full ones first, so the map isn't in order.
+  days.entry_list().sorted_by(entry => entry.key).map(entry => entry.value.day())
 }

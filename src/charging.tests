@@ -1,4 +1,5 @@
 import ./curve { Level }
+import ./diaries
 import ./logs { Log }
 import ./rests { Rest }
 
@@ -22,7 +23,7 @@ fn days_between(rest_hours: [Size], level: Level) -> Days {
   rests = rest_hours.map(index => Rest { index, level, level_error: 1.0, drift: 0 })
   estimate = Estimate { low: 45, best: 50, high: 55, bias_amps: 2.0 }
   settings = Settings { rated_ah: 100.0, rest_current: 3.0 }
-  count_days(intervals.between(rests, log, 1h), log.readings, estimate, settings)
+  Days.of(daily(intervals.between(rests, log, 1h), log.readings, estimate, settings))
 }
 
 test "a battery can fill between rests that never show it" {
@@ -34,6 +35,21 @@ test "a day is short only if the intervals cover all of it" {
   expect days_between([5, 29, 53], 30) == Days { short: 1, unclear: 2 }
   expect days_between([5, 29, 53], 55) == Days { full: 2, unclear: 1 }
 }
+
+test "days come in order of date, even when one interval spans short and full ones" {
+  log = Log(diaries.readings([diaries.short(2), diaries.full(1)]))
+  rests = [0, 19].map(index => Rest { index, level: 30, level_error: 1.0, drift: 0 })
+  estimate = Estimate { low: 95, best: 100, high: 105, bias_amps: 0.25 }
+  settings = Settings { rated_ah: 100.0, rest_current: 1.0 }
+  expect daily(intervals.between(rests, log, 4h), log.readings, estimate, settings)
+    == [:short, :short, :full, :unclear]
+}
+
+fn run_of(days: Size, kind: Day) -> List<Day> { List.filled(days, kind) }
+
+// It takes 14 full or short days to overrule the whole period, and unclear ones don't help.
+expect judge(run_of(30, :unclear) + run_of(13, :full) + run_of(30, :unclear)) == :unclear
+expect judge(run_of(30, :unclear) + run_of(14, :full) + run_of(30, :unclear)) == :now_enough
 
 expect Days {}.charging() == :unclear
 expect Days { full: 2, short: 8 }.charging() == :enough

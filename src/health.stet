@@ -1,5 +1,5 @@
 // Goes from one unit's log to its label.
-import ./charging { Charging, Days }
+import ./charging { Charging, Day, Days, lately }
 import ./curve { Percent }
 import ./fit { Estimate }
 import ./intervals { Interval, is_fully_logged, never_overlap }
@@ -17,7 +17,9 @@ pub table Finding  | label: Label  | reason: Str {
   charging_unclear | :unknown      | "the capacity is good, but too few whole days show the charging"
   low_capacity     | :worn         | "the whole range is below the threshold"
   seldom_full      | :undercharged | "the capacity is good, but the battery seldom gets a full charge"
+  lately_short     | :undercharged | "the capacity is good, but the battery has lately gone short of charge"
   sound            | :healthy      | "the capacity is good, and the battery gets full charges"
+  now_full         | :healthy      | "the capacity is good, and the battery now gets full charges"
 }
 
 pub data Assessment {
@@ -47,8 +49,14 @@ pub fn assess(log: Log, settings: Settings) -> Assessment {
     result.estimate is some(range) and range.low >= settings.worn_below
   }
 
+  claim if result.estimate is some(range) and range.low >= settings.worn_below {
+    fits_days(result.finding.label, charging.daily(result.used, log.readings, range, settings))
+  }
+
   claim if result.finding.label == :undercharged {
-    result.days is some(days) and days.short >= 7 and days.short > 4 * days.full
+    result.days is some(days)
+      and days.short >= 7
+      and (days.short > 4 * days.full or result.finding == :lately_short)
   }
 
   claim if result.finding.label == :healthy { result.days is some(days) and days.full > 0 }
@@ -66,9 +74,23 @@ pub fn assess(log: Log, settings: Settings) -> Assessment {
   }
 
   estimate = fit.estimate(used, settings) else return Assessment { finding: :no_fit, used }
-  days = charging.count_days(used, log.readings, estimate, settings)
-  finding = judge(estimate, days.charging(), settings.worn_below)
-  Assessment { finding, used, estimate, days, follows_change }
+  history = charging.daily(used, log.readings, estimate, settings)
+  finding = judge(estimate, charging.judge(history), settings.worn_below)
+  Assessment { finding, used, estimate, days: Days.of(history), follows_change }
+}
+
+// What a good battery's label says about its days.
+spec fn fits_days(label: Label, history: [Day]) -> Bool {
+  full = history.count(day => day == :full)
+  short = history.count(day => day == :short)
+  is_starved = lately(history, :short) >= 12
+  is_fed = lately(history, :full) >= 7
+  match label {
+    :healthy => not is_starved and (is_fed or (full > 0 and history.size <= 5 * full))
+    :undercharged => not is_fed and (is_starved or (short >= 7 and short > 4 * full))
+    :unknown => full + short < 14 or not (is_starved or is_fed)
+    :worn => false
+  }
 }
 
 fn judge(estimate: Estimate, charged: Charging, worn_below: Percent) -> Finding {
@@ -83,7 +105,9 @@ fn judge(estimate: Estimate, charged: Charging, worn_below: Percent) -> Finding 
   if estimate.low < worn_below { return :near_threshold }
   match charged {
     :enough => :sound
+    :now_enough => :now_full
     :chronically_short => :seldom_full
+    :lately_short => :lately_short
     :unclear => :charging_unclear
   }
 }
