@@ -149,6 +149,27 @@ test "short days don't relabel a battery that is or may be worn" with scenarios 
   expect_summary([[full(20, 55.0), short(20, 55.0)], [full(20, 80.0), short(20, 80.0)]], expected)
 }
 
+test "old good cycles don't hide a fall to below the threshold" with scenarios {
+  expected = """
+    a,unknown,89.8,81.8,93.8,0.249,60,0,120,120,the latest cycles suggest that the capacity has fallen
+    b,healthy,90.1,82.1,93.9,0.249,60,0,120,120,"the capacity is good, and the battery gets full charges"
+
+    """
+  expect_summary([[full(50, 92.0), full(10, 78.0)], [full(50, 92.0), full(10, 80.0)]], expected)
+}
+
+test "a fall in capacity comes before a shortage of charge" with scenarios {
+  expected = """
+    a,unknown,91.1,82.7,95.3,0.246,20,18,76,76,the latest cycles suggest that the capacity has fallen
+    b,unknown,90.3,81.6,95.0,0.247,0,33,68,68,the latest cycles suggest that the capacity has fallen
+
+    """
+  expect_summary(
+    [[full(20, 92.0), short(14, 92.0), short(4, 76.0)], [short(30, 92.0), short(4, 76.0)]],
+    expected,
+  )
+}
+
 test "each option reaches the estimate" with scenarios {
   (options, expected) = each(
     ("--worn-below 40", "b: healthy"),
