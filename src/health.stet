@@ -4,7 +4,7 @@ import ./curve { Percent }
 import ./fit { Estimate }
 import ./intervals { Interval, is_fully_logged, never_overlap }
 import ./logs { Log }
-import ./period { Period }
+import ./period { Period, starts_latest_cycles }
 import ./rests
 import ./settings { Settings }
 
@@ -47,6 +47,15 @@ pub fn assess(log: Log, settings: Settings) -> Assessment {
     == (result.estimate is some(range) and range.high < settings.worn_below)
   claim if result.finding.label is :healthy | :undercharged {
     result.estimate is some(range) and range.low >= settings.worn_below
+  }
+
+  // Earlier cycles never vouch for a battery that its latest ones put below the threshold.
+  claim every first in 0..result.used.size {
+    if starts_latest_cycles(result.used, first, settings)
+        and fit.estimate(result.used[first..], settings) is some(latest)
+        and latest.best < settings.worn_below {
+      result.finding.label is :worn | :unknown
+    }
   }
 
   claim if result.estimate is some(range) and range.low >= settings.worn_below {

@@ -183,3 +183,23 @@ test "a good battery is labeled by its latest days, whatever came before" (
   found = assessed_diary(stretches.map(it => it.spell()), Settings { ..usual, last_days: 100 })
   expect (found.finding.label, found.finding.reason) == expected_verdict(days)
 }
+
+type GoodAh = Int where 80 <= it <= 110
+type RecentAh = Int where 60 <= it <= 100
+
+test "a battery is passed as good only if its latest cycles are" (
+  before: GoodAh,
+  now: RecentAh,
+  days: Length,
+  fills: Bool,
+) {
+  spells = [
+    Spell { days: 45, fills, capacity_ah: F64(before) },
+    Spell { days, fills, capacity_ah: F64(now) },
+  ]
+  finding = assessed_diary(spells, Settings { ..usual, min_cycles: 2 * days }).finding
+  if now < 80 and days > 1 { expect finding.label is :worn | :unknown }
+  if now >= 80 {
+    expect finding.reason != "the latest cycles suggest that the capacity has fallen"
+  }
+}

@@ -21,6 +21,13 @@ pub fn current(found: [Interval], log_end: Moment, settings: Settings) -> Period
   recent
 }
 
+// The intervals from `first` on are the latest min_cycles deep ones, and those among and after them.
+pub spec fn starts_latest_cycles(found: [Interval], first: Int, settings: Settings) -> Bool {
+  0 <= first < found.size
+    and is_deep(found[first], settings)
+    and found[first..].count(interval => is_deep(interval, settings)) == settings.min_cycles
+}
+
 // Returns where the shortest ending with enough deep cycles starts.
 fn latest_cycles(found: [Interval], settings: Settings) -> Size? {
   claim if result is some(first) { first < found.size }
