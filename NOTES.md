@@ -15,6 +15,7 @@
 5. A good battery isn't replaced because it gets too little sun, or because its current sensor is off.
 6. Every unit in the logs gets one label, whatever the order of the rows and files.
 7. A battery that was short on 12 of its latest 14 full or short days is never called healthy.
+8. A battery whose latest deep cycles put its capacity below the threshold is never called healthy or undercharged.
 
 ## Other rules
 - A row with an empty voltage or current is a missed reading, which makes a gap only if its neighbors are too far apart. Any other malformed row stops the run before anything is printed. An empty file has no units.
@@ -25,6 +26,7 @@
 - Shallow intervals go into the fit too. Only deep ones count toward `--min-cycles`, and a fit needs three intervals whatever that is.
 - A fit whose range reaches 0% or 200% of the rated capacity gives no estimate, so a sensor that's wired backward is unknown and not worn.
 - If the latest `--min-cycles` deep cycles give a range that doesn't meet the whole period's, only they and the intervals among and after them are used, and the report says so. Until it has that many, a new battery may keep the old one's label.
+- Latest cycles that give no estimate by themselves change no label. With `--min-cycles` below 3 they may be too few intervals for a fit, and a fall then goes unseen.
 - The 60 days end at the unit's last reading, so a stray reading far in the future makes the unit unknown.
 - A day is short only if used intervals cover all of it. One that's partly covered and not seen to be full is unclear.
 - A reason speaks of the latest 14 days ("has lately gone short of charge", "now gets full charges") only where the period as a whole would give another label.

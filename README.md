@@ -42,13 +42,16 @@ The numbers here are defaults, and most have an option.
 | Label | When |
 |-|-|
 | worn | The whole range is below 80% of the rated capacity. |
+| unknown | The whole range is at least 80%, but the latest cycles alone give a best estimate below 80%. |
 | undercharged | The whole range is at least 80%, but 12 or more of the latest 14 days were short. |
 | healthy | The whole range is at least 80%, and 7 or more of the latest 14 days were full. |
 | undercharged | The whole range is at least 80%, but 7 or more days in all were short, and over four for each full one. |
 | healthy | The whole range is at least 80%, and at least one day in five was full. |
 | unknown | Anything else, and always with fewer than 6 deep cycles. The report says why. |
 
-The first row that fits applies. The **latest 14 days** are the latest 14 that were counted full or short, passing over unclear ones. With fewer than 14, those two rows don't apply.
+The first row that fits applies. The **latest cycles** are the latest 6 deep ones, with the intervals among and after them. The **latest 14 days** are the latest 14 that were counted full or short, passing over unclear ones. With fewer than 14, those two rows don't apply.
+
+A few cycles can't always settle whether the capacity has fallen, so a small or very recent fall can still be missed.
 
 A wrong curve, or a current sensor that reads far too low, looks exactly like wear. Check a few batteries by hand before trusting a new model's labels.
 
@@ -58,7 +61,8 @@ Proved, for any log and settings, of the assessment that's made of a unit:
 - No used interval contains a gap, and no two overlap.
 - A unit is worn exactly when it has a range, and the top of it is below the threshold. It's healthy or undercharged only when the bottom is at or above the threshold.
 - With too few deep cycles among the used intervals, the label is unknown.
-- A unit that was short on 12 of its latest 14 days is never healthy, and one that was full on 7 of them is never undercharged. If its whole range is at or above the threshold and it has 14 such days, the first is undercharged and the second is healthy.
+- A unit whose latest cycles give a best estimate below the threshold is never healthy or undercharged.
+- A unit that was short on 12 of its latest 14 days is never healthy, and one that was full on 7 of them is never undercharged. If it has 14 such days, and neither its range nor its latest cycles' best estimate goes below the threshold, the first is undercharged and the second is healthy.
 - A healthy unit was full on 7 of its latest 14 days, or on one in five of all that were counted. An undercharged one was short on 12 of its latest 14, or on at least 7 in all and over four for each full one.
 
 Only tested: reading the files and options, finding rests and their levels, totaling current, choosing the period, telling full days from short ones and putting them in order, printing, and the fit, including that its range holds the true capacity. The tests use two simulators with known batteries, and no field data. That a curve rises, and that a range contains its best estimate, is checked at run time.

@@ -14,6 +14,7 @@ pub table Finding  | label: Label  | reason: Str {
   few_cycles       | :unknown      | "there are too few deep cycles"
   no_fit           | :unknown      | "the intervals don't pin the capacity down"
   near_threshold   | :unknown      | "the range includes the threshold"
+  capacity_fallen  | :unknown      | "the latest cycles suggest that the capacity has fallen"
   charging_unclear | :unknown      | "the capacity is good, but too few whole days show the charging"
   low_capacity     | :worn         | "the whole range is below the threshold"
   seldom_full      | :undercharged | "the capacity is good, but the battery seldom gets a full charge"
@@ -59,7 +60,12 @@ pub fn assess(log: Log, settings: Settings) -> Assessment {
   }
 
   claim if result.estimate is some(range) and range.low >= settings.worn_below {
-    fits_days(result.finding.label, charging.daily(result.used, log.readings, range, settings))
+    if result.finding == :capacity_fallen {
+      period.latest_estimate(result.used, settings) is some(latest)
+        and latest.best < settings.worn_below
+    } else {
+      fits_days(result.finding.label, charging.daily(result.used, log.readings, range, settings))
+    }
   }
 
   claim if result.finding.label == :undercharged {
@@ -84,7 +90,8 @@ pub fn assess(log: Log, settings: Settings) -> Assessment {
 
   estimate = fit.estimate(used, settings) else return Assessment { finding: :no_fit, used }
   history = charging.daily(used, log.readings, estimate, settings)
-  finding = judge(estimate, charging.judge(history), settings.worn_below)
+  latest = period.latest_estimate(used, settings)
+  finding = judge(estimate, latest, charging.judge(history), settings.worn_below)
   Assessment { finding, used, estimate, days: Days.of(history), follows_change }
 }
 
@@ -102,7 +109,7 @@ spec fn fits_days(label: Label, history: [Day]) -> Bool {
   }
 }
 
-fn judge(estimate: Estimate, charged: Charging, worn_below: Percent) -> Finding {
+fn judge(estimate: Estimate, latest: Estimate?, charged: Charging, worn_below: Percent) -> Finding {
   // No capacity that the range allows contradicts the label.
   claim every capacity: Percent {
     if estimate.low <= capacity <= estimate.high {
@@ -112,6 +119,7 @@ fn judge(estimate: Estimate, charged: Charging, worn_below: Percent) -> Finding 
 
   if estimate.high < worn_below { return :low_capacity }
   if estimate.low < worn_below { return :near_threshold }
+  if latest is some(it) and it.best < worn_below { return :capacity_fallen }
   match charged {
     :enough => :sound
     :now_enough => :now_full

@@ -112,11 +112,20 @@ test "old cycles don't speak for a log that has gone on without any" {
 }
 
 test "a range that touches the threshold isn't below it" {
-  expect judge(Estimate { low: 70, best: 75, high: 79.9, bias_amps: 0.0 }, :enough, 80)
+  expect judge(Estimate { low: 70, best: 75, high: 79.9, bias_amps: 0.0 }, none, :enough, 80)
     == :low_capacity
-  expect judge(Estimate { low: 70, best: 75, high: 80, bias_amps: 0.0 }, :enough, 80)
+  expect judge(Estimate { low: 70, best: 75, high: 80, bias_amps: 0.0 }, none, :enough, 80)
     == :near_threshold
-  expect judge(Estimate { low: 80, best: 85, high: 90, bias_amps: 0.0 }, :enough, 80) == :sound
+  expect judge(Estimate { low: 80, best: 85, high: 90, bias_amps: 0.0 }, none, :enough, 80)
+    == :sound
+}
+
+test "the latest cycles count only if their best estimate is below the threshold" {
+  good = Estimate { low: 80, best: 85, high: 90, bias_amps: 0.0 }
+  fallen = Estimate { low: 70, best: 79.9, high: 90, bias_amps: 0.0 }
+  expect judge(good, fallen, each(Charging.all), 80) == :capacity_fallen
+  expect judge(good, Estimate { ..fallen, best: 80 }, :enough, 80) == :sound
+  expect judge(Estimate { ..good, low: 79.9 }, fallen, :enough, 80) == :near_threshold
 }
 
 fn assessed_diary(spells: [Spell], settings: Settings = usual) -> Assessment {
@@ -182,6 +191,12 @@ test "a good battery is labeled by its latest days, whatever came before" (
 
   found = assessed_diary(stretches.map(it => it.spell()), Settings { ..usual, last_days: 100 })
   expect (found.finding.label, found.finding.reason) == expected_verdict(days)
+}
+
+test "latest cycles that are too few for an estimate change nothing" {
+  spells = [full(50, 92.0), full(10, 78.0)]
+  expect assessed_diary(spells, Settings { ..usual, min_cycles: each(1, 2) }).finding == :sound
+  expect assessed_diary(spells, Settings { ..usual, min_cycles: 3 }).finding == :capacity_fallen
 }
 
 type GoodAh = Int where 80 <= it <= 110

@@ -1,6 +1,6 @@
 // Chooses the intervals that describe the battery as it is now. Averaging over its whole history
 // would hide recent wear, and would blame a new battery for the one that it replaced.
-import ./fit
+import ./fit { Estimate }
 import ./intervals { Interval, is_deep }
 import ./settings { Settings }
 
@@ -21,7 +21,15 @@ pub fn current(found: [Interval], log_end: Moment, settings: Settings) -> Period
   recent
 }
 
-// The intervals from `first` on are the latest min_cycles deep ones, and those among and after them.
+// What the latest cycles say by themselves. They can hint at a fall that's too small for `current`
+// to be sure of.
+pub fn latest_estimate(found: [Interval], settings: Settings) -> Estimate? {
+  first = try latest_cycles(found, settings)
+  fit.estimate(found[first..], settings)
+}
+
+// The intervals from `first` on are the latest min_cycles deep ones, and those among and after
+// them.
 pub spec fn starts_latest_cycles(found: [Interval], first: Int, settings: Settings) -> Bool {
   0 <= first < found.size
     and is_deep(found[first], settings)
@@ -30,10 +38,16 @@ pub spec fn starts_latest_cycles(found: [Interval], first: Int, settings: Settin
 
 // Returns where the shortest ending with enough deep cycles starts.
 fn latest_cycles(found: [Interval], settings: Settings) -> Size? {
-  claim if result is some(first) { first < found.size }
+  claim if result is some(first) { starts_latest_cycles(found, first, settings) }
+  claim every first in 0..found.size {
+    if starts_latest_cycles(found, first, settings) { result == first }
+  }
 
   var cycles = 0
   for i, interval in reverse found {
+    invariant cycles == found[i..].count(it => is_deep(it, settings))
+    invariant cycles < settings.min_cycles
+
     if is_deep(interval, settings) { cycles += 1 }
     if cycles == settings.min_cycles { return i }
   }
