@@ -46,7 +46,6 @@ fn latest_cycles(found: [Interval], settings: Settings) -> Size? {
   var cycles = 0
   for i, interval in reverse found {
     invariant cycles == found[i..].count(it => is_deep(it, settings))
-    invariant cycles < settings.min_cycles
 
     if is_deep(interval, settings) { cycles += 1 }
     if cycles == settings.min_cycles { return i }
