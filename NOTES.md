@@ -1,11 +1,7 @@
 # Notes
 
 ## Open questions about the spec
-- **What is a cycle?** Here it's one interval between two rests, so a charge and the discharge after it count as two. It's deep enough if the charge level moves by 20 points, and fewer than 6 are too few.
-- **Where is the threshold?** 80% of the rated capacity is assumed, which is the usual end of life.
-- **What chemistry?** 12 V lead-acid is assumed, with no correction for temperature, since the logs have none.
-- **What if a battery is both worn and undercharged?** It's called worn, since more sun won't mend it. One that's short of charge and *might* be worn is unknown, so "undercharged" always means that the battery is worth keeping.
-- **Should a home that rests only at dawn get a label?** If it's at the same level each dawn, as when it's always run down to the cutoff, its intervals show no deep cycle. It's then unknown, as the spec demands, although it may well be undercharged.
+- **Should the latest 14 days reach back past a change of capacity?** They don't. They're taken from the counted days, and after a change those are only the days of the latest cycles, often three or four. One full day among them then makes a good battery healthy, however short the days before the change were. Those may have been another battery's.
 
 ## Rules that must always hold
 1. An interval that contains a logging gap is never used.
@@ -18,6 +14,12 @@
 8. A battery whose latest deep cycles put its capacity below the threshold is never called healthy or undercharged.
 
 ## Other rules
+- Settled by the owner: the defaults stand, including the threshold of 80%, and 6 deep cycles of 20 points.
+- Settled by the owner: the chemistry is 12 V lead-acid, with no correction for temperature, since the logs have none.
+- Settled by the owner: a cycle is one interval between two rests, so a charge and the discharge after it count as two.
+- Settled by the owner: a battery that's both worn and undercharged is worn.
+- Settled by the owner: a home whose rests show too few deep cycles stays unknown. That includes one that rests only at dawn, always at the cutoff, although it may well be undercharged.
+- A battery that's short of charge and *might* be worn is unknown, so "undercharged" always means that the battery is worth keeping.
 - A row with an empty voltage or current is a missed reading, which makes a gap only if its neighbors are too far apart. Any other malformed row stops the run before anything is printed. An empty file has no units.
 - An exact repeat of a reading is ignored. Two different readings at one time count as a gap.
 - Units are listed in order of name, and times and days are in UTC.
