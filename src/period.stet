@@ -24,6 +24,12 @@ pub fn current(found: [Interval], log_end: Moment, settings: Settings) -> Period
 // What the latest cycles say by themselves. They can hint at a fall that's too small for `current`
 // to be sure of.
 pub fn latest_estimate(found: [Interval], settings: Settings) -> Estimate? {
+  claim every start in 0..found.size {
+    if starts_latest_cycles(found, start, settings) {
+      identical(result, fit.estimate(found[start..], settings))
+    }
+  }
+
   first = try latest_cycles(found, settings)
   fit.estimate(found[first..], settings)
 }
