@@ -44,8 +44,27 @@ pub fn assess(log: Log, settings: Settings) -> Assessment {
     }
   }
 
+  // The estimate is the fit of the used intervals, and is withheld only for too few deep cycles.
+  spec cycles =
+    result.used.count(it => (it.closing.level - it.opening.level).abs() >= settings.min_depth)
+  claim (result.finding == :few_cycles) == (cycles < settings.min_cycles)
+  claim (result.finding == :no_fit) == (cycles >= settings.min_cycles and result.estimate is none)
+  claim if cycles < settings.min_cycles {
+    result.estimate is none
+  } else {
+    identical(result.estimate, fit.estimate(result.used, settings))
+  }
+
+  // The days that are reported are those of the used intervals, which decide the label below.
+  claim (result.days is none) == (result.estimate is none)
+  claim if result.estimate is some(range) and result.days is some(days) {
+    are_counts_of(days, charging.daily(result.used, log.readings, range, settings))
+  }
+
   claim (result.finding.label == :worn)
     == (result.estimate is some(range) and range.high < settings.worn_below)
+  claim (result.finding == :near_threshold)
+    == (result.estimate is some(range) and range.low < settings.worn_below <= range.high)
   claim if result.finding.label is :healthy | :undercharged {
     result.estimate is some(range) and range.low >= settings.worn_below
   }
@@ -75,10 +94,7 @@ pub fn assess(log: Log, settings: Settings) -> Assessment {
   }
 
   claim if result.finding.label == :healthy { result.days is some(days) and days.full > 0 }
-  claim if result.finding.label != :unknown {
-    result.used.count(it => (it.closing.level - it.opening.level).abs() >= settings.min_depth)
-      >= settings.min_cycles
-  }
+  claim if result.finding.label != :unknown { cycles >= settings.min_cycles }
 
   last = log.readings.last() else return Assessment { finding: :few_cycles, used: [] }
   found = intervals.between(rests.find(log.readings, settings), log, settings.max_gap)
@@ -93,6 +109,12 @@ pub fn assess(log: Log, settings: Settings) -> Assessment {
   latest = period.latest_estimate(used, settings)
   finding = judge(estimate, latest, charging.judge(history), settings.worn_below)
   Assessment { finding, used, estimate, days: Days.of(history), follows_change }
+}
+
+spec fn are_counts_of(days: Days, history: [Day]) -> Bool {
+  days.full == history.count_of(:full)
+    and days.short == history.count_of(:short)
+    and days.unclear == history.count_of(:unclear)
 }
 
 // What a good battery's label says about its days.
