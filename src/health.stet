@@ -2,7 +2,7 @@
 import ./charging { Charging, Day, Days, lately }
 import ./curve { Percent }
 import ./fit { Estimate }
-import ./intervals { Interval, is_fully_logged, never_overlap }
+import ./intervals { Interval, is_fully_logged, is_totaled, never_overlap }
 import ./logs { Log }
 import ./period { Period, starts_latest_cycles }
 import ./rests
@@ -33,6 +33,7 @@ pub data Assessment {
 
 pub fn assess(log: Log, settings: Settings) -> Assessment {
   claim every interval in result.used { is_fully_logged(interval, log.readings, settings.max_gap) }
+  claim every interval in result.used { is_totaled(interval, log.readings) }
   claim never_overlap(result.used)
 
   // The same rule from the log's side: a silence is never inside a used interval.

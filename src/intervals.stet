@@ -51,6 +51,22 @@ spec fn is_unbroken(readings: [Reading], first: Int, last: Int, max_gap: Duratio
     and every i in first..last { 0s < readings[i + 1].time - readings[i].time <= max_gap }
 }
 
+// The interval's charge is the total of its own readings.
+pub spec fn is_totaled(interval: Interval, readings: [Reading]) -> Bool {
+  (first, last) = (interval.opening.index, interval.closing.index)
+  first <= last < readings.size
+    and identical((interval.net_ah, interval.gross_ah), totals(readings, first, last))
+}
+
+// The net and gross charge from one reading to a later one, by the trapezoid rule.
+spec fn totals(readings: [Reading], first: Int, last: Int) -> (F64, F64) {
+  if not (0 <= first < last < readings.size) { return (0.0, 0.0) }
+  (net, gross) = totals(readings, first, last - 1)
+  (earlier, later) = (readings[last - 1], readings[last])
+  ah = (earlier.amps + later.amps) / 2.0 * ((later.time - earlier.time).float_seconds() / 3600.0)
+  (net + ah, gross + ah.abs())
+}
+
 // Each interval is over by the time that any later one starts.
 pub spec fn never_overlap(intervals: [Interval]) -> Bool {
   every i in 0..intervals.size {
@@ -63,6 +79,7 @@ pub fn between(rests: [Rest], log: Log, max_gap: Duration) -> List<Interval> {
   require every i in 1..rests.size { rests[i - 1].index < rests[i].index }
 
   claim every interval in result { is_fully_logged(interval, log.readings, max_gap) }
+  claim every interval in result { is_totaled(interval, log.readings) }
   claim never_overlap(result)
 
   // Only a gap keeps an interval out.
@@ -91,12 +108,15 @@ fn total(opening: Rest, closing: Rest, readings: [Reading], max_gap: Duration) -
   claim (result is not none) == is_unbroken(readings, opening.index, closing.index, max_gap)
   claim if result is some(interval) {
     is_fully_logged(interval, readings, max_gap)
+      and is_totaled(interval, readings)
       and interval.opening.index == opening.index
       and interval.closing.index == closing.index
   }
 
   var net_ah = 0.0, gross_ah = 0.0
   for i in opening.index..closing.index {
+    invariant identical((net_ah, gross_ah), totals(readings, opening.index, i))
+
     if is_gap(readings[i], readings[i + 1], max_gap) { return none }
     step = step_ah(readings[i], readings[i + 1])
     net_ah += step
