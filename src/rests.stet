@@ -16,11 +16,26 @@ pub data Rest {
 }
 
 pub fn find(readings: [Reading], settings: Settings) -> List<Rest> {
+  proved require is_in_order(readings)
+
   claim every rest in result { rest.index < readings.size }
   claim every i in 1..result.size { result[i - 1].index < result[i].index }
 
+  // It finds every rest, and nothing else.
+  claim every rest in result { identical(rest_at(readings, rest.index, settings), rest) }
+  claim every last in 0..readings.size {
+    if rest_at(readings, last, settings) is not none {
+      any rest in result { rest.index == last }
+    }
+  }
+
+  // A level is never read from a battery that was in use, or unwatched, within the rest time.
+  claim every rest in result { follows_calm(readings, rest.index, settings) }
+
   var rests = List<Rest>(), first = 0
   for last in 0..readings.size {
+    invariant last == readings.size or first == quiet_since(readings, last, settings)
+
     if last + 1 < readings.size and stays_quiet(readings[last], readings[last + 1], settings) {
       continue
     }
@@ -41,11 +56,15 @@ fn stays_quiet(earlier: Reading, later: Reading, settings: Settings) -> Bool {
 // Returns none if the quiet readings are too few, off the curve or still settling.
 fn measure(quiet: [Reading], index: Size, settings: Settings) -> Rest? {
   require not quiet.is_empty()
+  proved require is_in_order(quiet)
+
+  claim identical(result, rest_in(quiet, index, settings))
 
   end = quiet[quiet.size - 1].time
   if end - quiet[0].time < settings.rest_time { return none }
 
   earlier = quiet[..quiet.partition_point(it => it.time <= end - settings.rest_time / 2)]
+  proof opening_readings(quiet, end - settings.rest_time / 2, earlier.size)
   volts = closing_volts(quiet, settings)
   level = try settings.curve.level(volts)
   drift = level - try settings.curve.level(closing_volts(earlier, settings))
@@ -57,12 +76,117 @@ fn measure(quiet: [Reading], index: Size, settings: Settings) -> Rest? {
 
 // The median voltage over the last quarter of the rest time, so that one spike can't set a level.
 fn closing_volts(readings: [Reading], settings: Settings) -> F64 {
+  proved require is_in_order(readings)
+
+  claim identical(final_volts(readings, settings), result)
+
   end = (readings.last() else panic("a rest has a reading in each half")).time
   closing = readings[readings.partition_point(it => it.time < end - settings.rest_time / 4)..]
+  proof closing_readings(readings, end - settings.rest_time / 4, readings.size - closing.size)
   medians = sorted.quantiles(closing.map(it => it.volts), [0.5])
     else panic("the last reading is among them")
 
   // A full battery rests at the very top of the curve, so its error often puts it just above.
   (volts, top) = (medians[0], settings.curve.top_volts())
   if top < volts <= top + 3.0 * settings.voltage_error { top } else { volts }
+}
+
+// The log covers the whole rest time before this reading, and shows little current all through it.
+pub spec fn follows_calm(readings: [Reading], last: Int, settings: Settings) -> Bool {
+  last < readings.size and any first in 0..last {
+    readings[last].time - readings[first].time >= settings.rest_time
+      and every i in first..last { is_quiet_step(readings, i, settings) }
+  }
+}
+
+// The rest that ends at this reading, if one does. The spec functions from here on state the rules
+// apart from the code, so that one slip can't change both.
+pub spec fn rest_at(readings: [Reading], last: Int, settings: Settings) -> Rest? {
+  opaque
+  if not (0 <= last < readings.size) or is_quiet_step(readings, last, settings) { return none }
+  rest_in(readings[quiet_since(readings, last, settings)..=last], last, settings)
+}
+
+// Little current flows from this reading to the next, and there's no gap between them.
+spec fn is_quiet_step(readings: [Reading], i: Int, settings: Settings) -> Bool {
+  0 <= i < readings.size - 1
+    and readings[i].amps.abs() <= settings.rest_current
+    and readings[i + 1].amps.abs() <= settings.rest_current
+    and 0s < readings[i + 1].time - readings[i].time <= settings.max_gap
+}
+
+// Where the quiet steps that lead up to this reading begin.
+spec fn quiet_since(readings: [Reading], last: Int, settings: Settings) -> Int {
+  claim result <= last and (last < 0 or result >= 0)
+  claim every i in result..last { is_quiet_step(readings, i, settings) }
+
+  if is_quiet_step(readings, last - 1, settings) {
+    quiet_since(readings, last - 1, settings)
+  } else {
+    last
+  }
+}
+
+spec fn rest_in(quiet: [Reading], index: Int, settings: Settings) -> Rest? {
+  opaque
+  end = (try quiet.last()).time
+  if end - quiet[0].time < settings.rest_time { return none }
+
+  volts = try final_volts(quiet, settings)
+  halfway = try final_volts(up_to(quiet, end - settings.rest_time / 2), settings)
+  level = try settings.curve.level(volts)
+  drift = level - try settings.curve.level(halfway)
+  if not (-5 <= drift <= 5) { return none }
+  Rest {
+    index: try Size.of(index),
+    level,
+    level_error: settings.curve.level_error(volts, settings.voltage_error),
+    drift,
+  }
+}
+
+spec fn final_volts(quiet: [Reading], settings: Settings) -> F64? {
+  opaque
+  end = (try quiet.last()).time
+  closing = since(quiet, end - settings.rest_time / 4)
+  if closing.size > 1 << 48 { return none }  // No real list is this long.
+  median = try (try sorted.quantiles(closing.map(it => it.volts), [0.5])).first()
+  top = settings.curve.top_volts()
+  if top < median <= top + 3.0 * settings.voltage_error { top } else { median }
+}
+
+spec fn up_to(readings: [Reading], end: Moment) -> [Reading] {
+  readings.filter(it => it.time <= end)
+}
+
+spec fn since(readings: [Reading], start: Moment) -> [Reading] {
+  readings.filter(it => it.time >= start)
+}
+
+spec fn is_in_order(readings: [Reading]) -> Bool {
+  every i in 0..readings.size {
+    every j in i..readings.size { readings[i].time <= readings[j].time }
+  }
+}
+
+proof fn opening_readings(readings: [Reading], end: Moment, count: Int) {
+  require 0 <= count <= readings.size
+  require every i in 0..readings.size { (readings[i].time <= end) == (i < count) }
+
+  claim identical(up_to(readings, end), readings[..count])
+
+  filter_join(readings[..count], readings[count..], it => it.time <= end)
+  filter_all(readings[..count], it => it.time <= end)
+  filter_none(readings[count..], it => it.time <= end)
+}
+
+proof fn closing_readings(readings: [Reading], start: Moment, first: Int) {
+  require 0 <= first <= readings.size
+  require every i in 0..readings.size { (readings[i].time >= start) == (i >= first) }
+
+  claim identical(since(readings, start), readings[first..])
+
+  filter_join(readings[..first], readings[first..], it => it.time >= start)
+  filter_none(readings[..first], it => it.time >= start)
+  filter_all(readings[first..], it => it.time >= start)
 }
