@@ -2,10 +2,9 @@
 import ./charging { Charging, Day, Days, lately }
 import ./curve { Percent }
 import ./fit { Estimate }
-import ./intervals { Interval, is_fully_logged, is_totaled, never_overlap }
+import ./intervals { Interval, is_fully_logged, is_totaled, joins_rests, never_overlap }
 import ./logs { Log }
 import ./period { Period, starts_latest_cycles }
-import ./rests
 import ./settings { Settings }
 
 pub type Label = healthy | worn | undercharged | unknown
@@ -32,6 +31,7 @@ pub data Assessment {
 }
 
 pub fn assess(log: Log, settings: Settings) -> Assessment {
+  claim every interval in result.used { joins_rests(interval, log.readings, settings) }
   claim every interval in result.used { is_fully_logged(interval, log.readings, settings.max_gap) }
   claim every interval in result.used { is_totaled(interval, log.readings) }
   claim never_overlap(result.used)
@@ -98,7 +98,7 @@ pub fn assess(log: Log, settings: Settings) -> Assessment {
   claim if result.finding.label != :unknown { cycles >= settings.min_cycles }
 
   last = log.readings.last() else return Assessment { finding: :few_cycles, used: [] }
-  found = intervals.between(rests.find(log.readings, settings), log, settings.max_gap)
+  found = intervals.find(log, settings)
   Period { first, follows_change } = period.current(found, last.time, settings)
   used = found[first..]
   if intervals.deep_cycles(used, settings) < settings.min_cycles {

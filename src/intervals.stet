@@ -4,7 +4,7 @@
 // voltage error had exaggerated, and so make batteries look smaller than they are.
 import ./curve { Percent }
 import ./logs { Log, Reading, is_gap }
-import ./rests { Rest }
+import ./rests { Rest, follows_calm, rest_at }
 import ./settings { Settings }
 
 pub data Interval {
@@ -74,6 +74,59 @@ pub spec fn never_overlap(intervals: [Interval]) -> Bool {
   }
 }
 
+// The interval runs from one of the log's rests to the next, with the levels that were read there.
+pub spec fn joins_rests(interval: Interval, readings: [Reading], settings: Settings) -> Bool {
+  (first, last) = (interval.opening.index, interval.closing.index)
+  are_neighboring_rests(readings, first, last, settings)
+    and identical(rest_at(readings, first, settings), interval.opening)
+    and identical(rest_at(readings, last, settings), interval.closing)
+    and follows_calm(readings, first, settings)
+    and follows_calm(readings, last, settings)
+}
+
+spec fn are_neighboring_rests(
+  readings: [Reading],
+  first: Int,
+  last: Int,
+  settings: Settings,
+) -> Bool {
+  first < last
+    and rest_at(readings, first, settings) is not none
+    and rest_at(readings, last, settings) is not none
+    and every i in first + 1..last { rest_at(readings, i, settings) is none }
+}
+
+// Returns all of the log's usable intervals, in order of time.
+pub fn find(log: Log, settings: Settings) -> List<Interval> {
+  claim every interval in result { joins_rests(interval, log.readings, settings) }
+  claim every interval in result { is_fully_logged(interval, log.readings, settings.max_gap) }
+  claim every interval in result { is_totaled(interval, log.readings) }
+  claim never_overlap(result)
+
+  // Only a gap keeps an interval out.
+  claim every first in 0..log.readings.size {
+    every last in 0..log.readings.size {
+      if are_neighboring_rests(log.readings, first, last, settings)
+          and is_unbroken(log.readings, first, last, settings.max_gap) {
+        any interval in result {
+          interval.opening.index == first and interval.closing.index == last
+        }
+      }
+    }
+  }
+
+  found = rests.find(log.readings, settings)
+  prove every i in 0..found.size {
+    every j in i + 1..found.size { found[i].index < found[j].index }
+  }
+
+  prove every i in 1..found.size {
+    are_neighboring_rests(log.readings, found[i - 1].index, found[i].index, settings)
+  }
+
+  between(found, log, settings.max_gap)
+}
+
 pub fn between(rests: [Rest], log: Log, max_gap: Duration) -> List<Interval> {
   require every rest in rests { rest.index < log.readings.size }
   require every i in 1..rests.size { rests[i - 1].index < rests[i].index }
@@ -81,6 +134,11 @@ pub fn between(rests: [Rest], log: Log, max_gap: Duration) -> List<Interval> {
   claim every interval in result { is_fully_logged(interval, log.readings, max_gap) }
   claim every interval in result { is_totaled(interval, log.readings) }
   claim never_overlap(result)
+  claim every interval in result {
+    any i in 1..rests.size {
+      identical(interval.opening, rests[i - 1]) and identical(interval.closing, rests[i])
+    }
+  }
 
   // Only a gap keeps an interval out.
   claim every i in 1..rests.size {
@@ -109,8 +167,8 @@ fn total(opening: Rest, closing: Rest, readings: [Reading], max_gap: Duration) -
   claim if result is some(interval) {
     is_fully_logged(interval, readings, max_gap)
       and is_totaled(interval, readings)
-      and interval.opening.index == opening.index
-      and interval.closing.index == closing.index
+      and identical(interval.opening, opening)
+      and identical(interval.closing, closing)
   }
 
   var net_ah = 0.0, gross_ah = 0.0
