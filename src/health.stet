@@ -4,7 +4,7 @@ import ./curve { Percent }
 import ./fit { Estimate }
 import ./intervals { Interval, is_fully_logged, is_totaled, joins_rests, never_overlap }
 import ./logs { Log }
-import ./period { Period, starts_latest_cycles }
+import ./period { Period, is_current, starts_latest_cycles }
 import ./settings { Settings }
 
 pub type Label = healthy | worn | undercharged | unknown
@@ -43,6 +43,19 @@ pub fn assess(log: Log, settings: Settings) -> Assessment {
         interval.end <= log.readings[i - 1].time or log.readings[i].time <= interval.start
       }
     }
+  }
+
+  // Every interval of the current period is used, and no other.
+  spec all = intervals.find(log, settings)
+  spec skipped = all.size - result.used.size
+  claim skipped >= 0 and identical(result.used, all[skipped..])
+  claim if log.readings.last() is some(end) {
+    is_current(
+      Period { first: skipped, follows_change: result.follows_change },
+      all,
+      end.time,
+      settings,
+    )
   }
 
   // The estimate is the fit of the used intervals, and is withheld only for too few deep cycles.

@@ -1,7 +1,7 @@
 // Chooses the intervals that describe the battery as it is now. Averaging over its whole history
 // would hide recent wear, and would blame a new battery for the one that it replaced.
 import ./fit { Estimate }
-import ./intervals { Interval, is_deep }
+import ./intervals { Interval, is_deep, never_overlap }
 import ./settings { Settings }
 
 // The intervals from position `first` on. `follows_change` is set if the days before them were
@@ -9,7 +9,15 @@ import ./settings { Settings }
 pub data Period { first: Size, follows_change: Bool = false }
 
 pub fn current(found: [Interval], log_end: Moment, settings: Settings) -> Period {
+  proved require never_overlap(found) and every interval in found { interval.start < interval.end }
+
   claim result.first <= found.size
+  claim is_current(result, found, log_end, settings)
+
+  // Nothing from before the last days ever speaks for the battery.
+  claim every interval in found[result.first..] {
+    log_end - interval.start <= 24h * settings.last_days
+  }
 
   cutoff = log_end - 24h * settings.last_days
   recent = Period { first: found.partition_point(interval => interval.start < cutoff) }
@@ -19,6 +27,31 @@ pub fn current(found: [Interval], log_end: Moment, settings: Settings) -> Period
   }
 
   recent
+}
+
+// The period is the last days, unless the latest cycles are only a part of them and show another
+// capacity. Then it's those cycles.
+pub spec fn is_current(
+  period: Period,
+  found: [Interval],
+  log_end: Moment,
+  settings: Settings,
+) -> Bool {
+  recent = found.count(interval => log_end - interval.start > 24h * settings.last_days)
+  if period.follows_change {
+    shows_change(found, recent, period.first, settings)
+  } else {
+    period.first == recent
+      and every latest in 0..found.size { not shows_change(found, recent, latest, settings) }
+  }
+}
+
+spec fn shows_change(found: [Interval], recent: Int, latest: Int, settings: Settings) -> Bool {
+  0 <= recent < latest
+    and starts_latest_cycles(found, latest, settings)
+    and fit.estimate(found[recent..], settings) is some(whole)
+    and fit.estimate(found[latest..], settings) is some(now)
+    and max(whole.low, now.low) > min(whole.high, now.high)
 }
 
 // What the latest cycles say by themselves. They can hint at a fall that's too small for `current`
