@@ -1,6 +1,8 @@
 # Notes
 
 ## Open questions about the spec
+- **Should latest cycles that give no estimate make a good battery unknown?** They don't, as the owner asked, but it leaves a hole in rule 8. A battery that drops from 100% to 20% stays healthy for its first five deep cycles, since the old and new ones scatter too widely for any estimate. One that drops only to 60% is unknown after four.
+- **Should latest cycles that look good make a worn battery unknown?** They don't, unless their range is clear of the whole period's. So a 90% battery that replaced a 70% one can still be called worn two weeks later, and be replaced again. Until that's settled, give `--last-days` the days since the replacement.
 - **Should the latest 14 days reach back past a change of capacity?** They don't. They're taken from the counted days, and after a change those are only the days of the latest cycles, often three or four. One full day among them then makes a good battery healthy, however short the days before the change were. Those may have been another battery's.
 
 ## Rules that must always hold
@@ -27,7 +29,7 @@
 - A sensor whose bias is above `--rest-current` hides the rests, so raise that option for it.
 - Shallow intervals go into the fit too. Only deep ones count toward `--min-cycles`, and a fit needs three intervals whatever that is.
 - A fit whose range reaches 0% or 200% of the rated capacity gives no estimate, so a sensor that's wired backward is unknown and not worn.
-- If the latest `--min-cycles` deep cycles give a range that doesn't meet the whole period's, only they and the intervals among and after them are used, and the report says so. Until it has that many, a new battery may keep the old one's label.
+- If the latest `--min-cycles` deep cycles give a range that doesn't meet the whole period's, only they and the intervals among and after them are used, and the report says so. Until then, a new battery may keep the old one's label.
 - Latest cycles that give no estimate by themselves change no label. With `--min-cycles` below 3 they may be too few intervals for a fit, and a fall then goes unseen.
 - The 60 days end at the unit's last reading, so a stray reading far in the future makes the unit unknown.
 - A day is short only if used intervals cover all of it. One that's partly covered and not seen to be full is unclear.

@@ -1,5 +1,5 @@
 import ./diaries { Spell, full, short }
-import ./homes { Home }
+import ./homes { Conditions, Home }
 import ./logs { Reading }
 
 const usual = Settings { rated_ah: 100.0, rest_current: 1.0 }
@@ -36,32 +36,6 @@ test "the range still holds the truth when charging is lossy" {
   home = Home { capacity_ah: 78.0, charge_efficiency: 0.85, sun_ah: each(30.0, 60.0), days: 60 }
   estimate = assessed(home).estimate else panic("two months are enough")
   expect estimate.low <= 78 <= estimate.high
-}
-
-type Tenths = Int where 0 <= it <= 10
-
-data Conditions {
-  sun: Tenths,
-  lights: Tenths,
-  bias: Tenths,
-  settling: Tenths,
-  noise: Tenths,
-  losses: Tenths,
-  seed: u16,
-}
-
-fn Conditions.home(self, capacity_ah: F64) -> Home {
-  Home {
-    capacity_ah,
-    sun_ah: 10.0 + 6.0 * F64(@sun),
-    lights_ah: 10.0 + 5.0 * F64(@lights),
-    bias_amps: 0.16 * F64(@bias - 5),
-    settling_hours: 0.2 + 0.13 * F64(@settling),
-    volts_noise: 0.004 * F64(@noise),
-    charge_efficiency: 1.0 - 0.015 * F64(@losses),
-    days: 20,
-    seed: @seed,
-  }
 }
 
 test "a battery that's just good enough is never called worn" (conditions: Conditions) {

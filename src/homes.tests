@@ -55,3 +55,30 @@ fn volts_at(level: F64) -> F64 {
   share = level * 10.0 - F64(tenth)
   resting_volts[tenth] * (1.0 - share) + resting_volts[tenth + 1] * share
 }
+
+pub type Tenths = Int where 0 <= it <= 10
+
+// Steady conditions that a test can draw.
+pub data Conditions {
+  sun: Tenths,
+  lights: Tenths,
+  bias: Tenths,
+  settling: Tenths,
+  noise: Tenths,
+  losses: Tenths,
+  seed: u16,
+}
+
+pub fn Conditions.home(self, capacity_ah: F64) -> Home {
+  Home {
+    capacity_ah,
+    sun_ah: 10.0 + 6.0 * F64(@sun),
+    lights_ah: 10.0 + 5.0 * F64(@lights),
+    bias_amps: 0.16 * F64(@bias - 5),
+    settling_hours: 0.2 + 0.13 * F64(@settling),
+    volts_noise: 0.004 * F64(@noise),
+    charge_efficiency: 1.0 - 0.015 * F64(@losses),
+    days: 20,
+    seed: @seed,
+  }
+}
