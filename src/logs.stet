@@ -15,9 +15,46 @@ pub type Log { pub readonly readings: List<Reading> }
 
 // Exports often overlap, so a reading that's repeated exactly is kept once.
 pub fn Log.new(take readings: List<Reading>) -> Log {
+  // No reading is lost or made up, so none that conflicts with another can be hidden.
+  claim every reading in old readings { result.readings.has(reading) }
+  claim every reading in result.readings { (old readings).has(reading) }
+  claim result.readings.strictly_sorted(comes_before)
+
   readings.sort_by(reading => (reading.time, reading.volts, reading.amps))
   readings.dedup()
   Log { readings }
+}
+
+spec fn comes_before(a: Reading, b: Reading) -> Bool {
+  a.time < b.time
+    or (a.time == b.time and (a.volts < b.volts or (a.volts == b.volts and a.amps < b.amps)))
+}
+
+// The same readings make the same log, in whatever order and however often they come.
+pub proof fn order_is_ignored(these: List<Reading>, those: List<Reading>) {
+  require every reading in these { those.has(reading) }
+  require every reading in those { these.has(reading) }
+
+  claim if Log(these) returns one and Log(those) returns other { one.readings == other.readings }
+
+  if Log(these) returns one and Log(those) returns other {
+    same_readings(one.readings, other.readings)
+  }
+}
+
+proof fn same_readings(a: [Reading], b: [Reading]) {
+  require a.strictly_sorted(comes_before), b.strictly_sorted(comes_before)
+  require every reading in a { b.has(reading) }
+  require every reading in b { a.has(reading) }
+
+  claim a == b
+
+  if a.size > 0 {
+    prove b.size > 0 and a[0] == b[0]
+    same_readings(a[1..], b[1..])
+  } else {
+    prove b.size == 0 or a.has(b[0])
+  }
 }
 
 // Says whether the log is broken between two neighboring readings. Two different readings at one
@@ -33,10 +70,43 @@ pub type Fleet { readings: Map<Text, List<Reading>> }
 
 pub fn Fleet.new() -> Fleet { Fleet { readings: Map() } }
 
+// A row that's a missed reading still names its unit.
+fn Fleet.add(edit self, name: Str, reading: Reading?) {
+  spec before = (old @readings).get(name) else []
+  claim @readings.get(name) is some(now)
+    and identical(now, if reading is some(it) { before + [it] } else { before })
+  claim every other: Text {
+    other == name or identical(@readings.get(other), (old @readings).get(other))
+  }
+
+  edit readings = @readings.get_or_insert(name, [])
+  if reading is some(it) { readings.push(it) }
+}
+
 // Returns every unit that a row named, in order of name.
 pub fn Fleet.into_units(take self) -> List<Unit> {
+  claim every i in 1..result.size { result[i - 1].name < result[i].name }
+  claim every name, _ in (old self).readings {
+    any unit in result { unit.name == name }
+  }
+
+  claim every unit in result {
+    (old self).readings.get(unit.name) is some(readings) and identical(unit.log, Log(readings))
+  }
+
+  spec entries = @readings.entry_list()
   var units = List<Unit>()
-  for name, readings in take @readings { units.push(Unit { name, log: Log(readings) }) }
+  for name, readings in take @readings {
+    invariant units.size <= entries.size
+      and every i in 0..units.size { units[i].name == entries[i].key }
+
+    units.push(Unit { name, log: Log(readings) })
+  }
+
+  prove every i in 0..units.size {
+    every j in 0..units.size { i == j or units[i].name != units[j].name }
+  }
+
   units.sort_by(unit => unit.name[..])
   units
 }
@@ -77,9 +147,10 @@ fn Parser.add_row(self, edit fleet: Fleet) {
     time.parse(@cell("time")) else fail @error("the time must look like 2027-01-07T06:30:00+03:00")
   (volts, amps) = (@number("voltage"), @number("current"))
 
-  edit readings = fleet.readings.get_or_insert(name, [])
   if volts is some(v) and amps is some(a) {
-    readings.push(Reading { time: moment, volts: v, amps: a })
+    fleet.add(name, Reading { time: moment, volts: v, amps: a })
+  } else {
+    fleet.add(name, none)
   }
 }
 
