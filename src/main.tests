@@ -1,4 +1,5 @@
 // These tests run the real main on a simulated machine.
+import random
 import server/scenarios { CommandResult, run_command, start_command, write_file }
 import ./diaries { Spell, full, short }
 import ./homes { Home }
@@ -36,6 +37,77 @@ test "rows may be out of order, repeated and spread over files" with scenarios {
     write_file("early.csv", header + rows[..300].join(""))
     expect run_command("--rated-ah 100 late.csv early.csv one.csv")
       == CommandResult { stdout: worn_report.utf8_lossy() }
+  })
+}
+
+// The names are in the order of the output, and some differ only in case or in length.
+table Sample  | unit: Str | label: Str {
+  good        | "KE-1"    | "healthy"
+  worn        | "KE-10"   | "worn"
+  shaded      | "KE-2"    | "undercharged"
+  conflicting | "ke-1"    | "unknown"
+  never_read  | "ke-2"    | "unknown"
+}
+
+// The cells are the unit, time, voltage and current.
+fn Sample.rows(self) -> List<List<Text>> {
+  readings = match self {
+    :good => diaries.readings([full(4)])
+    :worn => diaries.readings([full(4, 50.0)])
+    :shaded => diaries.readings([short(8)])
+    // A second logger contradicts every reading under load, so no interval is left.
+    :conflicting => diaries.readings([full(4)]).flat_map(it => {
+      if it.amps.abs() > 1.0 { [it, logs.Reading { ..it, amps: 2.0 * it.amps }] } else { [it] }
+    })
+    :never_read => return [[@unit, "2026-11-01T00:00:00Z", "", "0.1"]]
+  }
+
+  readings.map(it => [@unit, "{it.time}", "{it.volts}", "{it.amps}"])
+}
+
+// Deals the rows out to some files, a few of them twice. Each file has its own order of columns.
+fn deal(rows: [List<Text>], file_count: Size, edit rng: random.Rng) -> List<Text> {
+  var dealt = rows + rows.filter(_ => rng.below(4) == 0)
+  rng.shuffle(edit dealt)
+  var piles = List.filled(file_count, List<List<Text>>())
+  for row in dealt { piles[rng.below(file_count)].push(row) }
+
+  titles: List<Text> = ["unit", "time", "voltage", "current"]
+  piles.map(pile => {
+    var columns: List<Int> = [0, 1, 2, 3]
+    rng.shuffle(edit columns)
+    ([titles] + pile).map(row => columns.map(i => row[i]).join(",") + "\n").join("")
+  })
+}
+
+type Samples = List<Sample> where it.size <= 6
+type FileCount = Int where 1 <= it <= 4
+
+test "each unit gets one label, however its rows are mixed with others'" (
+  drawn: Samples,
+  file_count: FileCount,
+  seed: u16,
+) with scenarios {
+  var rng = random.new(seed)
+  files = deal(drawn.flat_map(it => it.rows()), file_count, edit rng)
+  samples = Sample.all.filter(it => drawn.has(it))
+  with_tool(() => {
+    var command = "--rated-ah 100 --max-gap 4h -"
+    for i in 1..file_count {
+      write_file("{i}.csv", files[i])
+      command.add(" {i}.csv")
+    }
+
+    summary_rows = run_command("{command} --summary", input: files[0]).stdout.lines()[1..]
+    expect summary_rows.map(row => row.split(',').list()[..2].join(" "))
+      == samples.map(it => "{it.unit} {it.label}")
+
+    alone = samples.map(sample => {
+      input = header + sample.rows().map(row => row.join(",") + "\n").join("")
+      run_command("--rated-ah 100 --max-gap 4h -", input: input).stdout
+    })
+
+    expect run_command(command, input: files[0]) == CommandResult { stdout: alone.join("\n") }
   })
 }
 
