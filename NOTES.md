@@ -23,7 +23,7 @@
 - Settled by the owner: a home whose rests show too few deep cycles stays unknown. That includes one that rests only at dawn, always at the cutoff, although it may well be undercharged.
 - A battery that's short of charge and *might* be worn is unknown, so "undercharged" always means that the battery is worth keeping.
 - A row with an empty voltage or current is a missed reading, which makes a gap only if its neighbors are too far apart. Any other malformed row stops the run before anything is printed. An empty file has no units.
-- An exact repeat of a reading is ignored. Two different readings at one time count as a gap.
+- An exact repeat of a reading is ignored. Two different readings at one time count as a gap, so no used interval includes that time, even as its end.
 - Units are listed in order of name, and times and days are in UTC.
 - A rest's voltage is the median over the last quarter of the rest time. The rest is dropped if that's off the curve, or if its level moved by over 5 points in the last half of the rest time. Up to three voltage errors above the curve counts as its top.
 - A sensor whose bias is above `--rest-current` hides the rests, so raise that option for it.

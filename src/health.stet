@@ -45,6 +45,15 @@ pub fn assess(log: Log, settings: Settings) -> Assessment {
     }
   }
 
+  // Nor is a time with two different readings, even at the interval's very start or end.
+  claim every interval in result.used {
+    every i in 1..log.readings.size {
+      if log.readings[i].time == log.readings[i - 1].time {
+        interval.end < log.readings[i].time or log.readings[i].time < interval.start
+      }
+    }
+  }
+
   // Every interval of the current period is used, and no other.
   spec all = intervals.find(log, settings)
   spec skipped = all.size - result.used.size

@@ -66,6 +66,15 @@ test "a gap drops its interval, and the rest still give the label" {
   expect found.finding == :sound
 }
 
+test "no used interval ends at a time with two different readings" {
+  readings = Home { capacity_ah: 40.0, days: 10 }.readings()
+  midnight = readings[144]  // The battery has rested since 22:00.
+  other = Reading { ..midnight, amps: midnight.amps + each(-0.1, 0.1) }
+  used = assess(Log(readings + [other]), usual).used
+  expect used.all(it => it.end < midnight.time or midnight.time < it.start)
+  expect used.size == assess(Log(readings), usual).used.size - 1
+}
+
 test "a battery that has been replaced, or has suddenly failed, is judged as it is now" {
   (before, after, label) = each((50.0, 100.0, Label.healthy), (100.0, 50.0, Label.worn))
   earlier = Home { capacity_ah: before, days: 50 }.readings()

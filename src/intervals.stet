@@ -4,7 +4,7 @@
 // voltage error had exaggerated, and so make batteries look smaller than they are.
 import ./curve { Percent }
 import ./logs { Log, Reading, is_gap }
-import ./rests { Rest, follows_calm, rest_at }
+import ./rests { Rest, follows_calm, rest_at, shares_time_with_next }
 import ./settings { Settings }
 
 pub data Interval {
@@ -82,6 +82,7 @@ pub spec fn joins_rests(interval: Interval, readings: [Reading], settings: Setti
     and identical(rest_at(readings, last, settings), interval.closing)
     and follows_calm(readings, first, settings)
     and follows_calm(readings, last, settings)
+    and not shares_time_with_next(readings, last)
 }
 
 spec fn are_neighboring_rests(

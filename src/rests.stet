@@ -31,6 +31,7 @@ pub fn find(readings: [Reading], settings: Settings) -> List<Rest> {
 
   // A level is never read from a battery that was in use, or unwatched, within the rest time.
   claim every rest in result { follows_calm(readings, rest.index, settings) }
+  claim every rest in result { not shares_time_with_next(readings, rest.index) }
 
   var rests = List<Rest>(), first = 0
   for last in 0..readings.size {
@@ -40,7 +41,13 @@ pub fn find(readings: [Reading], settings: Settings) -> List<Rest> {
       continue
     }
 
-    if measure(readings[first..=last], last, settings) is some(rest) { rests.push(rest) }
+    // If another reading has this time, that's a gap, and an interval that ended here would have
+    // it.
+    is_contradicted = last + 1 < readings.size and readings[last + 1].time == readings[last].time
+    if not is_contradicted and measure(readings[first..=last], last, settings) is some(rest) {
+      rests.push(rest)
+    }
+
     first = last + 1
   }
 
@@ -104,7 +111,12 @@ pub spec fn follows_calm(readings: [Reading], last: Int, settings: Settings) -> 
 pub spec fn rest_at(readings: [Reading], last: Int, settings: Settings) -> Rest? {
   opaque
   if not (0 <= last < readings.size) or is_quiet_step(readings, last, settings) { return none }
+  if shares_time_with_next(readings, last) { return none }
   rest_in(readings[quiet_since(readings, last, settings)..=last], last, settings)
+}
+
+pub spec fn shares_time_with_next(readings: [Reading], i: Int) -> Bool {
+  0 <= i < readings.size - 1 and readings[i].time == readings[i + 1].time
 }
 
 // Little current flows from this reading to the next, and there's no gap between them.
