@@ -1,8 +1,10 @@
 // These tests run the real main on a simulated machine.
+import csv
 import random
 import server/scenarios { CommandResult, run_command, start_command, write_file }
 import ./diaries { Spell, full, short }
-import ./homes { Home }
+import ./homes { Conditions, Home }
+import ./printouts { Limits, Printout }
 
 const header = "unit,time,voltage,current\n"
 const one_reading = header + "a,2027-01-01T00:00:00Z,12.5,0\n"
@@ -15,8 +17,10 @@ fn refusal(exit_code: u8, message: Str) -> CommandResult {
   CommandResult { exit_code, stderr: "battery-health: {message}\n" }
 }
 
-fn rows_of(name: Str, home: Home) -> List<Text> {
-  home.readings().map(it => "{name},{it.time},{it.volts},{it.amps}\n")
+fn rows_of(name: Str, home: Home) -> List<Text> { home.readings().map(it => row_of(name, it)) }
+
+fn row_of(name: Str, reading: logs.Reading) -> Text {
+  "{name},{reading.time},{reading.volts},{reading.amps}\n"
 }
 
 const worn_home = Home { capacity_ah: 55.0, days: 4 }
@@ -122,6 +126,84 @@ test "the summary has a row for each unit" with scenarios {
     write_file("b.csv", header + rows_of("b", worn_home).join(""))
     expect run_command("--rated-ah 100 --summary b.csv one.csv")
       == CommandResult { stdout: expected }
+  })
+}
+
+type Fault = silent | blank | contradicted
+type DayNumber = Int where 0 <= it < 10
+type StepOfDay = Int where 0 <= it < 144
+type Steps = Int where 1 <= it <= 40
+
+// A run of a home's ten-minute readings that the logger got wrong.
+data Outage { fault: Fault, day: DayNumber, step: StepOfDay, steps: Steps }
+type Outages = List<Outage> where it.size <= 6
+
+fn Outage.span(self) -> (Moment, Moment) {
+  start = Moment.epoch() + 24h * @day + 10m * @step
+  (start, start + 10m * @steps)
+}
+
+// Returns the file, and the readings that are in it.
+fn damage(intact: [logs.Reading], outages: [Outage]) -> (Text, List<logs.Reading>) {
+  var file: Text = header, logged = List<logs.Reading>()
+  for reading in intact {
+    outage = outages.first_where(it => it.span().0 <= reading.time < it.span().1)
+    match outage?.fault {
+      none => logged.push(reading)
+      some(:silent) => {}
+      some(:blank) => file.add("a,{reading.time},{reading.volts},\n")
+      some(:contradicted) =>
+        logged += [reading, logs.Reading { ..reading, amps: reading.amps + 0.1 }]
+    }
+  }
+
+  (file + logged.map(it => row_of("a", it)).join(""), logged)
+}
+
+type CapacityAh = Int where 40 <= it <= 110
+type GapSteps = Int where 1 <= it <= 3
+type MinDepth = Int where 5 <= it <= 40
+type MinCycles = Int where 1 <= it <= 12
+type Threshold = Int where 60 <= it <= 95
+
+test "the report of a home with gaps keeps the rules, and agrees with the summary" (
+  conditions: Conditions,
+  capacity: CapacityAh,
+  outages: Outages,
+  gap_steps: GapSteps,
+  min_depth: MinDepth,
+  min_cycles: MinCycles,
+  worn_below: Threshold,
+) with scenarios {
+  intact = Home { ..conditions.home(F64(capacity)), days: 10 }.readings()
+  (input, logged) = damage(intact, outages)
+  limits = Limits { max_gap: 10m * gap_steps, min_depth, min_cycles, worn_below }
+  command = "--rated-ah 100 --max-gap {limits.max_gap} --min-depth {min_depth} --min-cycles {min_cycles} --worn-below {worn_below} -"
+  with_tool(() => {
+    result = run_command(command, input: input)
+    expect (result.exit_code, result.stderr) == (0, "")
+    printout = Printout.of(result.stdout)
+    printout.expect_rules(logged, limits)
+    summary_rows = csv.rows(run_command("--summary {command}", input: input).stdout, ',')
+    expect summary_rows[1..] == [printout.summary_cells()]
+  })
+}
+
+test "gaps cost a home only the intervals that they touch" (
+  conditions: Conditions,
+  outages: Outages,
+) with scenarios {
+  intact = Home { ..conditions.home(90.0), days: 10 }.readings()
+  with_tool(() => {
+    // With this many cycles needed, the period is never cut short.
+    command = "--rated-ah 100 --min-cycles 99 -"
+    all_rows = Printout.of(run_command(command, input: damage(intact, []).0).stdout).rows()
+    rows = Printout.of(run_command(command, input: damage(intact, outages).0).stdout).rows()
+    for row in all_rows {
+      // An interval also needs the two hours of rest before it.
+      is_touched = outages.any(it => it.span().0 <= row.end and row.start - 2h < it.span().1)
+      expect is_touched or rows.has(row)
+    }
   })
 }
 
