@@ -1,4 +1,5 @@
-import ./curve { Level }
+import random
+import ./curve { Level, Percent }
 import ./diaries
 import ./logs { Log }
 import ./rests { Rest }
@@ -43,6 +44,49 @@ test "days come in order of date, even when one interval spans short and full on
   settings = Settings { rated_ah: 100.0, rest_current: 1.0 }
   expect daily(intervals.between(rests, log, 4h), log.readings, estimate, settings)
     == [:short, :short, :full, :unclear]
+}
+
+// Goes through the week a day at a time, and works out each level afresh. The log is hourly from a
+// midnight, the battery holds 100 Ah, and the sensor reads 2 A too high.
+fn plain_days(used: [Interval], readings: [Reading]) -> List<Day> {
+  var days = List<Day>()
+  for day in 0..7 {
+    var hours_covered = 0, got_full = false
+    for hour in 24 * day..24 * (day + 1) {
+      interval = used.first_where(it => it.opening.index <= hour < it.closing.index) else continue
+      hours_covered += 1
+      steps = readings[interval.opening.index..=hour + 1].map(it => it.amps - 2.0)
+      gained = steps.sum() - (steps[0] + steps[steps.size - 1]) / 2.0
+      if F64(interval.opening.level) + gained >= 90.0 { got_full = true }
+    }
+
+    if hours_covered == 0 { continue }
+    days.push(if got_full { :full } else if hours_covered == 24 { :short } else { :unclear })
+  }
+
+  days
+}
+
+type Hours = Int where 1 <= it <= 60
+
+test "the days agree with a plain count, wherever the rests and gaps fall" (
+  spacing: Hours,
+  seed: u16,
+) {
+  var rng = random.new(seed), rests = List<Rest>(), hour = rng.below(spacing)
+  while hour <= 168 {
+    rests.push(Rest { index: hour, level: Percent(60 + rng.below(35)), level_error: 1.0, drift: 0 })
+    hour += 1 + rng.below(spacing)
+  }
+
+  log = Log(List.filled_by(169, at => {
+    Reading { time: Moment.epoch() + 1h * at, volts: 12.0, amps: F64(rng.below(13) - 4) }
+  }))
+
+  used = intervals.between(rests, log, 1h).filter(_ => rng.below(5) > 0)
+  estimate = Estimate { low: 95, best: 100, high: 105, bias_amps: 2.0 }
+  expect daily(used, log.readings, estimate, Settings { rated_ah: 100.0, rest_current: 3.0 })
+    == plain_days(used, log.readings)
 }
 
 fn run_of(days: Size, kind: Day) -> List<Day> { List.filled(days, kind) }
