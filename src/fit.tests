@@ -1,3 +1,4 @@
+import math { pi }
 import random
 import ./rests { Rest }
 
@@ -102,4 +103,82 @@ test "intervals that are all alike can't tell capacity from bias" {
   discharges = Cycling { count: 60 }.intervals().filter(it => it.swing() == -40)
   expect discharges.size == 10
   expect estimate(discharges, rated) is none
+}
+
+// The covariance of two intervals' misfits. A rest that they share adds to both, with opposite
+// signs.
+fn covariance(a: Interval, b: Interval, ah_per_point: F64) -> F64 {
+  var total = if a.start == b.start { (0.02 * a.gross_ah).powi(2) } else { 0.0 }
+  for (rest, sign) in [(a.opening, -1.0), (a.closing, 1.0)] {
+    for (other, other_sign) in [(b.opening, -1.0), (b.closing, 1.0)] {
+      if rest.index != other.index { continue }
+      total += sign * other_sign * (ah_per_point * rest.level_error).powi(2)
+    }
+  }
+
+  total
+}
+
+// Returns x' C⁻¹ y for the whole covariance matrix C, by Gauss-Jordan elimination.
+fn weighted_product(x: [F64], y: [F64], intervals: [Interval], ah_per_point: F64) -> F64 {
+  size = intervals.size
+  var rows = intervals.map(a => intervals.map(b => covariance(a, b, ah_per_point)))
+  for i in 0..size { rows[i].push(y[i]) }
+  for pivot in 0..size {
+    for i in 0..size {
+      if i == pivot { continue }
+      factor = rows[i][pivot] / rows[pivot][pivot]
+      for j in 0..=size { rows[i][j] -= factor * rows[pivot][j] }
+    }
+  }
+
+  List.filled_by(size, i => x[i] * rows[i][size] / rows[i][i]).sum()
+}
+
+type TrialAh = Int where 1 <= it <= 200
+
+test "a trial agrees with least squares on the whole covariance, whichever intervals are lost" (
+  capacity: TrialAh,
+  seed: u16,
+) {
+  var rng = random.new(seed), cycles = Cycling { count: 12, noise: 1.0, seed }.intervals()
+  errors = List.filled_by(13, _ => 1.0 + 2.0 * rng.float())
+  for i, edit it in cycles {
+    (it.opening.level_error, it.closing.level_error) = (errors[i], errors[i + 1])
+  }
+
+  kept = cycles.filter(it => it.opening.index == 0 or rng.below(3) > 0)
+
+  ah_per_point = F64(capacity) / 100.0
+  hours = kept.map(it => F64((it.end - it.start) / 1h))
+  misfits = kept.map(it => it.net_ah - ah_per_point * F64(it.closing.level - it.opening.level))
+  bias_amps = weighted_product(hours, misfits, kept, ah_per_point)
+    / weighted_product(hours, hours, kept, ah_per_point)
+  left = List.filled_by(kept.size, i => misfits[i] - bias_amps * hours[i])
+  chi_squared = weighted_product(left, left, kept, ah_per_point)
+
+  trial = try_capacity(Percent(capacity), kept, rated)
+  expect (trial.bias_amps - bias_amps).abs() < 1e-9
+  expect (trial.chi_squared - chi_squared).abs() < 1e-9 * (1.0 + chi_squared)
+}
+
+// The share of Student's distribution within t of zero. With x = √freedom tan θ, its density is in
+// proportion to cos θ to the power of freedom - 1.
+fn student_share(t: F64, freedom: Int) -> F64 {
+  cosine_area(t.atan2(F64(freedom).sqrt()), freedom - 1) / cosine_area(pi / 2.0, freedom - 1)
+}
+
+fn cosine_area(angle: F64, power: Int) -> F64 {
+  step = angle / 2000.0
+  List.filled_by(2000, i => ((F64(i) + 0.5) * step).cos().powi(power) * step).sum()
+}
+
+test "the table of Student's t gives a range of at least 95%, and not much more" {
+  for freedom in 1..=120 {
+    expect 0.95 <= student_share(student_t(freedom), freedom) < 0.961
+  }
+}
+
+test "errors that could account for the whole swing leave no estimate" {
+  expect estimate(Cycling {}.intervals(), Settings { ..rated, calibration_error: 100 }) is none
 }
