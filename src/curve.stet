@@ -47,6 +47,8 @@ pub fn Curve.top_volts(self) -> F64 { @points[@points.size - 1].voltage }
 
 // Returns none for a voltage that's off the curve, as when a charger is holding it up.
 pub fn Curve.level(self, volts: F64) -> Level? {
+  claim (result is not none) == (@points[0].voltage <= volts <= @points[@points.size - 1].voltage)
+
   for i in 1..@points.size {
     (below, above) = (@points[i - 1], @points[i])
     if below.voltage <= volts <= above.voltage {

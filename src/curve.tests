@@ -13,6 +13,28 @@ test "a higher voltage never means less charge" (a: u8, b: u8) {
   expect lower <= higher
 }
 
+type Rise = Int where 1 <= it <= 20
+type Rises = List<(Rise, Rise)> where 1 <= it.size <= 5
+
+test "a level lies on the line between the points on either side" (rises: Rises) {
+  var points: List<Point> = [Point { voltage: 10.0, charge: 0 }]
+  for (volts, charge) in rises {
+    below = points[points.size - 1]
+    points.push(Point {
+      voltage: below.voltage + F64(volts),
+      charge: below.charge + Percent(charge),
+    })
+  }
+
+  curve = Curve { points }
+  for i, (volts, charge) in rises {
+    for tenths in 0..=10 {
+      expect curve.level(points[i].voltage + F64(volts * tenths) / 10.0)
+        == points[i].charge + Percent.units(charge * tenths)
+    }
+  }
+}
+
 test "a voltage on or near a flat part says little" {
   curve = Curve.parse("charge,voltage\n100, 14\n0,12\n10,13\n90,13.25\n")
   expect curve.level(13.125) == 50
