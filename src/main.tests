@@ -349,6 +349,39 @@ test "each option reaches the estimate" with scenarios {
   })
 }
 
+type RatedAh = Int where 5 <= it <= 400
+
+test "a battery of any size is judged against its own rating" (rated: RatedAh) with scenarios {
+  (percent, label) = each((50, "worn"), (100, "healthy"))
+  scale = F64(rated) / 100.0
+  readings = diaries.readings([full(4, F64(percent))])
+  input =
+    header + readings.map(it => row_of("a", logs.Reading { ..it, amps: it.amps * scale })).join("")
+  with_tool(() => {
+    report_text = run_command("--rated-ah {rated} --max-gap 4h -", input: input).stdout
+    expect report_text.starts_with("a: {label} (")
+    expect report_text.contains(
+      "capacity: {percent}.0% ({(F64(percent * rated) / 100.0).to_fixed(1)} Ah)"
+    )
+  })
+}
+
+test "by default, a rest's current is at most a hundredth of the rated capacity" with scenarios {
+  (rated, count) = each(("25", 8), ("24.9", 0))  // A diary's sensor reads 0.25 A at rest.
+  with_tool(() => {
+    expect run_command("--rated-ah {rated} --max-gap 4h -", input: diary_log([[full(4)]])).stdout
+      .contains("intervals: {count},")
+  })
+}
+
+test "the defaults are those that the owner settled" {
+  expect (defaults.worn_below, defaults.full_at) == (80, 90)
+  expect (defaults.min_cycles, defaults.min_depth) == (6, 20)
+  expect (defaults.last_days, defaults.max_gap, defaults.rest_time) == (60, 15m, 2h)
+  expect (defaults.voltage_error, defaults.current_error) == (0.02, 2)
+  expect (defaults.calibration_error, defaults.charge_loss) == (3, 10)
+}
+
 test "a value that makes no sense is refused" with scenarios {
   options = each(
     "",

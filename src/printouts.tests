@@ -81,6 +81,7 @@ pub fn Printout.expect_rules(self, readings: [Reading], limits: Limits) {
   }
 
   threshold = Tenths(limits.worn_below)
+  if @words("capacity") is some(words) { expect tenths(words[words.size - 1]) == threshold }
   expect (@label() == "worn") == (@capacity() is some((_, _, high)) and high < threshold)
   if @label() is "healthy" | "undercharged" {
     expect @capacity() is some((_, low, _)) and low >= threshold
