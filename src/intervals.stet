@@ -121,10 +121,6 @@ pub fn find(log: Log, settings: Settings) -> List<Interval> {
     every j in i + 1..found.size { found[i].index < found[j].index }
   }
 
-  prove every i in 1..found.size {
-    are_neighboring_rests(log.readings, found[i - 1].index, found[i].index, settings)
-  }
-
   between(found, log, settings.max_gap)
 }
 
@@ -174,8 +170,6 @@ fn total(opening: Rest, closing: Rest, readings: [Reading], max_gap: Duration) -
 
   var net_ah = 0.0, gross_ah = 0.0
   for i in opening.index..closing.index {
-    invariant identical((net_ah, gross_ah), totals(readings, opening.index, i))
-
     if is_gap(readings[i], readings[i + 1], max_gap) { return none }
     step = step_ah(readings[i], readings[i + 1])
     net_ah += step

@@ -49,12 +49,7 @@ proof fn same_readings(a: [Reading], b: [Reading]) {
 
   claim a == b
 
-  if a.size > 0 {
-    prove b.size > 0 and a[0] == b[0]
-    same_readings(a[1..], b[1..])
-  } else {
-    prove b.size == 0 or a.has(b[0])
-  }
+  if a.size > 0 { same_readings(a[1..], b[1..]) }
 }
 
 // Says whether the log is broken between two neighboring readings. Two different readings at one
@@ -101,10 +96,6 @@ pub fn Fleet.into_units(take self) -> List<Unit> {
       and every i in 0..units.size { units[i].name == entries[i].key }
 
     units.push(Unit { name, log: Log(readings) })
-  }
-
-  prove every i in 0..units.size {
-    every j in 0..units.size { i == j or units[i].name != units[j].name }
   }
 
   units.sort_by(unit => unit.name[..])

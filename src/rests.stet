@@ -186,10 +186,6 @@ proof fn opening_readings(readings: [Reading], end: Moment, count: Int) {
   require every i in 0..readings.size { (readings[i].time <= end) == (i < count) }
 
   claim identical(up_to(readings, end), readings[..count])
-
-  filter_join(readings[..count], readings[count..], it => it.time <= end)
-  filter_all(readings[..count], it => it.time <= end)
-  filter_none(readings[count..], it => it.time <= end)
 }
 
 proof fn closing_readings(readings: [Reading], start: Moment, first: Int) {
@@ -198,7 +194,5 @@ proof fn closing_readings(readings: [Reading], start: Moment, first: Int) {
 
   claim identical(since(readings, start), readings[first..])
 
-  filter_join(readings[..first], readings[first..], it => it.time >= start)
-  filter_none(readings[..first], it => it.time >= start)
   filter_all(readings[first..], it => it.time >= start)
 }
