@@ -130,6 +130,14 @@ pub fn assess(log: Log, settings: Settings) -> Assessment {
   estimate = fit.estimate(used, settings) else return Assessment { finding: :no_fit, used }
   history = charging.daily(used, log.readings, estimate, settings)
   latest = period.latest_estimate(used, settings)
+
+  // Without this step, the claim on the latest cycles needs a long search.
+  prove every start in 0..used.size {
+    if starts_latest_cycles(used, start, settings) {
+      identical(fit.estimate(used[start..], settings), latest)
+    }
+  }
+
   finding = judge(estimate, latest, charging.judge(history), settings.worn_below)
   Assessment { finding, used, estimate, days: Days.of(history), follows_change }
 }

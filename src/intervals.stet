@@ -20,6 +20,9 @@ pub data Interval {
 pub fn Interval.swing(self) -> Percent { @closing.level - @opening.level }
 
 pub fn is_deep(interval: Interval, settings: Settings) -> Bool {
+  spec rise = interval.closing.level - interval.opening.level
+  claim result == (rise >= settings.min_depth or -rise >= settings.min_depth)
+
   interval.swing().abs() >= settings.min_depth
 }
 

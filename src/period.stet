@@ -21,6 +21,10 @@ pub fn current(found: [Interval], log_end: Moment, settings: Settings) -> Period
 
   cutoff = log_end - 24h * settings.last_days
   recent = Period { first: found.partition_point(interval => interval.start < cutoff) }
+
+  // The intervals are in order, so those that are too old all come first.
+  prove recent.first == too_old(found, log_end, settings)
+
   latest = latest_cycles(found, settings) else return recent
   if latest > recent.first and disagree(found[recent.first..], found[latest..], settings) {
     return Period { first: latest, follows_change: true }
@@ -37,13 +41,17 @@ pub spec fn is_current(
   log_end: Moment,
   settings: Settings,
 ) -> Bool {
-  recent = found.count(interval => log_end - interval.start > 24h * settings.last_days)
+  recent = too_old(found, log_end, settings)
   if period.follows_change {
     shows_change(found, recent, period.first, settings)
   } else {
     period.first == recent
       and every latest in 0..found.size { not shows_change(found, recent, latest, settings) }
   }
+}
+
+spec fn too_old(found: [Interval], log_end: Moment, settings: Settings) -> Int {
+  found.count(interval => log_end - interval.start > 24h * settings.last_days)
 }
 
 spec fn shows_change(found: [Interval], recent: Int, latest: Int, settings: Settings) -> Bool {
