@@ -35,7 +35,7 @@ It exits with 0 whatever the labels are, 1 for a malformed log or curve, 2 for a
 The numbers here are defaults, and most have an option.
 
 1. A **rest** is 2 hours with a current of at most 1% of the rated capacity (1 A for 100 Ah). Its closing voltage gives the charge level.
-2. An **interval** runs from one rest to the next, unless two readings in it are over 15 minutes apart. Those in the log's last 60 days are used. One whose level moves by 20 points is a **deep cycle**.
+2. An **interval** runs from one rest to the next, unless two readings in it are over 15 minutes apart, or differ at one time. Those that start in the log's last 60 days are used. One whose level moves by 20 points is a **deep cycle**.
 3. It fits *counted charge = capacity × change in level + bias × hours*, with error in both charge and level. The **range** is that fit's 95% range, widened for calibration error, unsettled voltages and charging losses.
 4. It follows the level through each interval, to count the days that were **full** (reached 90%) or **short**.
 
@@ -51,18 +51,38 @@ The numbers here are defaults, and most have an option.
 
 The first row that fits applies. The **latest cycles** are the latest 6 deep ones, with the intervals among and after them. The **latest 14 days** are the latest 14 that were counted full or short, passing over unclear ones. With fewer than 14, those two rows don't apply.
 
-A few cycles can't always settle whether the capacity has fallen, so a small or very recent fall can still be missed.
+A few cycles can't always settle whether the capacity has fallen, so a small or very recent fall can still be missed. Even a collapse can go unseen until the sixth deep cycle after it, and a new battery that's only somewhat better than the old one can stay worn for weeks.
 
 A wrong curve, or a current sensor that reads far too low, looks exactly like wear. Check a few batteries by hand before trusting a new model's labels.
 
 ## What's proved, and what's tested
 
-Proved, for any log and settings, of the assessment that's made of a unit:
-- No used interval contains a gap, and no two overlap.
+The proofs run from the rows that were parsed to each unit's assessment. They hold for any log and settings, but don't rule out a crash.
+
+Proved, of the units:
+- Adding a row changes only its own unit. Each unit that was added is listed once, in order of name, with all of its readings and no others.
+- The same readings make the same log, whatever their order and repeats.
+
+Proved, of the intervals that are used:
+- None contains a gap, and no two overlap.
+- Each runs from one rest to the next. The log covers the whole rest time before each of its ends, with no more than the rest current, and the levels are the curve's for the closing voltages there.
+- Each one's charge is the total of its own readings.
+- They're all of the gap-free intervals that start in the last 60 days. The one exception is when the latest cycles start later and give a range that doesn't meet the whole period's. Then they're just the latest cycles.
+
+Proved, of the numbers and the label:
+- The estimate is the fit of the used intervals. It's left out only when they have too few deep cycles, or the fit gives none.
+- The counts of days are those of the days that decide the label.
 - A unit is worn exactly when it has a range, and the top of it is below the threshold. It's healthy or undercharged only when the bottom is at or above the threshold.
 - With too few deep cycles among the used intervals, the label is unknown.
-- A unit whose latest cycles give a best estimate below the threshold is never healthy or undercharged.
+- A unit whose latest cycles give a best estimate below the threshold is never healthy or undercharged. That says nothing where they give no estimate.
 - A unit that was short on 12 of its latest 14 days is never healthy, and one that was full on 7 of them is never undercharged. If it has 14 such days, and neither its range nor its latest cycles' best estimate goes below the threshold, the first is undercharged and the second is healthy.
 - A healthy unit was full on 7 of its latest 14 days, or on one in five of all that were counted. An undercharged one was short on 12 of its latest 14, or on at least 7 in all and over four for each full one.
 
-Only tested: reading the files and options, finding rests and their levels, totaling current, choosing the period, telling full days from short ones and putting them in order, printing, and the fit, including that its range holds the true capacity. The tests use two simulators with known batteries, and no field data. That a curve rises, and that a range contains its best estimate, is checked at run time.
+Only tested:
+- **The fit,** including that its range holds the true capacity. So it's only tested that shade or a sensor that's off doesn't get a good battery called worn. The fit is compared with plain least squares, and tried on simulated batteries whose capacity is known. There's no field data.
+- **That a change of capacity is noticed.** Large ones are drawn, with and without noise.
+- **The level between two points of the curve,** its error, and the median of a rest's voltages.
+- **Telling full days from short ones,** and putting them in order. That's compared with a plain count.
+- **Reading the files and options, and printing.** Drawn fleets are shuffled over several files, and each unit must get the report that it gets alone. The printed reports of drawn homes with gaps are read back, and checked against their readings, the rules on gaps, overlap, wear and cycles, and the summary.
+
+That a curve rises, and that a range contains its best estimate, is checked at run time.
