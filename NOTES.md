@@ -1,7 +1,7 @@
 # Notes
 
 ## Open questions about the spec
-- **Should latest cycles that give no estimate make a good battery unknown?** They don't, as the owner asked, but it leaves a hole in rule 8. A battery that drops from 100% to 20% stays healthy for its first five deep cycles, since the old and new ones scatter too widely for any estimate. One that drops only to 60% is unknown after four.
+- **Should latest cycles that give no estimate make a good battery unknown?** They don't, as the owner asked, but it leaves a hole in rule 8. A battery that drops from 100% to 20% is still healthy after four deep cycles, since the old and new ones scatter too widely for any estimate. One that drops only to 60% is unknown by then.
 - **Should latest cycles that look good make a worn battery unknown?** They don't, unless their range is clear of the whole period's. So a 90% battery that replaced a 70% one can still be called worn two weeks later, and be replaced again. Until that's settled, give `--last-days` the days since the replacement.
 - **Should the latest 14 days reach back past a change of capacity?** They don't. They're taken from the counted days, and after a change those are only the days of the latest cycles, often three or four. One full day among them then makes a good battery healthy, however short the days before the change were. Those may have been another battery's.
 

@@ -51,7 +51,7 @@ The numbers here are defaults, and most have an option.
 
 The first row that fits applies. The **latest cycles** are the latest 6 deep ones, with the intervals among and after them. The **latest 14 days** are the latest 14 that were counted full or short, passing over unclear ones. With fewer than 14, those two rows don't apply.
 
-A few cycles can't always settle whether the capacity has fallen, so a small or very recent fall can still be missed. Even a collapse can go unseen until the sixth deep cycle after it, and a new battery that's only somewhat better than the old one can stay worn for weeks.
+A few cycles can't always settle whether the capacity has fallen, so a small or very recent fall can still be missed. Even a collapse can go unseen for its first few deep cycles, and a new battery that's only somewhat better than the old one can stay worn for weeks.
 
 A wrong curve, or a current sensor that reads far too low, looks exactly like wear. Check a few batteries by hand before trusting a new model's labels.
 
