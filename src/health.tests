@@ -52,6 +52,13 @@ test "one wild reading of current doesn't condemn a good battery" {
   expect assess(Log(readings), usual).finding.label is :healthy | :unknown
 }
 
+test "a logger that's off for an hour each day doesn't condemn a good battery" {
+  // Only the charges are left, or only the discharges, and each is much like the last.
+  home = Home { sun_ah: 70.0, lights_ah: 45.0, variation: 0.03, volts_noise: 0.04, days: 60 }
+  readings = Home { ..home, seed: each(0..10) }.readings_without(each(10, 20))
+  expect assess(Log(readings), usual).finding.label != :worn
+}
+
 test "one cycle too few means unknown, however worn the battery is" {
   home = Home { capacity_ah: 40.0, days: 4 }  // It has eight rests, so seven cycles.
   expect assessed(home, Settings { ..usual, min_cycles: 7 }).finding == :low_capacity

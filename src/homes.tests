@@ -3,12 +3,13 @@
 import random
 import ./logs { Reading }
 
-// The sun shines from 6:00 to 14:00, the lights are on from 18:00 to 22:00, and each day's amounts
-// vary by up to 30%. Readings are ten minutes apart.
+// The sun shines from 6:00 to 14:00, and the lights are on from 18:00 to 22:00. Readings are ten
+// minutes apart.
 pub data Home {
   capacity_ah: F64 = 100.0,
   sun_ah: F64 = 60.0,
   lights_ah: F64 = 35.0,
+  variation: F64 = 0.3,  // the most that a day's amounts differ from those, as a share
   bias_amps: F64 = 0.3,
   sensor_gain: F64 = 1.0,
   charge_efficiency: F64 = 0.95,
@@ -25,8 +26,8 @@ const step_hours = 1.0 / 6.0
 pub fn Home.readings(self) -> List<Reading> {
   var rng = random.new(@seed), readings = List<Reading>(), level = 0.5, lag_volts = 0.0
   for day in @first_day..@first_day + @days {
-    sun_amps = @sun_ah / 8.0 * (0.7 + 0.6 * rng.float())
-    light_amps = @lights_ah / 4.0 * (0.7 + 0.6 * rng.float())
+    sun_amps = @sun_ah / 8.0 * @daily_share(edit rng)
+    light_amps = @lights_ah / 4.0 * @daily_share(edit rng)
     for step in 0..144 {
       // The controller stops charging near the top, and cuts the lights near the bottom.
       amps = match step / 6 {
@@ -48,6 +49,15 @@ pub fn Home.readings(self) -> List<Reading> {
   }
 
   readings
+}
+
+fn Home.daily_share(self, edit rng: random.Rng) -> F64 {
+  1.0 - @variation + 2.0 * @variation * rng.float()
+}
+
+// The logger is off for the same hour of every day.
+pub fn Home.readings_without(self, hour: Int) -> List<Reading> {
+  @readings().filter(it => (it.time - Moment.epoch()) / 1h % 24 != hour)
 }
 
 fn volts_at(level: F64) -> F64 {
