@@ -11,7 +11,9 @@ data Cycling {
   capacity_ah: F64 = 70.0,
   bias_amps: F64 = 0.25,
   depth: Int = 40,
-  noise: F64 = 0.0,  // as a multiple of the errors that the fit is told of
+  depths: Int = 3,         // how many different depths it has, a point apart
+  noise: F64 = 0.0,        // as a multiple of the errors that the fit is told of
+  count_share: F64 = 1.0,  // how much of that noise the counted charge really has
   seed: Int = 0,
 }
 
@@ -19,10 +21,11 @@ fn Cycling.intervals(self) -> List<Interval> {
   var rng = random.new(@seed), intervals = List<Interval>()
   var level = 30, start = Moment.epoch(), opening = @rest(0, level, edit rng)
   for i in 0..@count {
-    (next, span) = if i % 2 == 0 { (30 + @depth + i % 3, 8h) } else { (30, 16h) }
+    (next, span) = if i % 2 == 0 { (30 + @depth + i % @depths, 8h) } else { (30, 16h) }
     closing = @rest(i + 1, next, edit rng)
     true_ah = @capacity_ah * F64(next - level) / 100.0
-    net_ah = true_ah * (1.0 + 0.02 * @noise * rng.normal()) + @bias_amps * F64(span / 1h)
+    net_ah =
+      true_ah * (1.0 + 0.02 * @noise * @count_share * rng.normal()) + @bias_amps * F64(span / 1h)
     intervals.push(Interval {
       opening,
       closing,
@@ -65,6 +68,29 @@ test "the range holds the truth about 95 times in 100, even if the errors were u
   }
 
   expect 372 <= held <= 396
+}
+
+table Kept   | keeps_charges: Bool | keeps_discharges: Bool {
+  both       | true                | true
+  charges    | true                | false
+  discharges | false               | true
+}
+
+test "the range's top is seldom below the truth, however alike the intervals and wherever the error" {
+  kept = each(Kept.all)
+  cycling = Cycling { count: 60, depths: each(3, 5, 9, 21), noise: each(1.0, 2.0) }
+  count_share = each(0.1, 1.0)
+  var missed = 0
+  for seed in 0..100 {
+    intervals = Cycling { ..cycling, count_share, seed }.intervals().filter(it => {
+      if it.net_ah > 0.0 { kept.keeps_charges } else { kept.keeps_discharges }
+    })
+
+    if estimate(intervals, no_margin) is some(found) and found.high < 70 { missed += 1 }
+  }
+
+  // A 95% range misses on this side 2.5 times in 100, and over 8 times is beyond bad luck.
+  expect missed <= 8
 }
 
 test "noisy, shallow swings don't shrink the capacity" {
