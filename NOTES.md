@@ -26,9 +26,9 @@
 - An exact repeat of a reading is ignored. Two different readings at one time count as a gap, so no used interval includes that time, even as its end.
 - Units are listed in order of name, and times and days are in UTC.
 - A rest's voltage is the median over the last quarter of the rest time. The rest is dropped if that's off the curve, or if its level moved by over 5 points in the last half of the rest time. Up to three voltage errors above the curve counts as its top.
-- A sensor whose bias is above `--rest-current` hides the rests, so raise that option for it.
+- A sensor whose bias is above `--rest-current` hides the rests, so raise that option for it. A fit that needs such a bias gives no estimate, once `--charge-loss` of the mean current is allowed for.
 - Shallow intervals go into the fit too. Only deep ones count toward `--min-cycles`, and a fit needs three intervals whatever that is.
-- A fit whose range reaches 0% or 200% of the rated capacity gives no estimate, so a sensor that's wired backward is unknown and not worn.
+- A fit whose 95% range reaches 0% or 200% of the rated capacity gives no estimate, so a sensor that's wired backward is unknown and not worn. The range may pass 200% as it's widened, and does where the intervals are too alike to set a top.
 - If the latest `--min-cycles` deep cycles give a range that doesn't meet the whole period's, only they and the intervals among and after them are used, and the report says so. Until then, a new battery may keep the old one's label.
 - Latest cycles that give no estimate by themselves change no label. With `--min-cycles` below 3 they may be too few intervals for a fit, and a fall then goes unseen.
 - The 60 days end at the unit's last reading, so a stray reading far in the future makes the unit unknown.

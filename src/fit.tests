@@ -125,6 +125,13 @@ test "there's no estimate from too little, from nonsense or beyond the search" {
   expect estimate(cycling.intervals(), rated) is none
 }
 
+test "there's no estimate with a bias that would have hidden the rests" {
+  // A rest has up to 1 A, and a tenth of these intervals' mean current of 2.4 A may be lost.
+  (bias_amps, has_estimate) = each((1.2, true), (1.3, false))
+  cycling = Cycling { bias_amps: bias_amps * each(-1.0, 1.0) }
+  expect (estimate(cycling.intervals(), rated) is not none) == has_estimate
+}
+
 test "intervals that are all alike can't tell capacity from bias" {
   discharges = Cycling { count: 60 }.intervals().filter(it => it.swing() == -40)
   expect discharges.size == 10
