@@ -7,7 +7,8 @@ pub data Spell {
   fills: Bool,  // It's charged to 100%, or else to 70%.
   capacity_ah: F64 = 100.0,
   missed_hour: Int? = none,
-  rests: Bool = true,  // If it doesn't, one interval spans all of these days.
+  rests: Bool = true,     // If it doesn't, one interval spans all of these days.
+  drift_amps: F64 = 0.0,  // how far the sensor's bias is from its usual 0.25 A
 }
 
 pub fn full(days: Size, capacity_ah: F64 = 100.0) -> Spell {
@@ -49,6 +50,6 @@ fn Spell.day(self, midnight: Moment) -> List<Reading> {
   ]
 
   rows.filter(row => @missed_hour != row.0).map(((hour, volts, amps)) => {
-    Reading { time: midnight + 1h * hour, volts, amps: amps + bias_amps }
+    Reading { time: midnight + 1h * hour, volts, amps: amps + bias_amps + @drift_amps }
   })
 }

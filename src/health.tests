@@ -122,6 +122,20 @@ fn assessed_diary(spells: [Spell], settings: Settings = usual) -> Assessment {
   assess(Log(diaries.readings(spells)), Settings { ..settings, max_gap: 4h })
 }
 
+test "weeks without a rest don't let a small drift in the sensor decide the label" {
+  (spell, finding) = each(
+    (Spell { ..short(20), drift_amps: 0.1 }, Finding.lately_short),
+    (Spell { ..full(20), drift_amps: -0.05 }, Finding.sound),
+  )
+
+  expect assessed_diary([full(20), Spell { ..spell, rests: false }]).finding == finding
+}
+
+test "a battery that rests at 100% every day isn't undercharged, though it holds less than it did" {
+  found = assessed_diary([full(46, 100.0), full(14, 82.0)])
+  expect (found.finding, found.days?.short) == (:sound, 0)
+}
+
 type Weather = sunny | shaded | unlogged
 type Length = Int where 1 <= it <= 13
 data Stretch { weather: Weather, days: Length, rests: Bool }
