@@ -1,6 +1,6 @@
 import random
 import ./curve { Level, Percent }
-import ./diaries
+import ./diaries { Spell }
 import ./logs { Log }
 import ./rests { Rest }
 
@@ -87,6 +87,48 @@ test "the days agree with a plain count, wherever the rests and gaps fall" (
   estimate = Estimate { low: 95, best: 100, high: 105, bias_amps: 2.0 }
   expect daily(used, log.readings, estimate, Settings { rated_ah: 100.0, rest_current: 3.0 })
     == plain_days(used, log.readings)
+}
+
+// Where no rest sees the day's peak, only the count can, so the capacity has to be nearer the
+// estimate.
+type AnyAh = Int where 50 <= it <= 150
+type NearAh = Int where 95 <= it <= 120
+type Pace = resting(AnyAh) | restless(NearAh)
+type Length = Int where 1 <= it <= 25
+type Centiamps = Int where -25 <= it <= 25
+data Stretch { fills: Bool, pace: Pace, days: Length, drift: Centiamps }
+type Stretches = List<Stretch> where it.size <= 4
+
+// It begins and ends with a day that has rests, so that no interval spans two stretches.
+fn Stretch.spells(self) -> List<Spell> {
+  (capacity, rests) = match @pace {
+    :resting(ah) => (ah, true)
+    :restless(ah) => (ah, false)
+  }
+
+  edge = Spell {
+    days: 1,
+    fills: @fills,
+    capacity_ah: F64(capacity),
+    drift_amps: F64(@drift) / 100.0,
+  }
+
+  [edge, Spell { ..edge, days: @days, rests }, edge]
+}
+
+test "each day counts as what it was, though the capacity and the bias stray from the estimate" (
+  stretches: Stretches,
+) {
+  spells = [diaries.full(1)] + stretches.flat_map(it => it.spells())
+  truth = spells.flat_map(it => run_of(it.days, if it.fills { :full } else { :short }))
+
+  log = Log(diaries.readings(spells))
+  settings = Settings { rated_ah: 100.0, rest_current: 1.0, max_gap: 4h }
+  estimate = Estimate { low: 95, best: 100, high: 105, bias_amps: 0.25 }
+
+  // The log ends at the next day's dawn.
+  expect daily(intervals.find(log, settings), log.readings, estimate, settings)
+    == truth + [:unclear]
 }
 
 fn run_of(days: Size, kind: Day) -> List<Day> { List.filled(days, kind) }
