@@ -37,7 +37,7 @@ The numbers here are defaults, and most have an option.
 1. A **rest** is 2 hours with a current of at most 1% of the rated capacity (1 A for 100 Ah). Its closing voltage gives the charge level.
 2. An **interval** runs from one rest to the next, unless two readings in it are over 15 minutes apart, or differ at one time. Those that start in the log's last 60 days are used. One whose level moves by 20 points is a **deep cycle**.
 3. It fits *counted charge = capacity × change in level + bias × hours*, with error in both charge and level. The **range** is that fit's 95% range. It's raised at the top if putting all of the error in the levels would give more, and widened for calibration error, unsettled voltages and charging losses.
-4. It follows the level through each interval, to count the days that were **full** (reached 90%) or **short**.
+4. It follows the level through each interval, from one rest's level to the next's, to count the days that were **full** (reached 90%) or **short**.
 
 | Label | When |
 |-|-|

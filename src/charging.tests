@@ -55,9 +55,7 @@ fn plain_days(used: [Interval], readings: [Reading]) -> List<Day> {
     for hour in 24 * day..24 * (day + 1) {
       interval = used.first_where(it => it.opening.index <= hour < it.closing.index) else continue
       hours_covered += 1
-      steps = readings[interval.opening.index..=hour + 1].map(it => it.amps - 2.0)
-      gained = steps.sum() - (steps[0] + steps[steps.size - 1]) / 2.0
-      if F64(interval.opening.level) + gained >= 90.0 { got_full = true }
+      if plain_level(interval, readings, hour + 1) >= 90.0 { got_full = true }
     }
 
     if hours_covered == 0 { continue }
@@ -65,6 +63,21 @@ fn plain_days(used: [Interval], readings: [Reading]) -> List<Day> {
   }
 
   days
+}
+
+// The count from the opening rest, corrected by a share of what it misses the closing one by.
+fn plain_level(interval: Interval, readings: [Reading], hour: Int) -> F64 {
+  if hour == interval.closing.index { return F64(interval.closing.level) }
+  (first, last) = (interval.opening.index, interval.closing.index)
+  steps = List.filled_by(last - first, i => {
+    (readings[first + i].amps + readings[first + i + 1].amps) / 2.0
+  })
+
+  so_far = steps[..hour - first]
+  miss = F64(interval.closing.level - interval.opening.level) - steps.sum(ah => ah - 2.0)
+  flow = steps.sum(ah => ah.abs())
+  share = if flow == 0.0 { 1.0 } else { so_far.sum(ah => ah.abs()) / flow }
+  F64(interval.opening.level) + so_far.sum(ah => ah - 2.0) + share * miss
 }
 
 type Hours = Int where 1 <= it <= 60

@@ -327,7 +327,7 @@ test "a fall in capacity comes before a shortage of charge" with scenarios {
 test "each option reaches the estimate" with scenarios {
   (options, expected) = each(
     ("--worn-below 40", "b: healthy"),
-    ("--full-at 100", "days: 1 full, 2 short"),
+    ("--full-at 100", "days: 1 full, 1 short, 2 unclear"),
     ("--min-cycles 8", "too few deep cycles"),
     ("--min-depth 95", "deep cycles: 0"),
     ("--last-days 2", "intervals: 3,"),
