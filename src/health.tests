@@ -38,6 +38,12 @@ test "the range still holds the truth when charging is lossy" {
   expect estimate.low <= 78 <= estimate.high
 }
 
+test "a quick, lossy charge doesn't pass a worn battery as good" {
+  home = Home { capacity_ah: 78.0, sun_hours: 2, sun_ah: 80.0, lights_ah: 45.0, days: 60 }
+  lossy = Home { ..home, charge_efficiency: 0.8, sensor_gain: 1.03, settling_hours: 0.3 }
+  expect assessed(lossy, Settings { ..usual, charge_loss: 20 }).finding == :near_threshold
+}
+
 test "a battery that's just good enough is never called worn" (conditions: Conditions) {
   expect assessed(conditions.home(82.0)).finding.label != :worn
 }

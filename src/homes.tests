@@ -3,11 +3,12 @@
 import random
 import ./logs { Reading }
 
-// The sun shines from 6:00 to 14:00, and the lights are on from 18:00 to 22:00. Readings are ten
-// minutes apart.
+// The sun shines from 6:00, and four hours after it has gone the lights are on for four more.
+// Readings are ten minutes apart.
 pub data Home {
   capacity_ah: F64 = 100.0,
   sun_ah: F64 = 60.0,
+  sun_hours: Int = 8,
   lights_ah: F64 = 35.0,
   variation: F64 = 0.3,  // the most that a day's amounts differ from those, as a share
   bias_amps: F64 = 0.3,
@@ -26,14 +27,17 @@ const step_hours = 1.0 / 6.0
 pub fn Home.readings(self) -> List<Reading> {
   var rng = random.new(@seed), readings = List<Reading>(), level = 0.5, lag_volts = 0.0
   for day in @first_day..@first_day + @days {
-    sun_amps = @sun_ah / 8.0 * @daily_share(edit rng)
+    sun_amps = @sun_ah / F64(@sun_hours) * @daily_share(edit rng)
     light_amps = @lights_ah / 4.0 * @daily_share(edit rng)
     for step in 0..144 {
       // The controller stops charging near the top, and cuts the lights near the bottom.
-      amps = match step / 6 {
-        6..=13 => min(sun_amps, (0.99 - level) * @capacity_ah / step_hours)
-        18..=21 => max(-light_amps, (0.15 - level) * @capacity_ah / step_hours)
-        else => 0.0
+      since_sunset = step / 6 - 6 - @sun_hours
+      amps = if -@sun_hours <= since_sunset < 0 {
+        min(sun_amps, (0.99 - level) * @capacity_ah / step_hours)
+      } else if 4 <= since_sunset < 8 {
+        max(-light_amps, (0.15 - level) * @capacity_ah / step_hours)
+      } else {
+        0.0
       }
 
       lag_volts += (0.02 * amps - lag_volts) * (1.0 - (-step_hours / @settling_hours).exp())
