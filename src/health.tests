@@ -44,6 +44,34 @@ test "a quick, lossy charge doesn't pass a worn battery as good" {
   expect assessed(lossy, Settings { ..usual, charge_loss: 20 }).finding == :near_threshold
 }
 
+type SunHours = Int where 1 <= it <= 10
+type Loss = Int where 0 <= it <= 30
+type Hour = Int where 0 <= it < 24
+
+test "the range's bottom allows for the whole charging loss, whatever the shape of the day" (
+  conditions: Conditions,
+  sun_hours: SunHours,
+  loss: Loss,
+  unlogged_hour: Hour?,
+) {
+  // Only the loss may mislead the fit. So the voltages are exact, and no current is small enough to
+  // pass for a rest.
+  drawn = conditions.home(78.0)
+  home = Home {
+    ..drawn,
+    sun_ah: drawn.sun_ah + 20.0,
+    lights_ah: drawn.lights_ah + 5.0,
+    volts_noise: 0.0,
+    settling_hours: 0.2,
+    sun_hours,
+    charge_efficiency: 1.0 - F64(loss) / 100.0,
+  }
+
+  readings = if unlogged_hour is some(hour) { home.readings_without(hour) } else { home.readings() }
+  settings = Settings { ..usual, charge_loss: Percent(loss), calibration_error: 0 }
+  if assess(Log(readings), settings).estimate is some(range) { expect range.low <= 78 }
+}
+
 test "a battery that's just good enough is never called worn" (conditions: Conditions) {
   expect assessed(conditions.home(82.0)).finding.label != :worn
 }
