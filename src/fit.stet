@@ -46,8 +46,9 @@ pub fn estimate(intervals: [Interval], settings: Settings) -> Estimate? {
   if not (margin < 1.0) { return none }
 
   // Charge that's lost on the way in is counted but not stored, which can only make the battery
-  // look larger. It affects the half of the counted charge that flows in.
-  stored_share = 1.0 - fraction(settings.charge_loss) / 2.0
+  // look larger.
+  lost_share = fraction(settings.charge_loss) * inflow_share(best, intervals, settings)
+  stored_share = max(1.0 - lost_share, 0.0)
 
   Estimate {
     low: try Percent.from_float(F64(below.capacity) * (1.0 - margin) * stored_share, :down),
@@ -97,6 +98,22 @@ fn top_if_counts_are_exact(best: Percent, intervals: [Interval], settings: Setti
   largest_ah = 100.0 / fewest_points_per_ah
   top = 100.0 * largest_ah / settings.rated_ah
   if 0.0 < top < F64(largest_capacity) { top } else { F64(largest_capacity) }
+}
+
+// How much of the fitted capacity comes from charge that flowed in, to the nearest twentieth.
+// That's half where charges and discharges take equally long, but nearly all where the charges are
+// quick, or are all that's logged. Less than half is never counted on.
+fn inflow_share(best: Trial, intervals: [Interval], settings: Settings) -> F64 {
+  // If that much charge was lost, the fitted bias includes its average.
+  mean_inflow_amps = intervals.sum(it => it.inflow_ah()) / intervals.sum(it => it.hours())
+  sensor_bias_amps = best.bias_amps - fraction(settings.charge_loss) * mean_inflow_amps
+
+  ah_per_point = capacity_ah(best.capacity, settings) / 100.0
+  sums = weigh(intervals, ah_per_point, settings, it => {
+    (it.net_ah, it.inflow_ah() - sensor_bias_amps * it.inflow_hours)
+  })
+
+  max((20.0 * sums.xy / sums.xx).round() / 20.0, 0.5)
 }
 
 // The weighted sums of products of two quantities, x and y, that each interval has. What's in

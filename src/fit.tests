@@ -33,6 +33,7 @@ fn Cycling.intervals(self) -> List<Interval> {
       end: start + span,
       net_ah,
       gross_ah: true_ah.abs(),
+      inflow_hours: if true_ah > 0.0 { F64(span / 1h) } else { 0.0 },
     })
 
     (level, start, opening) = (next, start + span, closing)

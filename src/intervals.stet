@@ -12,8 +12,9 @@ pub data Interval {
   closing: Rest,
   start: Moment,
   end: Moment,
-  net_ah: F64,    // charge in less charge out, as the sensor saw it
-  gross_ah: F64,  // charge in plus charge out
+  net_ah: F64,        // charge in less charge out, as the sensor saw it
+  gross_ah: F64,      // charge in plus charge out
+  inflow_hours: F64,  // for how long the charge was flowing in
 }
 
 // The change in charge level, which is negative if the battery ended emptier.
@@ -29,6 +30,8 @@ pub fn is_deep(interval: Interval, settings: Settings) -> Bool {
 pub fn deep_cycles(used: [Interval], settings: Settings) -> Int {
   used.count(interval => is_deep(interval, settings))
 }
+
+pub fn Interval.inflow_ah(self) -> F64 { (@gross_ah + @net_ah) / 2.0 }
 
 pub fn Interval.hours(self) -> F64 { hours(@end - @start) }
 
@@ -58,16 +61,21 @@ spec fn is_unbroken(readings: [Reading], first: Int, last: Int, max_gap: Duratio
 pub spec fn is_totaled(interval: Interval, readings: [Reading]) -> Bool {
   (first, last) = (interval.opening.index, interval.closing.index)
   first <= last < readings.size
-    and identical((interval.net_ah, interval.gross_ah), totals(readings, first, last))
+    and identical(
+      (interval.net_ah, interval.gross_ah, interval.inflow_hours),
+      totals(readings, first, last),
+    )
 }
 
-// The net and gross charge from one reading to a later one, by the trapezoid rule.
-spec fn totals(readings: [Reading], first: Int, last: Int) -> (F64, F64) {
-  if not (0 <= first < last < readings.size) { return (0.0, 0.0) }
-  (net, gross) = totals(readings, first, last - 1)
+// The net and gross charge from one reading to a later one, by the trapezoid rule, and the hours in
+// which it flowed in.
+spec fn totals(readings: [Reading], first: Int, last: Int) -> (F64, F64, F64) {
+  if not (0 <= first < last < readings.size) { return (0.0, 0.0, 0.0) }
+  (net, gross, inflow) = totals(readings, first, last - 1)
   (earlier, later) = (readings[last - 1], readings[last])
-  ah = (earlier.amps + later.amps) / 2.0 * ((later.time - earlier.time).float_seconds() / 3600.0)
-  (net + ah, gross + ah.abs())
+  span = (later.time - earlier.time).float_seconds() / 3600.0
+  ah = (earlier.amps + later.amps) / 2.0 * span
+  (net + ah, gross + ah.abs(), if ah > 0.0 { inflow + span } else { inflow })
 }
 
 // Each interval is over by the time that any later one starts.
@@ -171,14 +179,17 @@ fn total(opening: Rest, closing: Rest, readings: [Reading], max_gap: Duration) -
       and identical(interval.closing, closing)
   }
 
-  var net_ah = 0.0, gross_ah = 0.0
+  var net_ah = 0.0, gross_ah = 0.0, inflow_hours = 0.0
   for i in opening.index..closing.index {
     if is_gap(readings[i], readings[i + 1], max_gap) { return none }
     step = step_ah(readings[i], readings[i + 1])
     net_ah += step
     gross_ah += step.abs()
+    if step > 0.0 {
+      inflow_hours += hours(readings[i + 1].time - readings[i].time)
+    }
   }
 
   (start, end) = (readings[opening.index].time, readings[closing.index].time)
-  Interval { opening, closing, start, end, net_ah, gross_ah }
+  Interval { opening, closing, start, end, net_ah, gross_ah, inflow_hours }
 }

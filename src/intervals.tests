@@ -19,6 +19,7 @@ test "the current is totaled from one rest to the next" {
   log = log_of([(0, 9.0), (15, 0.0), (30, 8.0), (60, 0.0), (90, -4.0), (120, 0.0), (130, 9.0)])
   [interval] = between(rests_at([1, 5]), log, 30m) else panic("there's one interval")
   expect (interval.net_ah, interval.gross_ah, interval.hours()) == (1.0, 5.0, 1.75)
+  expect interval.inflow_hours == 0.75
 }
 
 test "a gap costs only the interval that it's in" {
