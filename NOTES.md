@@ -1,9 +1,13 @@
 # Notes
 
 ## Open questions about the spec
+- **How old may the cycles behind a label be?** Up to 60 days before the unit's last reading, and the summary gives no date. A battery that has died makes no new deep cycles, so it keeps its old label: one that had rested below 11 V for 45 days was still healthy. So is a unit whose logger stopped, however long ago. The alternative is unknown once the last deep cycle is, say, 14 days old.
+- **Should the latest 14 days reach back past a change of capacity?** They don't. They're taken from the counted days, and after a change those are only the days of the latest cycles, often three or four, for up to 60 days. That leaves a hole in rule 7: a new battery that was short on 28 of its 29 days is healthy if the full one was among those. The alternative is to take the days from all of the last 60, since the shade is the home's whichever battery it has.
 - **Should latest cycles that give no estimate make a good battery unknown?** They don't, as the owner asked, but it leaves a hole in rule 8. A battery that drops from 100% to 20% is still healthy after four deep cycles, since the old and new ones scatter too widely for any estimate. One that drops only to 60% is unknown by then.
 - **Should latest cycles that look good make a worn battery unknown?** They don't, unless their range is clear of the whole period's. So a 90% battery that replaced a 70% one can still be called worn two weeks later, and be replaced again. Until that's settled, give `--last-days` the days since the replacement.
-- **Should the latest 14 days reach back past a change of capacity?** They don't. They're taken from the counted days, and after a change those are only the days of the latest cycles, often three or four. One full day among them then makes a good battery healthy, however short the days before the change were. Those may have been another battery's.
+- **Does rule 5 cover a sensor that has failed, as well as one with a bias?** Only the bias is allowed for. A sensor that reads 60% of the current gets a new battery called worn, and no log can tell the two apart. One that's stuck near 0 A makes weeks look like one rest, and the home is healthy or undercharged by the level at which it stuck. The alternative there is to count a day of swinging voltage and no current as a gap.
+- **Should "worn" need both charges and discharges?** It doesn't. A logger that's off at the same hour each day leaves only one kind, which tells capacity from bias poorly. In simulations of such homes, 2 of about 2,500 good batteries were called worn. Needing both would leave those homes unknown, with the 1,100 that were rightly called worn.
+- **Is 10% enough for charging losses, and 2 hours for a rest?** The owner settled both, but no field data has tried them. A 70% battery that takes 3 A for hours after it's full was called healthy. A 90% one whose voltage takes 4 hours to settle by two thirds was sometimes called worn.
 
 ## Rules that must always hold
 1. An interval that contains a logging gap is never used.
@@ -32,6 +36,8 @@
 - If the latest `--min-cycles` deep cycles give a range that doesn't meet the whole period's, only they and the intervals among and after them are used, and the report says so. Until then, a new battery may keep the old one's label.
 - Latest cycles that give no estimate by themselves change no label. With `--min-cycles` below 3 they may be too few intervals for a fit, and a fall then goes unseen.
 - The 60 days end at the unit's last reading, so a stray reading far in the future makes the unit unknown.
+- Between two rests, what the counted charge misses the closing level by is shared out in proportion to the charge that has flowed. So a day with a closing rest at `--full-at` or above is full.
+- The range's bottom allows for at least half of `--charge-loss`, and for about all of it where the charges are quick or are all that's logged.
 - A day is short only if used intervals cover all of it. One that's partly covered and not seen to be full is unclear.
 - A reason speaks of the latest 14 days ("has lately gone short of charge", "now gets full charges") only where the period as a whole would give another label.
 - The sensor bias that's reported includes the average charging loss, which the fit can't tell from it.

@@ -49,11 +49,13 @@ The numbers here are defaults, and most have an option.
 | healthy | The whole range is at least 80%, and at least one day in five was full. |
 | unknown | Anything else, and always with fewer than 6 deep cycles. The report says why. |
 
-The first row that fits applies. The **latest cycles** are the latest 6 deep ones, with the intervals among and after them. The **latest 14 days** are the latest 14 that were counted full or short, passing over unclear ones. With fewer than 14, those two rows don't apply.
+The first row that fits applies. The **latest cycles** are the latest 6 deep ones, with the intervals among and after them. The **latest 14 days** are the latest 14 that were counted full or short, passing over unclear ones. With fewer than 14, those two rows don't apply. After a change of capacity only the latest cycles are used, so only their few days are counted.
 
 A few cycles can't always settle whether the capacity has fallen, so a small or very recent fall can still be missed. Even a collapse can go unseen for its first few deep cycles, and a new battery that's only somewhat better than the old one can stay worn for weeks.
 
-A wrong curve, or a current sensor that reads far too low, looks exactly like wear. Check a few batteries by hand before trusting a new model's labels.
+A label is only as recent as its intervals, whose dates are in the full report. A battery that has died, or whose sensor or logger has, makes no new deep cycles and can stay healthy.
+
+A wrong curve, a current sensor that reads far too low, or a voltage that's still far from settled after a rest, looks like wear. Charging losses above `--charge-loss`, as from hours of overcharge each day, hide wear. Check a few batteries by hand before trusting a new model's labels.
 
 ## What's proved, and what's tested
 
@@ -75,14 +77,14 @@ Proved, of the numbers and the label:
 - A unit is worn exactly when it has a range, and the top of it is below the threshold. It's healthy or undercharged only when the bottom is at or above the threshold.
 - With too few deep cycles among the used intervals, the label is unknown.
 - A unit whose latest cycles give a best estimate below the threshold is never healthy or undercharged. That says nothing where they give no estimate.
-- A unit that was short on 12 of its latest 14 days is never healthy, and one that was full on 7 of them is never undercharged. If it has 14 such days, and neither its range nor its latest cycles' best estimate goes below the threshold, the first is undercharged and the second is healthy.
+- A unit that was short on 12 of its latest 14 days is never healthy, and one that was full on 7 of them is never undercharged. If it has 14 such days, and neither its range nor its latest cycles' best estimate goes below the threshold, the first is undercharged and the second is healthy. That says nothing of days that weren't counted, such as those before the latest cycles when the capacity has changed.
 - A healthy unit was full on 7 of its latest 14 days, or on one in five of all that were counted. An undercharged one was short on 12 of its latest 14, or on at least 7 in all and over four for each full one.
 
 Only tested:
-- **The fit,** including that its range holds the true capacity. So it's only tested that shade or a sensor that's off doesn't get a good battery called worn. The fit is compared with plain least squares, and tried on simulated batteries whose capacity is known. There's no field data.
+- **The fit,** including that its range holds the true capacity. So it's only tested that shade, a sensor's bias or a daily gap doesn't get a good battery called worn. The fit is compared with plain least squares, and tried on simulated batteries whose capacity is known. It's a 95% range, so it sometimes misses, and there's no field data.
 - **That a change of capacity is noticed.** Large ones are drawn, with and without noise.
 - **The level between two points of the curve,** its error, and the median of a rest's voltages.
-- **Telling full days from short ones,** and putting them in order. That's compared with a plain count.
+- **Telling full days from short ones,** and putting them in order. That's compared with a plain count, and with made-up days whose truth is known. A peak that no rest sees is only as right as the estimate, so one near 90% can be counted either way.
 - **Reading the files and options, and printing.** Drawn fleets are shuffled over several files, and each unit must get the report that it gets alone. The printed reports of drawn homes with gaps are read back, and checked against their readings, the rules on gaps, overlap, wear and cycles, and the summary.
 
 That a curve rises, and that a range contains its best estimate, is checked at run time.
