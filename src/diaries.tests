@@ -36,6 +36,26 @@ pub fn readings(spells: [Spell]) -> List<Reading> {
   log + [0h, 4h].map(hour => Reading { time: midnight + hour, volts: dawn_volts, amps: bias_amps })
 }
 
+// What a battery does once it has stopped cycling.
+pub table Lull | volts: F64 | stir_amps: F64 {
+  dead         | 10.8       | 0.0
+  idle         | 11.81      | 0.0
+  restless     | 12.2       | 2.0
+}
+
+// The log goes on for `length` after the dawn that closes the spells.
+pub fn readings_with_lull(spells: [Spell], lull: Lull, length: Duration) -> List<Reading> {
+  var log = readings(spells), time = log[log.size - 1].time, stir = lull.stir_amps
+  end = time + length
+  while time < end {
+    time = min(time + 4h, end)
+    log.push(Reading { time, volts: lull.volts, amps: bias_amps + stir })
+    stir = -stir
+  }
+
+  log
+}
+
 fn Spell.day(self, midnight: Moment) -> List<Reading> {
   (swing, noon_volts) = if @fills { (0.7, 12.73) } else { (0.4, 12.37) }
   flow = @capacity_ah * swing / 4.0

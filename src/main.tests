@@ -2,7 +2,7 @@
 import csv
 import random
 import server/scenarios { CommandResult, run_command, start_command, write_file }
-import ./diaries { Spell, full, short }
+import ./diaries { Spell, full, readings_with_lull, short }
 import ./homes { Conditions, Home }
 import ./printouts { Limits, Printout }
 
@@ -225,19 +225,23 @@ test "a change of capacity is pointed out" with scenarios {
 }
 
 // Names the units a, b, c and so on.
-fn diary_log(units: [List<Spell>]) -> Text {
+fn fleet_log(units: [List<logs.Reading>]) -> Text {
   var text: Text = header
-  for i, spells in units {
+  for i, readings in units {
     name = Char(u8('a' + i))
-    for it in diaries.readings(spells) { text.add("{name},{it.time},{it.volts},{it.amps}\n") }
+    for it in readings { text.add("{name},{it.time},{it.volts},{it.amps}\n") }
   }
 
   text
 }
 
-fn expect_summary(units: [List<Spell>], rows: Str) {
+fn diary_log(units: [List<Spell>]) -> Text { fleet_log(units.map(it => diaries.readings(it))) }
+
+fn expect_summary(units: [List<Spell>], rows: Str) { expect_log_summary(diary_log(units), rows) }
+
+fn expect_log_summary(input: Str, rows: Str) {
   with_tool(() => {
-    expect run_command("--rated-ah 100 --max-gap 4h --summary -", input: diary_log(units))
+    expect run_command("--rated-ah 100 --max-gap 4h --summary -", input: input)
       == CommandResult { stdout: summary.header + rows }
   })
 }
@@ -322,6 +326,42 @@ test "a fall in capacity comes before a shortage of charge" with scenarios {
     [[full(20, 92.0), short(14, 92.0), short(4, 76.0)], [short(30, 92.0), short(4, 76.0)]],
     expected,
   )
+}
+
+test "a battery that has stopped cycling doesn't keep its label" with scenarios {
+  expected = """
+    a,unknown,100.0,89.9,105.7,0.250,10,0,19,19,there has been no deep cycle in the last 14 days
+    b,unknown,100.0,89.4,105.7,0.250,10,45,20,20,there has been no deep cycle in the last 14 days
+
+    """
+  units = [
+    readings_with_lull([full(10)], :dead, 24h * 45),
+    readings_with_lull([full(10)], :idle, 24h * 45),
+  ]
+
+  expect_log_summary(fleet_log(units), expected)
+}
+
+test "any label lasts for exactly 14 days from the start of the latest deep cycle" with scenarios {
+  expected = """
+    a,healthy,100.0,89.9,105.7,0.250,10,0,20,20,"the capacity is good, and the battery gets full charges"
+    b,unknown,100.0,89.9,105.7,0.250,10,0,20,20,there has been no deep cycle in the last 14 days
+    c,unknown,55.0,49.4,58.2,0.250,10,0,20,20,there has been no deep cycle in the last 14 days
+    d,unknown,100.0,88.9,107.0,0.250,0,9,20,20,there has been no deep cycle in the last 14 days
+    e,unknown,80.0,71.9,84.6,0.250,10,0,20,20,the range includes the threshold
+
+    """
+
+  // The latest cycle starts 12 hours before the lull.
+  units = [
+    readings_with_lull([full(10)], :restless, 324h),
+    readings_with_lull([full(10)], :restless, 324h + 1s),
+    readings_with_lull([full(10, 55.0)], :restless, 360h),
+    readings_with_lull([short(10)], :restless, 360h),
+    readings_with_lull([full(10, 80.0)], :restless, 360h),
+  ]
+
+  expect_log_summary(fleet_log(units), expected)
 }
 
 test "each option reaches the estimate" with scenarios {
