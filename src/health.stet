@@ -84,6 +84,13 @@ pub fn assess(log: Log, settings: Settings) -> Assessment {
     are_counts_of(days, charging.daily(result.used, log.readings, range, settings))
   }
 
+  // No label outlives the battery's latest deep cycle by more than 14 days.
+  spec is_cycling = log.readings.last() is some(end) and any interval in all {
+    intervals.is_deep(interval, settings) and end.time - interval.start <= 336h
+  }
+
+  claim is_cycling or result.finding.label == :unknown
+
   claim (result.finding.label == :worn)
     == (result.estimate is some(range) and range.high < settings.worn_below)
   claim (result.finding == :near_threshold)
