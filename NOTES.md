@@ -1,7 +1,6 @@
 # Notes
 
 ## Open questions about the spec
-- **How old may the cycles behind a label be?** Up to 60 days before the unit's last reading, and the summary gives no date. A battery that has died makes no new deep cycles, so it keeps its old label: one that had rested below 11 V for 45 days was still healthy. So is a unit whose logger stopped, however long ago. The alternative is unknown once the last deep cycle is, say, 14 days old.
 - **Should the latest 14 days reach back past a change of capacity?** They don't. They're taken from the counted days, and after a change those are only the days of the latest cycles, often three or four, for up to 60 days. That leaves a hole in rule 7: a new battery that was short on 28 of its 29 days is healthy if the full one was among those. The alternative is to take the days from all of the last 60, since the shade is the home's whichever battery it has.
 - **Should latest cycles that give no estimate make a good battery unknown?** They don't, as the owner asked, but it leaves a hole in rule 8. A battery that drops from 100% to 20% is still healthy after four deep cycles, since the old and new ones scatter too widely for any estimate. One that drops only to 60% is unknown by then.
 - **Should latest cycles that look good make a worn battery unknown?** They don't, unless their range is clear of the whole period's. So a 90% battery that replaced a 70% one can still be called worn two weeks later, and be replaced again. Until that's settled, give `--last-days` the days since the replacement.
@@ -18,6 +17,7 @@
 6. Every unit in the logs gets one label, whatever the order of the rows and files.
 7. A battery that was short on 12 of its latest 14 full or short days is never called healthy.
 8. A battery whose latest deep cycles put its capacity below the threshold is never called healthy or undercharged.
+9. A unit is unknown unless a deep cycle started within 14 days of its last reading.
 
 ## Other rules
 - Settled by the owner: the defaults stand, including the threshold of 80%, and 6 deep cycles of 20 points.
@@ -35,7 +35,7 @@
 - A fit whose 95% range reaches 0% or 200% of the rated capacity gives no estimate, so a sensor that's wired backward is unknown and not worn. The range may pass 200% as it's widened, and does where the intervals are too alike to set a top.
 - If the latest `--min-cycles` deep cycles give a range that doesn't meet the whole period's, only they and the intervals among and after them are used, and the report says so. Until then, a new battery may keep the old one's label.
 - Latest cycles that give no estimate by themselves change no label. With `--min-cycles` below 3 they may be too few intervals for a fit, and a fall then goes unseen.
-- The 60 days end at the unit's last reading, so a stray reading far in the future makes the unit unknown.
+- The 60 days and the 14 days of rule 9 end at the unit's last reading, so a stray reading two weeks or more in the future makes the unit unknown. A row with an empty voltage or current isn't a reading.
 - Between two rests, what the counted charge misses the closing level by is shared out in proportion to the charge that has flowed. So a day with a closing rest at `--full-at` or above is full.
 - The range's bottom allows for at least half of `--charge-loss`, and for about all of it where the charges are quick or are all that's logged.
 - A day is short only if used intervals cover all of it. One that's partly covered and not seen to be full is unclear.

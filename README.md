@@ -51,9 +51,11 @@ The numbers here are defaults, and most have an option.
 
 The first row that fits applies. The **latest cycles** are the latest 6 deep ones, with the intervals among and after them. The **latest 14 days** are the latest 14 that were counted full or short, passing over unclear ones. With fewer than 14, those two rows don't apply. After a change of capacity only the latest cycles are used, so only their few days are counted.
 
+A unit that would be healthy, undercharged or worn is unknown instead if its latest deep cycle started more than 14 days (336 hours) before its last reading. One that's unknown anyway keeps its reason.
+
 A few cycles can't always settle whether the capacity has fallen, so a small or very recent fall can still be missed. Even a collapse can go unseen for its first few deep cycles, and a new battery that's only somewhat better than the old one can stay worn for weeks.
 
-A label is only as recent as its intervals, whose dates are in the full report. A battery that has died, or whose sensor or logger has, makes no new deep cycles and can stay healthy.
+A battery that has died makes no new deep cycles, so it can keep its label for up to 14 days. A logger that has stopped is judged as of its last reading, however long ago that was. The full report has the intervals' dates.
 
 A wrong curve, a current sensor that reads far too low, or a voltage that's still far from settled after a rest, looks like wear. Charging losses above `--charge-loss`, as from hours of overcharge each day, hide wear. Check a few batteries by hand before trusting a new model's labels.
 

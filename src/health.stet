@@ -2,10 +2,13 @@
 import ./charging { Charging, Day, Days, lately }
 import ./curve { Percent }
 import ./fit { Estimate }
-import ./intervals { Interval, is_fully_logged, is_totaled, joins_rests, never_overlap }
+import ./intervals { Interval, is_deep, is_fully_logged, is_totaled, joins_rests, never_overlap }
 import ./logs { Log }
 import ./period { Period, is_current, starts_latest_cycles }
 import ./settings { Settings }
+
+// A label lasts this long from the start of the latest deep cycle.
+const max_cycle_age = 24h * 14
 
 pub type Label = healthy | worn | undercharged | unknown
 
@@ -15,6 +18,7 @@ pub table Finding  | label: Label  | reason: Str {
   near_threshold   | :unknown      | "the range includes the threshold"
   capacity_fallen  | :unknown      | "the latest cycles suggest that the capacity has fallen"
   charging_unclear | :unknown      | "the capacity is good, but too few whole days show the charging"
+  no_recent_cycle  | :unknown      | "there has been no deep cycle in the last 14 days"
   low_capacity     | :worn         | "the whole range is below the threshold"
   seldom_full      | :undercharged | "the capacity is good, but the battery seldom gets a full charge"
   lately_short     | :undercharged | "the capacity is good, but the battery has lately gone short of charge"
@@ -86,13 +90,14 @@ pub fn assess(log: Log, settings: Settings) -> Assessment {
 
   // No label outlives the battery's latest deep cycle by more than 14 days.
   spec is_cycling = log.readings.last() is some(end) and any interval in all {
-    intervals.is_deep(interval, settings) and end.time - interval.start <= 336h
+    is_deep(interval, settings) and end.time - interval.start <= 336h
   }
 
   claim is_cycling or result.finding.label == :unknown
+  claim if result.finding == :no_recent_cycle { not is_cycling }
 
   claim (result.finding.label == :worn)
-    == (result.estimate is some(range) and range.high < settings.worn_below)
+    == (is_cycling and result.estimate is some(range) and range.high < settings.worn_below)
   claim (result.finding == :near_threshold)
     == (result.estimate is some(range) and range.low < settings.worn_below <= range.high)
   claim if result.finding.label is :healthy | :undercharged {
@@ -112,7 +117,7 @@ pub fn assess(log: Log, settings: Settings) -> Assessment {
     if result.finding == :capacity_fallen {
       period.latest_estimate(result.used, settings) is some(latest)
         and latest.best < settings.worn_below
-    } else {
+    } else if is_cycling {
       fits_days(result.finding.label, charging.daily(result.used, log.readings, range, settings))
     }
   }
@@ -145,7 +150,10 @@ pub fn assess(log: Log, settings: Settings) -> Assessment {
     }
   }
 
-  finding = judge(estimate, latest, charging.judge(history), settings.worn_below)
+  has_recent_cycle =
+    found.any(it => is_deep(it, settings) and last.time - it.start <= max_cycle_age)
+  earned = judge(estimate, latest, charging.judge(history), settings.worn_below)
+  finding = confirm(earned, has_recent_cycle)
   Assessment { finding, used, estimate, days: Days.of(history), follows_change }
 }
 
@@ -187,4 +195,14 @@ fn judge(estimate: Estimate, latest: Estimate?, charged: Charging, worn_below: P
     :lately_short => :lately_short
     :unclear => :charging_unclear
   }
+}
+
+// Withholds a label that may no longer describe the battery.
+fn confirm(earned: Finding, has_recent_cycle: Bool) -> Finding {
+  // It never gives another label, and a unit that's unknown anyway keeps its reason.
+  claim result == earned or (earned.label != :unknown and result.label == :unknown)
+
+  if earned.label == :unknown { return earned }
+  if not has_recent_cycle { return :no_recent_cycle }
+  earned
 }

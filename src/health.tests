@@ -162,7 +162,21 @@ test "weeks without a rest don't let a small drift in the sensor decide the labe
     (Spell { ..full(20), drift_amps: -0.05 }, Finding.sound),
   )
 
-  expect assessed_diary([full(20), Spell { ..spell, rests: false }]).finding == finding
+  // The last day has rests, since a label needs a recent deep cycle.
+  spells = [full(20), Spell { ..spell, rests: false }, Spell { ..spell, days: 1 }]
+  expect assessed_diary(spells).finding == finding
+}
+
+test "a deep cycle is as old as its start, however lately it ended" {
+  // The latest one starts 12 hours before these days, and ends with the log.
+  (days, finding) = each((13, Finding.sound), (14, Finding.no_recent_cycle))
+  expect assessed_diary([full(20), Spell { ..full(days), rests: false }]).finding == finding
+}
+
+test "shallow cycles don't keep a label alive" {
+  (days, finding) = each((13, Finding.lately_short), (14, Finding.no_recent_cycle))
+  settings = Settings { ..usual, min_depth: 50 }  // A short day's level moves by 40 points.
+  expect assessed_diary([full(20), short(days)], settings).finding == finding
 }
 
 test "a battery that rests at 100% every day isn't undercharged, though it holds less than it did" {
@@ -228,7 +242,15 @@ test "a good battery is labeled by its latest days, whatever came before" (
   days.push(:unlogged)
 
   found = assessed_diary(stretches.map(it => it.spell()), Settings { ..usual, last_days: 100 })
-  expect (found.finding.label, found.finding.reason) == expected_verdict(days)
+  var expected = expected_verdict(days)
+
+  // The latest deep cycle starts on the last day that has rests.
+  has_rests = stretches.flat_map(it => List.filled(it.days, it.spell().rests))
+  if expected.0 != :unknown and not has_rests.last_items(14).has(true) {
+    expected = (:unknown, "there has been no deep cycle in the last 14 days")
+  }
+
+  expect (found.finding.label, found.finding.reason) == expected
 }
 
 test "latest cycles that are too few for an estimate change nothing" {
