@@ -364,6 +364,34 @@ test "any label lasts for exactly 14 days from the start of the latest deep cycl
   expect_log_summary(fleet_log(units), expected)
 }
 
+const replaced_report: [u8] = embed "../test/replaced.txt"
+
+test "a starved home's new battery isn't healthy for filling once" with scenarios {
+  input = diary_log([[short(40, 50.0), short(12), full(1), short(2)]])
+  with_tool(() => {
+    expect run_command("--rated-ah 100 --max-gap 4h -", input: input)
+      == CommandResult { stdout: replaced_report.utf8_lossy() }
+  })
+}
+
+test "after a change of capacity, the days are still those of the last 60" with scenarios {
+  expected = """
+    a,healthy,100.0,87.2,109.1,0.250,7,39,6,6,"the capacity is good, and the battery now gets full charges"
+    b,undercharged,100.0,85.1,112.2,0.250,0,44,6,6,"the capacity is good, but the battery seldom gets a full charge"
+    c,worn,50.0,43.5,54.6,0.250,45,0,6,6,the whole range is below the threshold
+    d,undercharged,100.0,85.1,112.2,0.250,0,59,6,6,"the capacity is good, but the battery seldom gets a full charge"
+
+    """
+  units: List<List<Spell>> = [
+    [short(40, 55.0), full(7)],
+    [short(40, 55.0), short(2), Spell { ..short(2), missed_hour: 20 }, short(4)],
+    [full(40), full(5, 50.0)],
+    [full(10, 55.0), short(55, 55.0), short(5)],
+  ]
+
+  expect_summary(units, expected)
+}
+
 test "each option reaches the estimate" with scenarios {
   (options, expected) = each(
     ("--worn-below 40", "b: healthy"),
