@@ -4,7 +4,7 @@ import ./curve { Percent }
 import ./fit { Estimate }
 import ./intervals { Interval, is_deep, is_fully_logged, is_totaled, joins_rests, never_overlap }
 import ./logs { Log }
-import ./period { Period, is_current, starts_latest_cycles }
+import ./period { Period, is_current, starts_latest_cycles, too_old }
 import ./settings { Settings }
 
 // A label lasts this long from the start of the latest deep cycle.
@@ -82,10 +82,18 @@ pub fn assess(log: Log, settings: Settings) -> Assessment {
     identical(result.estimate, fit.estimate(result.used, settings))
   }
 
-  // The days that are reported are those of the used intervals, which decide the label below.
+  // The days that are reported, and that decide the label below, are those of every gap-free
+  // interval in the last days, whether or not the capacity has changed.
+  spec recent = if log.readings.last() is some(end) {
+    all[too_old(all, end.time, settings)..]
+  } else {
+    all
+  }
+
+  claim every interval in recent { is_fully_logged(interval, log.readings, settings.max_gap) }
   claim (result.days is none) == (result.estimate is none)
   claim if result.estimate is some(range) and result.days is some(days) {
-    are_counts_of(days, charging.daily(result.used, log.readings, range, settings))
+    are_counts_of(days, charging.daily(recent, log.readings, range, settings))
   }
 
   // No label outlives the battery's latest deep cycle by more than 14 days.
@@ -118,8 +126,13 @@ pub fn assess(log: Log, settings: Settings) -> Assessment {
       period.latest_estimate(result.used, settings) is some(latest)
         and latest.best < settings.worn_below
     } else if is_cycling {
-      fits_days(result.finding.label, charging.daily(result.used, log.readings, range, settings))
+      fits_days(result.finding.label, charging.daily(recent, log.readings, range, settings))
     }
+  }
+
+  claim if result.finding.label == :healthy {
+    result.estimate is some(range)
+      and lately(charging.daily(recent, log.readings, range, settings), :short) < 12
   }
 
   claim if result.finding.label == :undercharged {

@@ -197,6 +197,8 @@ fn Stretch.spell(self) -> Spell {
   }
 }
 
+fn Weather.day(self) -> Spell { Stretch { weather: self, days: 1, rests: true }.spell() }
+
 // What the owner asks of a battery whose capacity is good, given each day's weather in order.
 fn expected_verdict(days: [Weather]) -> (Label, Str) {
   clear = days.filter(day => day != :unlogged)
@@ -251,6 +253,37 @@ test "a good battery is labeled by its latest days, whatever came before" (
   }
 
   expect (found.finding.label, found.finding.reason) == expected
+}
+
+type WornAh = Int where 20 <= it <= 60
+type Week = List<Weather> where it.size <= 7
+
+test "a new battery is labeled by all of the home's days, before and after it came" (
+  worn: WornAh,
+  before: Week,
+  after: Week,
+  was_sunny: Bool,
+  is_sunny: Bool,
+) {
+  // The new battery ends with enough logged days for an estimate of its own.
+  old_days = List<Weather>.filled(40, if was_sunny { :sunny } else { :shaded }) + before
+  new_days = after + List<Weather>.filled(3, if is_sunny { :sunny } else { :shaded })
+  spells =
+    old_days.map(it => Spell { ..it.day(), capacity_ah: F64(worn) }) + new_days.map(it => it.day())
+
+  // The log covers only a part of its first and last days.
+  var days = old_days + new_days + [:unlogged]
+  if not was_sunny { days[0] = :unlogged }
+
+  found = assessed_diary(spells)
+  expect found.follows_change
+  expect found.days == Days {
+    full: days.count(it => it == :sunny),
+    short: days.count(it => it == :shaded),
+    unclear: days.count(it => it == :unlogged),
+  }
+
+  expect (found.finding.label, found.finding.reason) == expected_verdict(days)
 }
 
 test "latest cycles that are too few for an estimate change nothing" {

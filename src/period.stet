@@ -50,7 +50,7 @@ pub spec fn is_current(
   }
 }
 
-spec fn too_old(found: [Interval], log_end: Moment, settings: Settings) -> Int {
+pub spec fn too_old(found: [Interval], log_end: Moment, settings: Settings) -> Int {
   found.count(interval => log_end - interval.start > 24h * settings.last_days)
 }
 
