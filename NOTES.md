@@ -1,7 +1,6 @@
 # Notes
 
 ## Open questions about the spec
-- **Should the latest 14 days reach back past a change of capacity?** They don't. They're taken from the counted days, and after a change those are only the days of the latest cycles, often three or four, for up to 60 days. That leaves a hole in rule 7: a new battery that was short on 28 of its 29 days is healthy if the full one was among those. The alternative is to take the days from all of the last 60, since the shade is the home's whichever battery it has.
 - **Should latest cycles that give no estimate make a good battery unknown?** They don't, as the owner asked, but it leaves a hole in rule 8. A battery that drops from 100% to 20% is still healthy after four deep cycles, since the old and new ones scatter too widely for any estimate. One that drops only to 60% is unknown by then.
 - **Should latest cycles that look good make a worn battery unknown?** They don't, unless their range is clear of the whole period's. So a 90% battery that replaced a 70% one can still be called worn two weeks later, and be replaced again. Until that's settled, give `--last-days` the days since the replacement.
 - **Does rule 5 cover a sensor that has failed, as well as one with a bias?** Only the bias is allowed for. A sensor that reads 60% of the current gets a new battery called worn, and no log can tell the two apart. One that's stuck near 0 A makes weeks look like one rest, and the home is healthy or undercharged by the level at which it stuck. The alternative there is to count a day of swinging voltage and no current as a gap.
@@ -9,13 +8,13 @@
 - **Is 10% enough for charging losses, and 2 hours for a rest?** The owner settled both, but no field data has tried them. A 70% battery that takes 3 A for hours after it's full was called healthy. A 90% one whose voltage takes 4 hours to settle by two thirds was sometimes called worn.
 
 ## Rules that must always hold
-1. An interval that contains a logging gap is never used.
+1. An interval that contains a logging gap is never used, for the estimate or to count a day.
 2. No two used intervals overlap, so no charge is counted twice.
 3. A battery is called worn only when its whole uncertainty range lies below the threshold.
 4. Too few deep enough cycles always means unknown.
 5. A good battery isn't replaced because it gets too little sun, or because its current sensor is off.
 6. Every unit in the logs gets one label, whatever the order of the rows and files.
-7. A battery that was short on 12 of its latest 14 full or short days is never called healthy.
+7. A battery that was short on 12 of its latest 14 full or short days is never called healthy, even after a change of capacity.
 8. A battery whose latest deep cycles put its capacity below the threshold is never called healthy or undercharged.
 9. A unit is unknown unless a deep cycle started within 14 days of its last reading.
 
@@ -33,11 +32,11 @@
 - A sensor whose bias is above `--rest-current` hides the rests, so raise that option for it. A fit that needs such a bias gives no estimate, once `--charge-loss` of the mean current is allowed for.
 - Shallow intervals go into the fit too. Only deep ones count toward `--min-cycles`, and a fit needs three intervals whatever that is.
 - A fit whose 95% range reaches 0% or 200% of the rated capacity gives no estimate, so a sensor that's wired backward is unknown and not worn. The range may pass 200% as it's widened, and does where the intervals are too alike to set a top.
-- If the latest `--min-cycles` deep cycles give a range that doesn't meet the whole period's, only they and the intervals among and after them are used, and the report says so. Until then, a new battery may keep the old one's label.
+- If the latest `--min-cycles` deep cycles give a range that doesn't meet the whole period's, only they and the intervals among and after them are listed and used for the estimate, and the report says so. Until then, a new battery may keep the old one's label.
 - Latest cycles that give no estimate by themselves change no label. With `--min-cycles` below 3 they may be too few intervals for a fit, and a fall then goes unseen.
 - The 60 days and the 14 days of rule 9 end at the unit's last reading, so a stray reading two weeks or more in the future makes the unit unknown. A row with an empty voltage or current isn't a reading.
 - Between two rests, what the counted charge misses the closing level by is shared out in proportion to the charge that has flowed. So a day with a closing rest at `--full-at` or above is full.
 - The range's bottom allows for at least half of `--charge-loss`, and for about all of it where the charges are quick or are all that's logged.
-- A day is short only if used intervals cover all of it. One that's partly covered and not seen to be full is unclear.
+- A day is short only if gap-free intervals of the last 60 days cover all of it. One that's partly covered and not seen to be full is unclear.
 - A reason speaks of the latest 14 days ("has lately gone short of charge", "now gets full charges") only where the period as a whole would give another label.
 - The sensor bias that's reported includes the average charging loss, which the fit can't tell from it.

@@ -49,7 +49,9 @@ The numbers here are defaults, and most have an option.
 | healthy | The whole range is at least 80%, and at least one day in five was full. |
 | unknown | Anything else, and always with fewer than 6 deep cycles. The report says why. |
 
-The first row that fits applies. The **latest cycles** are the latest 6 deep ones, with the intervals among and after them. The **latest 14 days** are the latest 14 that were counted full or short, passing over unclear ones. With fewer than 14, those two rows don't apply. After a change of capacity only the latest cycles are used, so only their few days are counted.
+The first row that fits applies. The **latest cycles** are the latest 6 deep ones, with the intervals among and after them. The **latest 14 days** are the latest 14 that were counted full or short, passing over unclear ones. With fewer than 14, those two rows don't apply.
+
+After a change of capacity, the estimate and the listed intervals come from the latest cycles alone. The days are still counted over all of the last 60, with the capacity and bias that are reported. So the days before a replacement still count, and a new battery's shortage can take 12 days to show.
 
 A unit that would be healthy, undercharged or worn is unknown instead if its latest deep cycle started more than 14 days (336 hours) before its last reading. One that's unknown anyway keeps its reason.
 

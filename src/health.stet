@@ -153,7 +153,10 @@ pub fn assess(log: Log, settings: Settings) -> Assessment {
   }
 
   estimate = fit.estimate(used, settings) else return Assessment { finding: :no_fit, used }
-  history = charging.daily(used, log.readings, estimate, settings)
+
+  // The sun and the load are the home's, so the days from before a change of capacity count too.
+  last_days = found[period.first_recent(found, last.time, settings)..]
+  history = charging.daily(last_days, log.readings, estimate, settings)
   latest = period.latest_estimate(used, settings)
 
   // Without this step, the claim on the latest cycles needs a long search.

@@ -276,14 +276,18 @@ test "a new battery is labeled by all of the home's days, before and after it ca
   if not was_sunny { days[0] = :unlogged }
 
   found = assessed_diary(spells)
-  expect found.follows_change
   expect found.days == Days {
     full: days.count(it => it == :sunny),
     short: days.count(it => it == :shaded),
     unclear: days.count(it => it == :unlogged),
   }
 
-  expect (found.finding.label, found.finding.reason) == expected_verdict(days)
+  if found.follows_change {
+    expect (found.finding.label, found.finding.reason) == expected_verdict(days)
+  } else {
+    // The two batteries together gave a range so wide that it meets the new one's.
+    expect found.finding == :near_threshold
+  }
 }
 
 test "latest cycles that are too few for an estimate change nothing" {

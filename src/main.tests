@@ -220,7 +220,7 @@ test "a change of capacity is pointed out" with scenarios {
   rows = rows_of("b", Home { days: 20 }) + rows_of("b", Home { ..worn_home, first_day: 21 })
   with_tool(() => {
     expect run_command("--rated-ah 100 -", input: header + rows.join("")).stdout
-      .contains("\n  the capacity has changed, so only the latest cycles are used\n")
+      .contains("\n  the capacity has changed, so only the latest cycles are used to estimate it\n")
   })
 }
 

@@ -4,8 +4,8 @@ import ./fit { Estimate }
 import ./intervals { Interval, is_deep, never_overlap }
 import ./settings { Settings }
 
-// The intervals from position `first` on. `follows_change` is set if the days before them were
-// left out because they showed a different capacity.
+// The intervals from position `first` on. `follows_change` is set if earlier ones were left out
+// because they showed a different capacity.
 pub data Period { first: Size, follows_change: Bool = false }
 
 pub fn current(found: [Interval], log_end: Moment, settings: Settings) -> Period {
@@ -19,18 +19,24 @@ pub fn current(found: [Interval], log_end: Moment, settings: Settings) -> Period
     log_end - interval.start <= 24h * settings.last_days
   }
 
-  cutoff = log_end - 24h * settings.last_days
-  recent = Period { first: found.partition_point(interval => interval.start < cutoff) }
-
-  // The intervals are in order, so those that are too old all come first.
-  prove recent.first == too_old(found, log_end, settings)
-
+  recent = Period { first: first_recent(found, log_end, settings) }
   latest = latest_cycles(found, settings) else return recent
   if latest > recent.first and disagree(found[recent.first..], found[latest..], settings) {
     return Period { first: latest, follows_change: true }
   }
 
   recent
+}
+
+// Returns the position of the first interval that starts in the last days.
+pub fn first_recent(found: [Interval], log_end: Moment, settings: Settings) -> Size {
+  proved require never_overlap(found) and every interval in found { interval.start < interval.end }
+
+  // The intervals are in order, so those that are too old all come first.
+  claim result == too_old(found, log_end, settings)
+
+  cutoff = log_end - 24h * settings.last_days
+  found.partition_point(interval => interval.start < cutoff)
 }
 
 // The period is the last days, unless the latest cycles are only a part of them and show another

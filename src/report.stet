@@ -20,7 +20,7 @@ pub fn details(name: Str, assessment: Assessment, settings: Settings) -> Text {
   }
 
   if follows_change {
-    text.add("  the capacity has changed, so only the latest cycles are used\n")
+    text.add("  the capacity has changed, so only the latest cycles are used to estimate it\n")
   }
 
   if days is some(counted) {
