@@ -392,6 +392,20 @@ test "after a change of capacity, the days are still those of the last 60" with 
   expect_summary(units, expected)
 }
 
+test "old worn cycles don't condemn a battery that has reached the threshold" with scenarios {
+  expected = """
+    a,unknown,70.8,64.0,74.5,0.252,47,0,94,94,the latest cycles suggest that the capacity has risen
+    b,unknown,69.9,63.5,73.1,0.252,47,0,94,94,the latest cycles suggest that the capacity has risen
+    c,worn,69.8,63.4,72.9,0.252,47,0,94,94,the whole range is below the threshold
+
+    """
+  before = full(40, 68.0)
+  expect_summary(
+    [[before, full(7, 85.0)], [before, full(7, 80.0)], [before, full(7, 79.0)]],
+    expected,
+  )
+}
+
 test "each option reaches the estimate" with scenarios {
   (options, expected) = each(
     ("--worn-below 40", "b: healthy"),
