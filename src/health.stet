@@ -121,6 +121,15 @@ pub fn assess(log: Log, settings: Settings) -> Assessment {
     }
   }
 
+  // Nor do they condemn one that its latest cycles put at or above it.
+  claim every first in 0..result.used.size {
+    if starts_latest_cycles(result.used, first, settings)
+        and fit.estimate(result.used[first..], settings) is some(latest)
+        and latest.best >= settings.worn_below {
+      result.finding.label != :worn
+    }
+  }
+
   claim if result.estimate is some(range) and range.low >= settings.worn_below {
     if result.finding == :capacity_fallen {
       period.latest_estimate(result.used, settings) is some(latest)

@@ -315,3 +315,22 @@ test "a battery is passed as good only if its latest cycles are" (
     expect finding.reason != "the latest cycles suggest that the capacity has fallen"
   }
 }
+
+test "a replacement is called worn only if it's worn itself" (
+  now: RecentAh,
+  days: Length,
+  fills: Bool,
+) {
+  // The new battery has at least the six cycles that it takes to be seen.
+  spells = [
+    Spell { days: 45, fills, capacity_ah: each(20.0, 40.0, 60.0, 65.0, 70.0, 75.0) },
+    Spell { days: 2 + days, fills, capacity_ah: F64(now) },
+  ]
+
+  finding = assessed_diary(spells).finding
+  if now >= 80 {
+    expect finding.label != :worn
+  } else {
+    expect finding.reason != "the latest cycles suggest that the capacity has risen"
+  }
+}
