@@ -53,9 +53,14 @@ The first row that fits applies. The **latest cycles** are the latest 6 deep one
 
 After a change of capacity, the estimate and the listed intervals come from the latest cycles alone. The days are still counted over all of the last 60, with the capacity and bias that are reported. So the days before a replacement still count, and a new battery's shortage can take 12 days to show.
 
-A unit that would be healthy, undercharged or worn is unknown instead if its latest deep cycle started more than 14 days (336 hours) before its last reading. One that's unknown anyway keeps its reason.
+A label that may no longer describe the battery is then withheld. The unit is unknown instead, with the same numbers, and the first row that fits gives the reason. One that's unknown anyway keeps its reason.
 
-A few cycles can't always settle whether the capacity has fallen, so a small or very recent fall can still be missed. Even a collapse can go unseen for its first few deep cycles, and a new battery that's only somewhat better than the old one can stay worn for weeks.
+| It would be | But |
+|-|-|
+| healthy, undercharged or worn | Its latest deep cycle started more than 14 days (336 hours) before its last reading. |
+| worn | The latest cycles alone give a best estimate of at least 80%. |
+
+A few cycles can't always settle whether the capacity has fallen, so a small or very recent fall can still be missed. Even a collapse can go unseen for its first few deep cycles, and a new battery can stay worn until it has had 6 of its own, or for as long as they give no estimate.
 
 A battery that has died makes no new deep cycles, so it can keep its label for up to 14 days. A logger that has stopped is judged as of its last reading, however long ago that was. The full report has the intervals' dates.
 

@@ -19,6 +19,7 @@ pub table Finding  | label: Label  | reason: Str {
   capacity_fallen  | :unknown      | "the latest cycles suggest that the capacity has fallen"
   charging_unclear | :unknown      | "the capacity is good, but too few whole days show the charging"
   no_recent_cycle  | :unknown      | "there has been no deep cycle in the last 14 days"
+  capacity_risen   | :unknown      | "the latest cycles suggest that the capacity has risen"
   low_capacity     | :worn         | "the whole range is below the threshold"
   seldom_full      | :undercharged | "the capacity is good, but the battery seldom gets a full charge"
   lately_short     | :undercharged | "the capacity is good, but the battery has lately gone short of charge"
@@ -104,8 +105,12 @@ pub fn assess(log: Log, settings: Settings) -> Assessment {
   claim is_cycling or result.finding.label == :unknown
   claim if result.finding == :no_recent_cycle { not is_cycling }
 
-  claim (result.finding.label == :worn)
-    == (is_cycling and result.estimate is some(range) and range.high < settings.worn_below)
+  // A range below the threshold means worn, unless the latest cycles put it in doubt.
+  spec is_low = result.estimate is some(range) and range.high < settings.worn_below
+  spec now = period.latest_estimate(result.used, settings)
+  spec is_good_now = now is some(it) and it.best >= settings.worn_below
+  claim (result.finding.label == :worn) == (is_low and is_cycling and not is_good_now)
+  claim (result.finding == :capacity_risen) == (is_low and is_cycling and is_good_now)
   claim (result.finding == :near_threshold)
     == (result.estimate is some(range) and range.low < settings.worn_below <= range.high)
   claim if result.finding.label is :healthy | :undercharged {
@@ -132,8 +137,7 @@ pub fn assess(log: Log, settings: Settings) -> Assessment {
 
   claim if result.estimate is some(range) and range.low >= settings.worn_below {
     if result.finding == :capacity_fallen {
-      period.latest_estimate(result.used, settings) is some(latest)
-        and latest.best < settings.worn_below
+      now is some(it) and it.best < settings.worn_below
     } else if is_cycling {
       fits_days(result.finding.label, charging.daily(recent, log.readings, range, settings))
     }
@@ -168,7 +172,7 @@ pub fn assess(log: Log, settings: Settings) -> Assessment {
   history = charging.daily(last_days, log.readings, estimate, settings)
   latest = period.latest_estimate(used, settings)
 
-  // Without this step, the claim on the latest cycles needs a long search.
+  // Without this step, the claims on the latest cycles need a long search.
   prove every start in 0..used.size {
     if starts_latest_cycles(used, start, settings) {
       identical(fit.estimate(used[start..], settings), latest)
@@ -178,7 +182,7 @@ pub fn assess(log: Log, settings: Settings) -> Assessment {
   has_recent_cycle =
     found.any(it => is_deep(it, settings) and last.time - it.start <= max_cycle_age)
   earned = judge(estimate, latest, charging.judge(history), settings.worn_below)
-  finding = confirm(earned, has_recent_cycle)
+  finding = confirm(earned, has_recent_cycle, latest, settings)
   Assessment { finding, used, estimate, days: Days.of(history), follows_change }
 }
 
@@ -223,11 +227,20 @@ fn judge(estimate: Estimate, latest: Estimate?, charged: Charging, worn_below: P
 }
 
 // Withholds a label that may no longer describe the battery.
-fn confirm(earned: Finding, has_recent_cycle: Bool) -> Finding {
+fn confirm(
+  earned: Finding,
+  has_recent_cycle: Bool,
+  latest: Estimate?,
+  settings: Settings,
+) -> Finding {
   // It never gives another label, and a unit that's unknown anyway keeps its reason.
   claim result == earned or (earned.label != :unknown and result.label == :unknown)
 
   if earned.label == :unknown { return earned }
   if not has_recent_cycle { return :no_recent_cycle }
+  if earned.label == :worn and latest is some(it) and it.best >= settings.worn_below {
+    return :capacity_risen
+  }
+
   earned
 }

@@ -334,3 +334,9 @@ test "a replacement is called worn only if it's worn itself" (
     expect finding.reason != "the latest cycles suggest that the capacity has risen"
   }
 }
+
+test "a missing deep cycle is the reason, whatever the latest ones suggest" {
+  spells = [full(40, 68.0), full(7, 85.0)]
+  readings = diaries.readings_with_lull(spells, :restless, 24h * 14)
+  expect assess(Log(readings), Settings { ..usual, max_gap: 4h }).finding == :no_recent_cycle
+}
