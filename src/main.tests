@@ -406,6 +406,31 @@ test "old worn cycles don't condemn a battery that has reached the threshold" wi
   )
 }
 
+test "latest cycles that give no estimate don't leave a battery passed as good" with scenarios {
+  expected = """
+    a,unknown,99.2,86.7,107.5,0.228,42,0,84,84,the latest cycles don't confirm the capacity
+    b,unknown,99.5,86.9,107.9,0.235,0,41,84,84,the latest cycles don't confirm the capacity
+    c,worn,69.6,60.6,75.8,0.233,42,0,84,84,the whole range is below the threshold
+
+    """
+  expect_summary(
+    [[full(40), full(2, 20.0)], [short(40), short(2, 20.0)], [full(40, 70.0), full(2, 10.0)]],
+    expected,
+  )
+}
+
+test "with fewer than six cycles needed, the latest ones needn't give an estimate" with scenarios {
+  expected = """
+    a,healthy,99.2,86.7,107.5,0.228,42,0,84,84,"the capacity is good, and the battery gets full charges"
+
+    """
+  input = diary_log([[full(40), full(2, 20.0)]])
+  with_tool(() => {
+    expect run_command("--rated-ah 100 --max-gap 4h --min-cycles 5 --summary -", input: input)
+      == CommandResult { stdout: summary.header + expected }
+  })
+}
+
 test "each option reaches the estimate" with scenarios {
   (options, expected) = each(
     ("--worn-below 40", "b: healthy"),
