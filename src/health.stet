@@ -126,7 +126,17 @@ pub fn assess(log: Log, settings: Settings) -> Assessment {
     }
   }
 
-  // Nor do they condemn one that its latest cycles put at or above it.
+  // With six or more to go by, the latest cycles have to vouch for it themselves.
+  claim every first in 0..result.used.size {
+    if starts_latest_cycles(result.used, first, settings)
+        and settings.min_cycles >= 6
+        and result.finding.label is :healthy | :undercharged {
+      fit.estimate(result.used[first..], settings) is some(latest)
+        and latest.best >= settings.worn_below
+    }
+  }
+
+  // Earlier cycles never condemn a battery that its latest ones put at or above the threshold.
   claim every first in 0..result.used.size {
     if starts_latest_cycles(result.used, first, settings)
         and fit.estimate(result.used[first..], settings) is some(latest)

@@ -340,3 +340,19 @@ test "a missing deep cycle is the reason, whatever the latest ones suggest" {
   readings = diaries.readings_with_lull(spells, :restless, 24h * 14)
   expect assess(Log(readings), Settings { ..usual, max_gap: 4h }).finding == :no_recent_cycle
 }
+
+// A diary's smaller batteries draw so little that their cycles pass for rests.
+type CollapsedAh = Int where 15 <= it <= 60
+
+test "a collapse is never passed as good once it has had four deep cycles" (
+  before: GoodAh,
+  now: CollapsedAh,
+  fills: Bool,
+) {
+  spells = [
+    Spell { days: 45, fills, capacity_ah: F64(before) },
+    Spell { days: each(2, 3, 10), fills, capacity_ah: F64(now) },
+  ]
+
+  expect assessed_diary(spells).finding.label is :worn | :unknown
+}
