@@ -1,7 +1,6 @@
 # Notes
 
 ## Open questions about the spec
-- **Should latest cycles that give no estimate make a good battery unknown?** They don't, as the owner asked, but it leaves a hole in rule 8. A battery that drops from 100% to 20% is still healthy after four deep cycles, since the old and new ones scatter too widely for any estimate. One that drops only to 60% is unknown by then.
 - **Does rule 5 cover a sensor that has failed, as well as one with a bias?** Only the bias is allowed for. A sensor that reads 60% of the current gets a new battery called worn, and no log can tell the two apart. One that's stuck near 0 A makes weeks look like one rest, and the home is healthy or undercharged by the level at which it stuck. The alternative there is to count a day of swinging voltage and no current as a gap.
 - **Should "worn" need both charges and discharges?** It doesn't. A logger that's off at the same hour each day leaves only one kind, which tells capacity from bias poorly. In simulations of such homes, 2 of about 2,500 good batteries were called worn. Needing both would leave those homes unknown, with the 1,100 that were rightly called worn.
 - **Is 10% enough for charging losses, and 2 hours for a rest?** The owner settled both, but no field data has tried them. A 70% battery that takes 3 A for hours after it's full was called healthy. A 90% one whose voltage takes 4 hours to settle by two thirds was sometimes called worn.
@@ -33,7 +32,7 @@
 - Shallow intervals go into the fit too. Only deep ones count toward `--min-cycles`, and a fit needs three intervals whatever that is.
 - A fit whose 95% range reaches 0% or 200% of the rated capacity gives no estimate, so a sensor that's wired backward is unknown and not worn. The range may pass 200% as it's widened, and does where the intervals are too alike to set a top.
 - If the latest `--min-cycles` deep cycles give a range that doesn't meet the whole period's, only they and the intervals among and after them are listed and used for the estimate, and the report says so. Until then, the estimate mixes the two batteries.
-- Latest cycles that give no estimate by themselves change no label. With `--min-cycles` below 3 they may be too few intervals for a fit, and a fall then goes unseen.
+- With `--min-cycles` below 6, latest cycles that give no estimate change no label, so a collapse can go unseen. Below 3 they may be too few intervals for any fit.
 - The 60 days and the 14 days of rule 9 end at the unit's last reading, so a stray reading two weeks or more in the future makes the unit unknown. A row with an empty voltage or current isn't a reading.
 - Between two rests, what the counted charge misses the closing level by is shared out in proportion to the charge that has flowed. So a day with a closing rest at `--full-at` or above is full.
 - The range's bottom allows for at least half of `--charge-loss`, and for about all of it where the charges are quick or are all that's logged.

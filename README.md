@@ -59,6 +59,7 @@ A label that may no longer describe the battery is then withheld. The unit is un
 |-|-|
 | healthy, undercharged or worn | Its latest deep cycle started more than 14 days (336 hours) before its last reading. |
 | worn | The latest cycles alone give a best estimate of at least 80%. |
+| healthy or undercharged | The latest cycles alone give no estimate. This doesn't apply with `--min-cycles` below 6. |
 
 A few cycles can't always settle whether the capacity has fallen, so a small or very recent fall can still be missed. Even a collapse can go unseen for its first few deep cycles, and a new battery can stay worn until it has had 6 of its own, or for as long as they give no estimate.
 

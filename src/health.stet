@@ -10,6 +10,9 @@ import ./settings { Settings }
 // A label lasts this long from the start of the latest deep cycle.
 const max_cycle_age = 24h * 14
 
+// Fewer deep cycles than this often give no estimate, however sound the battery is.
+const min_cycles_to_confirm = 6
+
 pub type Label = healthy | worn | undercharged | unknown
 
 pub table Finding  | label: Label  | reason: Str {
@@ -20,6 +23,7 @@ pub table Finding  | label: Label  | reason: Str {
   charging_unclear | :unknown      | "the capacity is good, but too few whole days show the charging"
   no_recent_cycle  | :unknown      | "there has been no deep cycle in the last 14 days"
   capacity_risen   | :unknown      | "the latest cycles suggest that the capacity has risen"
+  unconfirmed      | :unknown      | "the latest cycles don't confirm the capacity"
   low_capacity     | :worn         | "the whole range is below the threshold"
   seldom_full      | :undercharged | "the capacity is good, but the battery seldom gets a full charge"
   lately_short     | :undercharged | "the capacity is good, but the battery has lately gone short of charge"
@@ -148,7 +152,9 @@ pub fn assess(log: Log, settings: Settings) -> Assessment {
   claim if result.estimate is some(range) and range.low >= settings.worn_below {
     if result.finding == :capacity_fallen {
       now is some(it) and it.best < settings.worn_below
-    } else if is_cycling {
+    } else if result.finding == :unconfirmed {
+      is_cycling and now is none and settings.min_cycles >= 6
+    } else if result.finding != :no_recent_cycle {
       fits_days(result.finding.label, charging.daily(recent, log.readings, range, settings))
     }
   }
@@ -248,8 +254,10 @@ fn confirm(
 
   if earned.label == :unknown { return earned }
   if not has_recent_cycle { return :no_recent_cycle }
-  if earned.label == :worn and latest is some(it) and it.best >= settings.worn_below {
-    return :capacity_risen
+  if earned.label == :worn {
+    if latest is some(it) and it.best >= settings.worn_below { return :capacity_risen }
+  } else if latest is none and settings.min_cycles >= min_cycles_to_confirm {
+    return :unconfirmed
   }
 
   earned

@@ -252,6 +252,12 @@ test "a good battery is labeled by its latest days, whatever came before" (
     expected = (:unknown, "there has been no deep cycle in the last 14 days")
   }
 
+  // Unlogged days leave only discharges, and six that are alike give no estimate.
+  if expected.0 != :unknown and fit.estimate(found.used.last_items(6), usual) is none {
+    expect found.used.last_items(6).all(it => it.net_ah < 0.0)
+    expected = (:unknown, "the latest cycles don't confirm the capacity")
+  }
+
   expect (found.finding.label, found.finding.reason) == expected
 }
 
@@ -336,7 +342,7 @@ test "a replacement is called worn only if it's worn itself" (
 }
 
 test "a missing deep cycle is the reason, whatever the latest ones suggest" {
-  spells = [full(40, 68.0), full(7, 85.0)]
+  spells = each([full(40, 68.0), full(7, 85.0)], [full(40), full(2, 20.0)])
   readings = diaries.readings_with_lull(spells, :restless, 24h * 14)
   expect assess(Log(readings), Settings { ..usual, max_gap: 4h }).finding == :no_recent_cycle
 }
@@ -344,15 +350,25 @@ test "a missing deep cycle is the reason, whatever the latest ones suggest" {
 // A diary's smaller batteries draw so little that their cycles pass for rests.
 type CollapsedAh = Int where 15 <= it <= 60
 
-test "a collapse is never passed as good once it has had four deep cycles" (
+test "a collapse to half is never passed as good after four deep cycles, nor one to 60% after six" (
   before: GoodAh,
   now: CollapsedAh,
   fills: Bool,
 ) {
-  spells = [
+  days = each(2, 3, 10)
+  found = assessed_diary([
     Spell { days: 45, fills, capacity_ah: F64(before) },
-    Spell { days: each(2, 3, 10), fills, capacity_ah: F64(now) },
-  ]
+    Spell { days, fills, capacity_ah: F64(now) },
+  ])
 
-  expect assessed_diary(spells).finding.label is :worn | :unknown
+  if found.finding.label is :healthy | :undercharged {
+    // The two cycles from before the fall lifted the latest six to the threshold.
+    expect days == 2 and now > 50
+    expect fit.estimate(found.used.last_items(6), usual) is some(mixed) and mixed.best >= 80
+  }
+}
+
+test "too few days are still the reason when the deep cycles have stopped" {
+  readings = diaries.readings_with_lull([short(5)], :restless, 24h * 14)
+  expect assess(Log(readings), Settings { ..usual, max_gap: 4h }).finding == :charging_unclear
 }
