@@ -2,13 +2,10 @@
 import ./charging { Charging, Day, Days, lately }
 import ./curve { Percent }
 import ./fit { Estimate }
-import ./intervals { Interval, is_deep, is_fully_logged, is_totaled, joins_rests, never_overlap }
+import ./intervals { Interval, is_fully_logged, is_totaled, joins_rests, never_overlap }
 import ./logs { Log }
-import ./period { Period, is_current, starts_latest_cycles, too_old }
+import ./period { Period, cycled_lately, is_current, starts_latest_cycles, too_old }
 import ./settings { Settings }
-
-// A label lasts this long from the start of the latest deep cycle.
-const max_cycle_age = 24h * 14
 
 // Fewer deep cycles than this often give no estimate, however sound the battery is.
 const min_cycles_to_confirm = 6
@@ -102,10 +99,7 @@ pub fn assess(log: Log, settings: Settings) -> Assessment {
   }
 
   // No label outlives the battery's latest deep cycle by more than 14 days.
-  spec is_cycling = log.readings.last() is some(end) and any interval in all {
-    is_deep(interval, settings) and end.time - interval.start <= 336h
-  }
-
+  spec is_cycling = log.readings.last() is some(end) and cycled_lately(all, end.time, settings)
   claim is_cycling or result.finding.label == :unknown
   claim if result.finding == :no_recent_cycle { not is_cycling }
 
@@ -195,8 +189,7 @@ pub fn assess(log: Log, settings: Settings) -> Assessment {
     }
   }
 
-  has_recent_cycle =
-    found.any(it => is_deep(it, settings) and last.time - it.start <= max_cycle_age)
+  has_recent_cycle = period.has_recent_cycle(found, last.time, settings)
   earned = judge(estimate, latest, charging.judge(history), settings.worn_below)
   finding = confirm(earned, has_recent_cycle, latest, settings)
   Assessment { finding, used, estimate, days: Days.of(history), follows_change }
@@ -230,6 +223,12 @@ fn judge(estimate: Estimate, latest: Estimate?, charged: Charging, worn_below: P
     }
   }
 
+  claim (result == :low_capacity) == (estimate.high < worn_below)
+  claim (result == :near_threshold) == (estimate.low < worn_below <= estimate.high)
+  claim (result == :capacity_fallen)
+    == (estimate.low >= worn_below and latest is some(it) and it.best < worn_below)
+  claim result is not :few_cycles | :no_fit | :no_recent_cycle | :capacity_risen | :unconfirmed
+
   if estimate.high < worn_below { return :low_capacity }
   if estimate.low < worn_below { return :near_threshold }
   if latest is some(it) and it.best < worn_below { return :capacity_fallen }
@@ -251,6 +250,18 @@ fn confirm(
 ) -> Finding {
   // It never gives another label, and a unit that's unknown anyway keeps its reason.
   claim result == earned or (earned.label != :unknown and result.label == :unknown)
+
+  spec has_risen = earned.label == :worn and latest is some(it) and it.best >= settings.worn_below
+  spec is_unconfirmed =
+    earned.label is :healthy | :undercharged and latest is none and settings.min_cycles >= 6
+  claim if earned.label != :unknown {
+    match result {
+      :no_recent_cycle => not has_recent_cycle
+      :capacity_risen => has_recent_cycle and has_risen
+      :unconfirmed => has_recent_cycle and is_unconfirmed
+      else => result == earned and has_recent_cycle and not has_risen and not is_unconfirmed
+    }
+  }
 
   if earned.label == :unknown { return earned }
   if not has_recent_cycle { return :no_recent_cycle }

@@ -4,6 +4,9 @@ import ./fit { Estimate }
 import ./intervals { Interval, is_deep, never_overlap }
 import ./settings { Settings }
 
+// A label lasts this long from the start of the latest deep cycle.
+const max_cycle_age = 24h * 14
+
 // The intervals from position `first` on. `follows_change` is set if earlier ones were left out
 // because they showed a different capacity.
 pub data Period { first: Size, follows_change: Bool = false }
@@ -66,6 +69,20 @@ spec fn shows_change(found: [Interval], recent: Int, latest: Int, settings: Sett
     and fit.estimate(found[recent..], settings) is some(whole)
     and fit.estimate(found[latest..], settings) is some(now)
     and max(whole.low, now.low) > min(whole.high, now.high)
+}
+
+pub fn has_recent_cycle(found: [Interval], log_end: Moment, settings: Settings) -> Bool {
+  claim result == cycled_lately(found, log_end, settings)
+
+  found.any(it => is_deep(it, settings) and log_end - it.start <= max_cycle_age)
+}
+
+// A deep cycle started no more than 14 days before the log's end.
+pub spec fn cycled_lately(found: [Interval], log_end: Moment, settings: Settings) -> Bool {
+  opaque
+  any interval in found {
+    is_deep(interval, settings) and log_end <= interval.start + 336h
+  }
 }
 
 // What the latest cycles say by themselves. They can hint at a fall that's too small for `current`
