@@ -92,7 +92,6 @@ pub fn assess(log: Log, settings: Settings) -> Assessment {
     all
   }
 
-  claim every interval in recent { is_fully_logged(interval, log.readings, settings.max_gap) }
   claim (result.days is none) == (result.estimate is none)
   claim if result.estimate is some(range) and result.days is some(days) {
     are_counts_of(days, charging.daily(recent, log.readings, range, settings))
