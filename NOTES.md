@@ -1,16 +1,14 @@
 # Notes
 
 ## Open questions about the spec
-- **Does rule 5 cover a sensor that has failed, as well as one with a bias?** Only the bias is allowed for. A sensor that reads 60% of the current gets a new battery called worn, and no log can tell the two apart. One that's stuck near 0 A makes weeks look like one rest, and the home is healthy or undercharged by the level at which it stuck. The alternative there is to count a day of swinging voltage and no current as a gap.
-- **Should "worn" need both charges and discharges?** It doesn't. A logger that's off at the same hour each day leaves only one kind, which tells capacity from bias poorly. In simulations of such homes, 2 of about 2,500 good batteries were called worn. Needing both would leave those homes unknown, with the 1,100 that were rightly called worn.
-- **Is 10% enough for charging losses, and 2 hours for a rest?** The owner settled both, but no field data has tried them. A 70% battery that takes 3 A for hours after it's full was called healthy. A 90% one whose voltage takes 4 hours to settle by two thirds was sometimes called worn.
+- **Should a day from before a change of capacity count when no rest saw its peak?** It does, and its level is followed with the new capacity, as the owner asked. Where the battery rested near its peak, that makes no difference. Where it didn't, the day can be miscounted. After a 40% battery was replaced, 18 of its 20 full days without a rest counted as short. After a fall from 190% to 100%, enough short days counted as full for the unit to be healthy, so rule 7 holds of the days as they're counted. The alternative is to call such days unclear.
 
 ## Rules that must always hold
 1. An interval that contains a logging gap is never used, for the estimate or to count a day.
 2. No two used intervals overlap, so no charge is counted twice.
 3. A battery is called worn only when its whole uncertainty range lies below the threshold.
 4. Too few deep enough cycles always means unknown.
-5. A good battery isn't replaced because it gets too little sun, or because its current sensor is off.
+5. A good battery isn't replaced because it gets too little sun, or because its current sensor is off by a bias, or by up to `--calibration-error`.
 6. Every unit in the logs gets one label, whatever the order of the rows and files.
 7. A battery that was short on 12 of its latest 14 full or short days is never called healthy, even after a change of capacity.
 8. A battery whose latest deep cycles put its capacity below the threshold is never called healthy or undercharged.
@@ -23,6 +21,7 @@
 - Settled by the owner: a cycle is one interval between two rests, so a charge and the discharge after it count as two.
 - Settled by the owner: a battery that's both worn and undercharged is worn.
 - Settled by the owner: a home whose rests show too few deep cycles stays unknown. That includes one that rests only at dawn, always at the cutoff, although it may well be undercharged.
+- Settled by the owner: README.md's limits on stopped loggers, failed sensors, logs with only charges or discharges, charging losses and the rest time all stand.
 - A battery that's short of charge and *might* be worn is unknown, so "undercharged" always means that the battery is worth keeping.
 - A row with an empty voltage or current is a missed reading, which makes a gap only if its neighbors are too far apart. Any other malformed row stops the run before anything is printed. An empty file has no units.
 - An exact repeat of a reading is ignored. Two different readings at one time count as a gap, so no used interval includes that time, even as its end.

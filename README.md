@@ -37,7 +37,7 @@ The numbers here are defaults, and most have an option.
 1. A **rest** is 2 hours with a current of at most 1% of the rated capacity (1 A for 100 Ah). Its closing voltage gives the charge level.
 2. An **interval** runs from one rest to the next, unless two readings in it are over 15 minutes apart, or differ at one time. Those that start in the log's last 60 days are used. One whose level moves by 20 points is a **deep cycle**.
 3. It fits *counted charge = capacity × change in level + bias × hours*, with error in both charge and level. The **range** is that fit's 95% range. It's raised at the top if putting all of the error in the levels would give more, and widened for calibration error, unsettled voltages and charging losses.
-4. It follows the level through each interval, from one rest's level to the next's, to count the days that were **full** (reached 90%) or **short**.
+4. It follows the level through each interval of the last 60 days, from one rest's level to the next's, to count the days that were **full** (reached 90%) or **short**.
 
 | Label | When |
 |-|-|
@@ -51,9 +51,9 @@ The numbers here are defaults, and most have an option.
 
 The first row that fits applies. The **latest cycles** are the latest 6 deep ones, with the intervals among and after them. The **latest 14 days** are the latest 14 that were counted full or short, passing over unclear ones. With fewer than 14, those two rows don't apply.
 
-After a change of capacity, the estimate and the listed intervals come from the latest cycles alone. The days are still counted over all of the last 60, with the capacity and bias that are reported. So the days before a replacement still count, and a new battery's shortage can take 12 days to show.
+After a change of capacity, the estimate and the listed intervals come from the latest cycles alone. The days are still counted over all of the last 60, with the capacity and bias that are reported. So the days before a replacement still count, and a new battery's shortage can take 12 days to show. An earlier day whose peak no rest saw can be miscounted, since its battery had another capacity.
 
-A label that may no longer describe the battery is then withheld. The unit is unknown instead, with the same numbers, and the first row that fits gives the reason. One that's unknown anyway keeps its reason.
+Last, a label that may no longer describe the battery is withheld. The unit is unknown instead, with the same numbers, and the first row that fits gives the reason. One that's unknown anyway keeps its reason.
 
 | It would be | But |
 |-|-|
@@ -61,11 +61,15 @@ A label that may no longer describe the battery is then withheld. The unit is un
 | worn | The latest cycles alone give a best estimate of at least 80%. |
 | healthy or undercharged | The latest cycles alone give no estimate. This doesn't apply with `--min-cycles` below 6. |
 
-A few cycles can't always settle whether the capacity has fallen, so a small or very recent fall can still be missed. Even a collapse can go unseen for its first few deep cycles, and a new battery can stay worn until it has had 6 of its own, or for as long as they give no estimate.
+A few cycles can't always settle whether the capacity has fallen, so a small or very recent fall can still be missed. Even a collapse can go unseen for its first few deep cycles, or for longer with `--min-cycles` below 6, and a new battery can stay worn until it has had 6 of its own, or for as long as they give no estimate.
 
 A battery that has died makes no new deep cycles, so it can keep its label for up to 14 days. A logger that has stopped is judged as of its last reading, however long ago that was. The full report has the intervals' dates.
 
-A wrong curve, a current sensor that reads far too low, or a voltage that's still far from settled after a rest, looks like wear. Charging losses above `--charge-loss`, as from hours of overcharge each day, hide wear. Check a few batteries by hand before trusting a new model's labels.
+Only a sensor's bias and `--calibration-error` are allowed for. A current sensor that reads far too low looks like wear, and so does a wrong curve. A stuck sensor isn't detected, so its unit can keep a label until it has gone 14 days without a deep cycle.
+
+Worn doesn't need both charges and discharges. A logger that's off at the same hour each day leaves only one kind, which tells capacity from bias poorly. In simulations of such homes, 2 of about 2,500 good batteries were called worn. Their latest cycles often give no estimate, so a good battery there is usually unknown.
+
+The defaults allow 10% for charging losses and 2 hours for a rest, and no field data has tried them. Larger losses, as from hours of overcharge each day, hide wear. A voltage that's still far from settled after a rest looks like wear. Check a few batteries by hand before trusting a new model's labels.
 
 ## What's proved, and what's tested
 
@@ -75,7 +79,7 @@ Proved, of the units:
 - Adding a row changes only its own unit. Each unit that was added is listed once, in order of name, with all of its readings and no others.
 - The same readings make the same log, whatever their order and repeats.
 
-Proved, of the intervals that are used:
+Proved, of the intervals that are listed and used for the estimate:
 - None contains a gap, and no two overlap.
 - Each runs from one rest to the next. The log covers the whole rest time before each of its ends, with no more than the rest current, and the levels are the curve's for the closing voltages there.
 - Each one's charge is the total of its own readings.
@@ -83,16 +87,17 @@ Proved, of the intervals that are used:
 
 Proved, of the numbers and the label:
 - The estimate is the fit of the used intervals. It's left out only when they have too few deep cycles, or the fit gives none.
-- The counts of days are those of the days that decide the label.
-- A unit is worn exactly when it has a range, and the top of it is below the threshold. It's healthy or undercharged only when the bottom is at or above the threshold.
+- The days are counted from all of the gap-free intervals that start in the last 60 days, and from no others, even after a change of capacity. The counts that are reported are those of the days that decide the label.
+- A unit is unknown unless a deep cycle started within 14 days of its last reading.
+- A unit is worn exactly when it has such a cycle, the top of its range is below the threshold, and its latest cycles don't give a best estimate at or above the threshold. It's healthy or undercharged only when the bottom of its range is at or above the threshold.
 - With too few deep cycles among the used intervals, the label is unknown.
-- A unit whose latest cycles give a best estimate below the threshold is never healthy or undercharged. That says nothing where they give no estimate.
-- A unit that was short on 12 of its latest 14 days is never healthy, and one that was full on 7 of them is never undercharged. If it has 14 such days, and neither its range nor its latest cycles' best estimate goes below the threshold, the first is undercharged and the second is healthy. That says nothing of days that weren't counted, such as those before the latest cycles when the capacity has changed.
+- A unit whose latest cycles give a best estimate below the threshold is never healthy or undercharged. With `--min-cycles` at 6 or more, nor is one whose latest cycles give no estimate.
+- A unit that was short on 12 of its latest 14 days is never healthy, and one that was full on 7 of them is never undercharged. If it has 14 such days, its range doesn't go below the threshold, and the rules above on its latest cycles don't make it unknown, the first is undercharged and the second is healthy. That's of the days as they were counted, and telling full ones from short is only tested.
 - A healthy unit was full on 7 of its latest 14 days, or on one in five of all that were counted. An undercharged one was short on 12 of its latest 14, or on at least 7 in all and over four for each full one.
 
 Only tested:
 - **The fit,** including that its range holds the true capacity. So it's only tested that shade, a sensor's bias or a daily gap doesn't get a good battery called worn. The fit is compared with plain least squares, and tried on simulated batteries whose capacity is known. It's a 95% range, so it sometimes misses, and there's no field data.
-- **That a change of capacity is noticed.** Large ones are drawn, with and without noise.
+- **That a change of capacity is noticed.** Large ones are drawn, with and without noise. So are collapses, and replacements whose true capacity is near the threshold, without noise.
 - **The level between two points of the curve,** its error, and the median of a rest's voltages.
 - **Telling full days from short ones,** and putting them in order. That's compared with a plain count, and with made-up days whose truth is known. A peak that no rest sees is only as right as the estimate, so one near 90% can be counted either way.
 - **Reading the files and options, and printing.** Drawn fleets are shuffled over several files, and each unit must get the report that it gets alone. The printed reports of drawn homes with gaps are read back, and checked against their readings, the rules on gaps, overlap, wear and cycles, and the summary.
