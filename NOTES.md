@@ -1,12 +1,12 @@
 # Notes
 
 ## Open questions about the spec
-- **Should a day from before a change of capacity count when no rest saw its peak?** It does, and its level is followed with the new capacity, as the owner asked. Where the battery rested near its peak, that makes no difference. Where it didn't, the day can be miscounted. After a 40% battery was replaced, 18 of its 20 full days without a rest counted as short. After a fall from 190% to 100%, enough short days counted as full for the unit to be healthy, so rule 7 holds of the days as they're counted. The alternative is to call such days unclear.
+None.
 
 ## Rules that must always hold
-1. An interval that contains a logging gap is never used, for the estimate or to count a day.
-2. No two used intervals overlap, so no charge is counted twice.
-3. A battery is called worn only when its whole uncertainty range lies below the threshold.
+1. An interval that contains a logging gap is never used, for the estimate or to count a day, whether it ends at a rest or a finished charge.
+2. No two used intervals overlap, whatever they end at, so no charge is counted twice.
+3. A battery is called worn only when its whole uncertainty range lies below the threshold, both with its finished charges full and with them short by `--shortfall`.
 4. Too few deep enough cycles always means unknown.
 5. A good battery isn't replaced because it gets too little sun, or because its current sensor is off by a bias, or by up to `--calibration-error`.
 6. Every unit in the logs gets one label, whatever the order of the rows and files.
@@ -14,26 +14,33 @@
 8. A battery whose latest deep cycles put its capacity below the threshold is never called healthy or undercharged.
 9. A unit is unknown unless a deep cycle started within 14 days of its last reading.
 10. A battery whose latest deep cycles put its capacity at or above the threshold is never called worn.
+11. A home that rests after every finished charge, with no gap or larger current in between, gets the same label, numbers and intervals as without `--float-voltage`.
 
 ## Other rules
 - Settled by the owner: the defaults stand, including the threshold of 80%, and 6 deep cycles of 20 points.
 - Settled by the owner: the chemistry is 12 V lead-acid, with no correction for temperature, since the logs have none.
-- Settled by the owner: a cycle is one interval between two rests, so a charge and the discharge after it count as two.
+- Settled by the owner: a cycle is one interval, from a rest or finished charge to the next, so a charge and the discharge after it count as two.
 - Settled by the owner: a battery that's both worn and undercharged is worn.
-- Settled by the owner: a home whose rests show too few deep cycles stays unknown. That includes one that rests only at dawn, always at the cutoff, although it may well be undercharged.
+- Settled by the owner: a home whose rests and finished charges show too few deep cycles stays unknown. That includes one that never finishes a charge and rests only at dawn, always at the cutoff, although it may well be undercharged.
 - Settled by the owner: README.md's limits on stopped loggers, failed sensors, logs with only charges or discharges, charging losses and the rest time all stand.
+- Settled by the owner: a day from before a change of capacity counts even when no rest saw its peak, and README.md's limit on that stands.
 - A battery that's short of charge and *might* be worn is unknown, so "undercharged" always means that the battery is worth keeping.
 - A row with an empty voltage or current is a missed reading, which makes a gap only if its neighbors are too far apart. Any other malformed row stops the run before anything is printed. An empty file has no units.
 - An exact repeat of a reading is ignored. Two different readings at one time count as a gap, so no used interval includes that time, even as its end.
 - Units are listed in order of name, and times and days are in UTC.
 - A rest's voltage is the median over the last quarter of the rest time. The rest is dropped if that's off the curve, or if its level moved by over 5 points in the last half of the rest time. Up to three voltage errors above the curve counts as its top.
-- A sensor whose bias is above `--rest-current` hides the rests, so raise that option for it. A fit that needs such a bias gives no estimate, once `--charge-loss` of the mean current is allowed for.
+- A finished charge is dropped if a different reading has its time, and then it isn't the last finished charge either. One that gives way to a rest, or is older than the last 60 days, still can be.
+- A finished charge is 100% even on a curve that stops below that. It has no drift, and the error of a rest at the curve's top.
+- A finished charge gives way only to a rest that isn't dropped. So it stands where the voltage has only just fallen from float when the lights come on.
+- `--float-voltage` is checked against the `--curve` and `--voltage-error` that are given, before any log is read. Exactly three voltage errors above the top is refused. Without it, `--shortfall` is accepted and does nothing.
+- `--shortfall` only raises the range's top. Where the second estimate fails, a top that's already over 200% stays. A change of capacity is judged by the ranges before their tops are raised.
+- A sensor whose bias is above `--rest-current` hides the rests and finished charges, so raise that option for it. A fit that needs such a bias gives no estimate, once `--charge-loss` of the mean current is allowed for.
 - Shallow intervals go into the fit too. Only deep ones count toward `--min-cycles`, and a fit needs three intervals whatever that is.
 - A fit whose 95% range reaches 0% or 200% of the rated capacity gives no estimate, so a sensor that's wired backward is unknown and not worn. The range may pass 200% as it's widened, and does where the intervals are too alike to set a top.
 - If the latest `--min-cycles` deep cycles give a range that doesn't meet the whole period's, only they and the intervals among and after them are listed and used for the estimate, and the report says so. Until then, the estimate mixes the two batteries.
 - With `--min-cycles` below 6, latest cycles that give no estimate change no label, so a collapse can go unseen. Below 3 they may be too few intervals for any fit.
 - The 60 days and the 14 days of rule 9 end at the unit's last reading, so a stray reading two weeks or more in the future makes the unit unknown. A row with an empty voltage or current isn't a reading.
-- Between two rests, what the counted charge misses the closing level by is shared out in proportion to the charge that has flowed. So a day with a closing rest at `--full-at` or above is full.
+- Within an interval, what the counted charge misses the closing level by is shared out in proportion to the charge that has flowed. So a day is full if an interval closes in it at `--full-at` or above, as one that ends at a finished charge always does, whatever `--shortfall` is.
 - The range's bottom allows for at least half of `--charge-loss`, and for about all of it where the charges are quick or are all that's logged.
 - A day is short only if gap-free intervals of the last 60 days cover all of it. One that's partly covered and not seen to be full is unclear.
 - A reason speaks of the latest 14 days ("has lately gone short of charge", "now gets full charges") only where the period as a whole would give another label.
