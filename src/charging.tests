@@ -1,8 +1,8 @@
 import random
 import ./curve { Level, Percent }
 import ./diaries { Spell }
+import ./levels { KnownLevel }
 import ./logs { Log }
-import ./rests { Rest }
 
 // Hourly readings for three days, in each of which 20 Ah go in by noon and come out by night. The
 // sensor reads 2 A too high.
@@ -21,7 +21,7 @@ fn three_days() -> Log {
 // The battery holds 50 Ah, so that's 40 points a day.
 fn days_between(rest_hours: [Size], level: Level) -> Days {
   log = three_days()
-  rests = rest_hours.map(index => Rest { index, level, level_error: 1.0, drift: 0 })
+  rests = rest_hours.map(index => KnownLevel { index, level, level_error: 1.0, drift: 0 })
   estimate = Estimate { low: 45, best: 50, high: 55, bias_amps: 2.0 }
   settings = Settings { rated_ah: 100.0, rest_current: 3.0 }
   Days.of(daily(intervals.between(rests, log, 1h), log.readings, estimate, settings))
@@ -39,7 +39,7 @@ test "a day is short only if the intervals cover all of it" {
 
 test "days come in order of date, even when one interval spans short and full ones" {
   log = Log(diaries.readings([diaries.short(2), diaries.full(1)]))
-  rests = [0, 19].map(index => Rest { index, level: 30, level_error: 1.0, drift: 0 })
+  rests = [0, 19].map(index => KnownLevel { index, level: 30, level_error: 1.0, drift: 0 })
   estimate = Estimate { low: 95, best: 100, high: 105, bias_amps: 0.25 }
   settings = Settings { rated_ah: 100.0, rest_current: 1.0 }
   expect daily(intervals.between(rests, log, 4h), log.readings, estimate, settings)
@@ -86,9 +86,15 @@ test "the days agree with a plain count, wherever the rests and gaps fall" (
   spacing: Hours,
   seed: u16,
 ) {
-  var rng = random.new(seed), rests = List<Rest>(), hour = rng.below(spacing)
+  var rng = random.new(seed), rests = List<KnownLevel>(), hour = rng.below(spacing)
   while hour <= 168 {
-    rests.push(Rest { index: hour, level: Percent(60 + rng.below(35)), level_error: 1.0, drift: 0 })
+    rests.push(KnownLevel {
+      index: hour,
+      level: Percent(60 + rng.below(35)),
+      level_error: 1.0,
+      drift: 0,
+    })
+
     hour += 1 + rng.below(spacing)
   }
 

@@ -1,6 +1,6 @@
 import math { pi }
 import random
-import ./rests { Rest }
+import ./levels { KnownLevel }
 
 const rated = Settings { rated_ah: 100.0, rest_current: 1.0 }
 const no_margin = Settings { ..rated, calibration_error: 0, charge_loss: 0 }
@@ -42,10 +42,10 @@ fn Cycling.intervals(self) -> List<Interval> {
   intervals
 }
 
-fn Cycling.rest(self, index: Size, level: Int, edit rng: random.Rng) -> Rest {
+fn Cycling.rest(self, index: Size, level: Int, edit rng: random.Rng) -> KnownLevel {
   seen =
     Percent.from_float(F64(level) + 2.0 * @noise * rng.normal(), :half_even) else panic("finite")
-  Rest { index, level: seen, level_error: 2.0, drift: 0 }
+  KnownLevel { index, level: seen, level_error: 2.0, drift: 0 }
 }
 
 fn fitted(intervals: [Interval], settings: Settings = no_margin) -> Estimate {

@@ -3,13 +3,14 @@
 // Shallow intervals are kept too. Picking only those that look deep would favor the ones that a
 // voltage error had exaggerated, and so make batteries look smaller than they are.
 import ./curve { Percent }
+import ./levels { KnownLevel }
 import ./logs { Log, Reading, is_gap }
-import ./rests { Rest, follows_calm, rest_at, shares_time_with_next }
+import ./rests { follows_calm, rest_at, shares_time_with_next }
 import ./settings { Settings }
 
 pub data Interval {
-  opening: Rest,
-  closing: Rest,
+  opening: KnownLevel,
+  closing: KnownLevel,
   start: Moment,
   end: Moment,
   net_ah: F64,        // charge in less charge out, as the sensor saw it
@@ -127,7 +128,7 @@ pub fn find(log: Log, settings: Settings) -> List<Interval> {
     }
   }
 
-  found = rests.find(log.readings, settings)
+  found = levels.find(log.readings, settings)
   prove every i in 0..found.size {
     every j in i + 1..found.size { found[i].index < found[j].index }
   }
@@ -135,7 +136,7 @@ pub fn find(log: Log, settings: Settings) -> List<Interval> {
   between(found, log, settings.max_gap)
 }
 
-pub fn between(rests: [Rest], log: Log, max_gap: Duration) -> List<Interval> {
+pub fn between(rests: [KnownLevel], log: Log, max_gap: Duration) -> List<Interval> {
   require every rest in rests { rest.index < log.readings.size }
   require every i in 1..rests.size { rests[i - 1].index < rests[i].index }
 
@@ -168,7 +169,12 @@ pub fn between(rests: [Rest], log: Log, max_gap: Duration) -> List<Interval> {
 }
 
 // Returns none if there's a gap between the two rests.
-fn total(opening: Rest, closing: Rest, readings: [Reading], max_gap: Duration) -> Interval? {
+fn total(
+  opening: KnownLevel,
+  closing: KnownLevel,
+  readings: [Reading],
+  max_gap: Duration,
+) -> Interval? {
   require opening.index < closing.index < readings.size
 
   claim (result is not none) == is_unbroken(readings, opening.index, closing.index, max_gap)

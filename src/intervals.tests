@@ -1,3 +1,5 @@
+import ./levels { KnownLevel }
+
 // Each row is a time in minutes and a current.
 fn log_of(rows: [(Int, F64)]) -> Log {
   Log(rows.map(((minutes, amps)) => Reading {
@@ -7,8 +9,8 @@ fn log_of(rows: [(Int, F64)]) -> Log {
   }))
 }
 
-fn rests_at(indexes: [Size]) -> List<Rest> {
-  indexes.map(index => Rest { index, level: 50, level_error: 1.0, drift: 0 })
+fn rests_at(indexes: [Size]) -> List<KnownLevel> {
+  indexes.map(index => KnownLevel { index, level: 50, level_error: 1.0, drift: 0 })
 }
 
 fn ends(intervals: [Interval]) -> List<(Int, Int)> {

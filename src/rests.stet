@@ -1,67 +1,22 @@
-// Finds the rests: times when so little current flows, for so long, that the voltage reveals the
+// Measures the rests: times when so little current flows, for so long, that the voltage reveals the
 // charge level.
 import sorted
 import ./curve { Level, Percent }
+import ./levels { KnownLevel }
 import ./logs { Reading, is_gap }
 import ./settings { Settings }
 
 // A level that moves by more than this in half the rest time hasn't settled.
 const max_drift: Percent = 5
 
-pub data Rest {
-  index: Size,  // the position of the rest's last reading in the log
-  level: Level,
-  level_error: F64,  // one standard deviation, in points of charge
-  drift: Percent,    // how far the level seemed to move in the last half of the rest time
-}
-
-pub fn find(readings: [Reading], settings: Settings) -> List<Rest> {
-  proved require is_in_order(readings)
-
-  claim every rest in result { rest.index < readings.size }
-  claim every i in 1..result.size { result[i - 1].index < result[i].index }
-
-  // It finds every rest, and nothing else.
-  claim every rest in result { identical(rest_at(readings, rest.index, settings), rest) }
-  claim every last in 0..readings.size {
-    if rest_at(readings, last, settings) is not none {
-      any rest in result { rest.index == last }
-    }
-  }
-
-  // A level is never read from a battery that was in use, or unwatched, within the rest time.
-  claim every rest in result { follows_calm(readings, rest.index, settings) }
-  claim every rest in result { not shares_time_with_next(readings, rest.index) }
-
-  var rests = List<Rest>(), first = 0
-  for last in 0..readings.size {
-    invariant last == readings.size or first == quiet_since(readings, last, settings)
-
-    if last + 1 < readings.size and stays_quiet(readings[last], readings[last + 1], settings) {
-      continue
-    }
-
-    // If another reading has this time, that's a gap, and an interval that ended here would have
-    // it.
-    is_contradicted = last + 1 < readings.size and readings[last + 1].time == readings[last].time
-    if not is_contradicted and measure(readings[first..=last], last, settings) is some(rest) {
-      rests.push(rest)
-    }
-
-    first = last + 1
-  }
-
-  rests
-}
-
-fn stays_quiet(earlier: Reading, later: Reading, settings: Settings) -> Bool {
+pub fn stays_quiet(earlier: Reading, later: Reading, settings: Settings) -> Bool {
   earlier.amps.abs() <= settings.rest_current
     and later.amps.abs() <= settings.rest_current
     and not is_gap(earlier, later, settings.max_gap)
 }
 
 // Returns none if the quiet readings are too few, off the curve or still settling.
-fn measure(quiet: [Reading], index: Size, settings: Settings) -> Rest? {
+pub fn measure(quiet: [Reading], index: Size, settings: Settings) -> KnownLevel? {
   require not quiet.is_empty()
   proved require is_in_order(quiet)
 
@@ -78,7 +33,7 @@ fn measure(quiet: [Reading], index: Size, settings: Settings) -> Rest? {
   if drift.abs() > max_drift { return none }
 
   level_error = settings.curve.level_error(volts, settings.voltage_error)
-  Rest { index, level, level_error, drift }
+  KnownLevel { index, level, level_error, drift }
 }
 
 // The median voltage over the last quarter of the rest time, so that one spike can't set a level.
@@ -108,7 +63,7 @@ pub spec fn follows_calm(readings: [Reading], last: Int, settings: Settings) -> 
 
 // The rest that ends at this reading, if one does. The spec functions from here on state the rules
 // apart from the code, so that one slip can't change both.
-pub spec fn rest_at(readings: [Reading], last: Int, settings: Settings) -> Rest? {
+pub spec fn rest_at(readings: [Reading], last: Int, settings: Settings) -> KnownLevel? {
   opaque
   if not (0 <= last < readings.size) or is_quiet_step(readings, last, settings) { return none }
   if shares_time_with_next(readings, last) { return none }
@@ -128,7 +83,7 @@ spec fn is_quiet_step(readings: [Reading], i: Int, settings: Settings) -> Bool {
 }
 
 // Where the quiet steps that lead up to this reading begin.
-spec fn quiet_since(readings: [Reading], last: Int, settings: Settings) -> Int {
+pub spec fn quiet_since(readings: [Reading], last: Int, settings: Settings) -> Int {
   claim result <= last and (last < 0 or result >= 0)
   claim every i in result..last { is_quiet_step(readings, i, settings) }
 
@@ -139,7 +94,7 @@ spec fn quiet_since(readings: [Reading], last: Int, settings: Settings) -> Int {
   }
 }
 
-spec fn rest_in(quiet: [Reading], index: Int, settings: Settings) -> Rest? {
+spec fn rest_in(quiet: [Reading], index: Int, settings: Settings) -> KnownLevel? {
   opaque
   end = (try quiet.last()).time
   if end - quiet[0].time < settings.rest_time { return none }
@@ -149,7 +104,7 @@ spec fn rest_in(quiet: [Reading], index: Int, settings: Settings) -> Rest? {
   level = try settings.curve.level(volts)
   drift = level - try settings.curve.level(halfway)
   if not (-5 <= drift <= 5) { return none }
-  Rest {
+  KnownLevel {
     index: try Size.of(index),
     level,
     level_error: settings.curve.level_error(volts, settings.voltage_error),
@@ -175,7 +130,7 @@ spec fn since(readings: [Reading], start: Moment) -> [Reading] {
   readings.filter(it => it.time >= start)
 }
 
-spec fn is_in_order(readings: [Reading]) -> Bool {
+pub spec fn is_in_order(readings: [Reading]) -> Bool {
   every i in 0..readings.size {
     every j in i..readings.size { readings[i].time <= readings[j].time }
   }

@@ -1,3 +1,5 @@
+import ./levels
+
 const strict = Settings { rated_ah: 100.0, rest_current: 1.0 }
 
 // Each stretch is a count of readings, ten minutes apart, with their voltage and current.
@@ -13,7 +15,7 @@ fn log_of(stretches: [(Int, F64, F64)]) -> List<Reading> {
 }
 
 fn found(readings: [Reading]) -> List<(Int, Percent)> {
-  find(readings, strict).map(rest => (rest.index, rest.level))
+  levels.find(readings, strict).map(rest => (rest.index, rest.level))
 }
 
 test "a rest is measured at its end, and may end the log" {
@@ -41,6 +43,6 @@ test "one spike doesn't set the level" {
 }
 
 test "a voltage that's still moving is measured only if it moves slowly" {
-  expect find(log_of([(10, 12.56, 0.0), (6, 12.5, 0.0)]), strict).map(it => it.drift) == [-5]
+  expect levels.find(log_of([(10, 12.56, 0.0), (6, 12.5, 0.0)]), strict).map(it => it.drift) == [-5]
   expect found(log_of([(10, each(12.57, 12.43, 13.6), 0.0), (6, 12.5, 0.0)])) == []
 }
