@@ -4,7 +4,8 @@ import ./logs { Reading }
 // A run of like days. Each starts at 30%, is charged in the morning, and is back at 30% by night.
 pub data Spell {
   days: Size,
-  fills: Bool,  // It's charged to 100%, or else to 70%.
+  fills: Bool,           // It's charged to 100%, or else to 70%.
+  floats: Bool = false,  // The charger holds it at 13.6 V until the lights come on.
   capacity_ah: F64 = 100.0,
   missed_hour: Int? = none,
   rests: Bool = true,     // If it doesn't, one interval spans all of these days.
@@ -17,6 +18,10 @@ pub fn full(days: Size, capacity_ah: F64 = 100.0) -> Spell {
 
 pub fn short(days: Size, capacity_ah: F64 = 100.0) -> Spell {
   Spell { days, fills: false, capacity_ah }
+}
+
+pub fn floating(days: Size, capacity_ah: F64 = 100.0) -> Spell {
+  Spell { days, fills: true, floats: true, capacity_ah }
 }
 
 const first_midnight = Moment.from_seconds(1_793_491_200)  // 2026-11-01
@@ -57,7 +62,8 @@ pub fn readings_with_lull(spells: [Spell], lull: Lull, length: Duration) -> List
 }
 
 fn Spell.day(self, midnight: Moment) -> List<Reading> {
-  (swing, noon_volts) = if @fills { (0.7, 12.73) } else { (0.4, 12.37) }
+  (swing, resting_volts) = if @fills { (0.7, 12.73) } else { (0.4, 12.37) }
+  noon_volts = if @floats { 13.6 } else { resting_volts }
   flow = @capacity_ah * swing / 4.0
   stir = if @rests { 0.0 } else { 2.0 }
   rows = [

@@ -2,6 +2,7 @@
 import ./charging { Charging, Day, Days, lately }
 import ./curve { Percent }
 import ./fit { Estimate }
+import ./floats
 import ./intervals { Interval, is_fully_logged, is_totaled, joins_rests, never_overlap }
 import ./logs { Log }
 import ./period { Period, cycled_lately, is_current, starts_latest_cycles, too_old }
@@ -34,6 +35,7 @@ pub data Assessment {
   estimate: Estimate? = none,
   days: Days? = none,
   follows_change: Bool = false,
+  last_finished_charge: Moment? = none,
 }
 
 pub fn assess(log: Log, settings: Settings) -> Assessment {
@@ -166,15 +168,19 @@ pub fn assess(log: Log, settings: Settings) -> Assessment {
   claim if result.finding.label == :healthy { result.days is some(days) and days.full > 0 }
   claim if result.finding.label != :unknown { cycles >= settings.min_cycles }
 
+  claim floats.is_latest(result.last_finished_charge, log.readings, settings)
+
   last = log.readings.last() else return Assessment { finding: :few_cycles, used: [] }
+  last_finished_charge = floats.latest(log.readings, settings)
   found = intervals.find(log, settings)
   Period { first, follows_change } = period.current(found, last.time, settings)
   used = found[first..]
   if intervals.deep_cycles(used, settings) < settings.min_cycles {
-    return Assessment { finding: :few_cycles, used }
+    return Assessment { finding: :few_cycles, used, last_finished_charge }
   }
 
-  estimate = fit.estimate(used, settings) else return Assessment { finding: :no_fit, used }
+  estimate = fit.estimate(used, settings)
+    else return Assessment { finding: :no_fit, used, last_finished_charge }
 
   // The sun and the load are the home's, so the days from before a change of capacity count too.
   last_days = found[period.first_recent(found, last.time, settings)..]
@@ -191,7 +197,14 @@ pub fn assess(log: Log, settings: Settings) -> Assessment {
   has_recent_cycle = period.has_recent_cycle(found, last.time, settings)
   earned = judge(estimate, latest, charging.judge(history), settings.worn_below)
   finding = confirm(earned, has_recent_cycle, latest, settings)
-  Assessment { finding, used, estimate, days: Days.of(history), follows_change }
+  Assessment {
+    finding,
+    used,
+    estimate,
+    days: Days.of(history),
+    follows_change,
+    last_finished_charge,
+  }
 }
 
 spec fn are_counts_of(days: Days, history: [Day]) -> Bool {

@@ -38,6 +38,8 @@ data Options {
   rest_time: Span = defaults.rest_time,
   // the most current in a rest, sensor bias included (default: the rated capacity / 100 h)
   rest_current: Positive?,
+  // count a finished charge as full: set this a little below the charger's float voltage
+  float_voltage: Positive?,
   // the random error in a resting voltage
   voltage_error: Positive = defaults.voltage_error,
   // the random error in the charge that's counted between two rests
@@ -57,13 +59,14 @@ Options is cli.Cli {
   full_at as "--full-at PERCENT"
   min_depth as "--min-depth PERCENT"
   rest_current as "--rest-current AMPS"
+  float_voltage as "--float-voltage VOLTS"
   voltage_error as "--voltage-error VOLTS"
   current_error as "--current-error PERCENT"
   calibration_error as "--calibration-error PERCENT"
   charge_loss as "--charge-loss PERCENT"
 }
 
-type Failure = bad_input(Text) | read_failed(Text) | write_failed(Text)
+type Failure = bad_option(Text) | bad_input(Text) | read_failed(Text) | write_failed(Text)
 
 fn read_curve(file: cli.File) -> Curve {
   Curve.parse(io.read_text(file.path())) catch e {
@@ -71,6 +74,19 @@ fn read_curve(file: cli.File) -> Curve {
       curve.BadCurve(bad) => fail Failure.bad_input("{file.text()}: {bad.problem}")
       io.Error(reason) => fail Failure.read_failed(reason.unquoted())
     }
+  }
+}
+
+// A voltage up to three errors above the curve's top can be a rest's, so it mustn't be a float's.
+fn check_float_voltage(chosen: Settings) {
+  volts = chosen.float_voltage else return
+  top = chosen.curve.top_volts()
+
+  // Without this nanovolt, rounding would let some voltages that are exactly at the limit through.
+  if volts <= top + 3.0 * chosen.voltage_error + 1e-9 {
+    fail Failure.bad_option(
+      "--float-voltage must be more than three voltage errors above the curve's top, {top} V"
+    )
   }
 }
 
@@ -82,6 +98,7 @@ fn read_settings(options: Options) -> Settings {
     max_gap: options.max_gap,
     rest_time: options.rest_time,
     rest_current: options.rest_current else (options.rated_ah / 100.0),
+    float_voltage: options.float_voltage,
     voltage_error: options.voltage_error,
     current_error: options.current_error,
     calibration_error: options.calibration_error,
@@ -110,9 +127,10 @@ fn read_units(files: [cli.FileOrDash]) -> List<logs.Unit> {
 
 fn run(options: Options) {
   chosen = read_settings(options)
+  check_float_voltage(chosen)
   units = read_units(options.logs)
   io.with_stdout(add => {
-    if options.summary { add(summary.header) }
+    if options.summary { add(summary.header(chosen)) }
     for i, unit in units {
       assessment = health.assess(unit.log, chosen)
       if options.summary {
@@ -136,7 +154,7 @@ fn main() -> u8 {
   run(options) catch failure {
     return match failure {
       :bad_input(message) => report_error(1, message)
-      :read_failed(message) => report_error(2, message)
+      :bad_option(message) | :read_failed(message) => report_error(2, message)
       :write_failed(message) => report_error(3, message)
     }
   }

@@ -2,7 +2,7 @@
 import csv
 import random
 import server/scenarios { CommandResult, run_command, start_command, write_file }
-import ./diaries { Spell, full, readings_with_lull, short }
+import ./diaries { Spell, floating, full, readings_with_lull, short }
 import ./homes { Conditions, Home }
 import ./printouts { Limits, Printout }
 
@@ -242,7 +242,7 @@ fn expect_summary(units: [List<Spell>], rows: Str) { expect_log_summary(diary_lo
 fn expect_log_summary(input: Str, rows: Str) {
   with_tool(() => {
     expect run_command("--rated-ah 100 --max-gap 4h --summary -", input: input)
-      == CommandResult { stdout: summary.header + rows }
+      == CommandResult { stdout: summary.header(defaults) + rows }
   })
 }
 
@@ -427,7 +427,45 @@ test "with fewer than six cycles needed, the latest ones needn't give an estimat
   input = diary_log([[full(40), full(2, 20.0)]])
   with_tool(() => {
     expect run_command("--rated-ah 100 --max-gap 4h --min-cycles 5 --summary -", input: input)
-      == CommandResult { stdout: summary.header + expected }
+      == CommandResult { stdout: summary.header(defaults) + expected }
+  })
+}
+
+const float_options = "--rated-ah 100 --max-gap 4h --float-voltage 13.2"
+
+test "the last finished charge is reported, however old it is" with scenarios {
+  input = diary_log([[floating(2), short(70)], [short(1)]]) + "c,2026-11-01T00:00:00Z,,\n"
+  with_tool(() => {
+    lines = run_command("{float_options} -", input: input).stdout.lines()
+    above_intervals = List
+      .filled_by(lines.size - 1, i => i)
+      .filter(i => lines[i + 1].starts_with("  intervals: "))
+      .map(i => lines[i].trim_prefix("  last finished charge: "))
+    expect above_intervals == ["2026-11-02T16:00:00Z", "none", "none"]
+
+    rows = csv.rows(run_command("{float_options} --summary -", input: input).stdout, ',')
+    expect rows.map(row => row[11..].join(","))
+      == ["last_finished_charge", "2026-11-02T16:00:00Z", "", ""]
+  })
+}
+
+test "the float voltage must be over three voltage errors above the curve's top" with scenarios {
+  (options, too_low, enough, top) = each(
+    ("", "12.75", "13.2", "12.73"),
+    ("", "12.79", "12.791", "12.73"),
+    ("--voltage-error 0.1", "13.03", "13.031", "12.73"),
+    ("--curve low.csv --voltage-error 0.03", "12.69", "12.691", "12.6"),
+    ("--curve low.csv --voltage-error 0.01", "12.63", "12.631", "12.6"),
+  )
+
+  with_tool(() => {
+    write_file("low.csv", "voltage,charge\n10,0\n12.6,100\n")
+    command = "--rated-ah 100 one.csv {options} --float-voltage"
+    expect run_command("{command} {enough}").exit_code == 0
+    expect run_command("{command} {too_low}") == refusal(
+      2,
+      "--float-voltage must be more than three voltage errors above the curve's top, {top} V",
+    )
   })
 }
 

@@ -10,7 +10,7 @@ import ./settings { Settings }
 
 // A unit's label, the numbers behind it, and every interval that was used.
 pub fn details(name: Str, assessment: Assessment, settings: Settings) -> Text {
-  Assessment { finding, used, estimate, days, follows_change } = assessment
+  Assessment { finding, used, estimate, days, follows_change, last_finished_charge } = assessment
   var text = "{printf.replace_control_chars(name)}: {finding.label.name} ({finding.reason})\n"
   if estimate is some(found) {
     text.add("  capacity: {capacity(found.best, settings)}")
@@ -25,6 +25,11 @@ pub fn details(name: Str, assessment: Assessment, settings: Settings) -> Text {
 
   if days is some(counted) {
     text.add("  days: {counted.full} full, {counted.short} short, {counted.unclear} unclear\n")
+  }
+
+  if settings.float_voltage is not none {
+    when = last_finished_charge.map(it => timestamp(it)) else "none"
+    text.add("  last finished charge: {when}\n")
   }
 
   text.add("  intervals: {used.size}, deep cycles: {intervals.deep_cycles(used, settings)}")
@@ -56,4 +61,4 @@ fn interval_table(used: [Interval], settings: Settings) -> Text {
   unicode.format_table(rows, [:left, :left, :right, :right, :right])
 }
 
-fn timestamp(moment: Moment) -> Text { time.format(moment).replace(".000Z", "Z") }
+pub fn timestamp(moment: Moment) -> Text { time.format(moment).replace(".000Z", "Z") }

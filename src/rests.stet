@@ -75,7 +75,7 @@ pub spec fn shares_time_with_next(readings: [Reading], i: Int) -> Bool {
 }
 
 // Little current flows from this reading to the next, and there's no gap between them.
-spec fn is_quiet_step(readings: [Reading], i: Int, settings: Settings) -> Bool {
+pub spec fn is_quiet_step(readings: [Reading], i: Int, settings: Settings) -> Bool {
   0 <= i < readings.size - 1
     and readings[i].amps.abs() <= settings.rest_current
     and readings[i + 1].amps.abs() <= settings.rest_current

@@ -14,6 +14,7 @@ pub data Settings {
   max_gap: Span = 15m,
   rest_time: Span = 2h,
   rest_current: F64,
+  float_voltage: Positive? = none,
   voltage_error: Positive = 0.02,
   current_error: Share = 2,
   calibration_error: Share = 3,

@@ -3,10 +3,15 @@ import csv
 import printf
 import ./health { Assessment }
 import ./intervals
+import ./report { timestamp }
 import ./settings { Settings }
 
-pub const header = "unit,label,capacity_percent,low_percent,high_percent,bias_amps,"
-  + "full_days,short_days,intervals,deep_cycles,reason\n"
+const columns = "unit,label,capacity_percent,low_percent,high_percent,bias_amps,"
+  + "full_days,short_days,intervals,deep_cycles,reason"
+
+pub fn header(settings: Settings) -> Text {
+  if settings.float_voltage is none { "{columns}\n" } else { "{columns},last_finished_charge\n" }
+}
 
 pub fn row(name: Str, assessment: Assessment, settings: Settings) -> Text {
   Assessment { finding, used, estimate, days, .. } = assessment
@@ -22,6 +27,9 @@ pub fn row(name: Str, assessment: Assessment, settings: Settings) -> Text {
   }
 
   cells += ["{used.size}", "{intervals.deep_cycles(used, settings)}", finding.reason]
+  if settings.float_voltage is not none {
+    cells.push(assessment.last_finished_charge.map(it => timestamp(it)) else "")
+  }
 
   // A name comes from a device in the field, so it mustn't run as a formula.
   var writer = csv.Writer.for_people(',', line_ending: :lf)
