@@ -1,8 +1,7 @@
 // Finds how often the battery gets a full charge.
 //
 // The rests alone can't say, since a battery that fills each noon may rest only at dawn. So the
-// level is followed through each interval by the counted charge, from one rest's level to the
-// next's.
+// level is followed through each interval by the counted charge, from one known level to the next.
 import ./fit { Estimate }
 import ./intervals { Interval }
 import ./logs { Reading }
@@ -114,7 +113,7 @@ pub fn daily(
 }
 
 // The level at each of the interval's own readings but the first. The count strays as it goes, so
-// what it misses the closing rest by is shared out, in proportion to the charge that has flowed.
+// what it misses the closing level by is shared out, in proportion to the charge that has flowed.
 fn levels_after_steps(
   interval: Interval,
   own: [Reading],

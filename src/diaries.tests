@@ -24,7 +24,7 @@ pub fn floating(days: Size, capacity_ah: F64 = 100.0) -> Spell {
   Spell { days, fills: true, floats: true, capacity_ah }
 }
 
-const first_midnight = Moment.from_seconds(1_793_491_200)  // 2026-11-01
+pub const first_midnight = Moment.from_seconds(1_793_491_200)  // 2026-11-01
 const bias_amps = 0.25
 const dawn_volts = 11.81
 

@@ -120,7 +120,7 @@ fn inflow_share(best: Trial, intervals: [Interval], settings: Settings) -> F64 {
 // proportion to the intervals' hours is taken out first, since a bias would explain it.
 data Sums { xx: F64, xy: F64, yy: F64, x_per_hour: F64 }
 
-// Neighboring intervals share a rest, whose error lengthens one swing as it shortens the other.
+// Neighboring intervals share a level, whose error lengthens one swing as it shortens the other.
 // Counting them as independent would overstate the certainty, so each one's quantities and hours
 // have the part that the previous one predicts taken out (an LDL factoring of their covariance).
 fn weigh(
@@ -135,8 +135,8 @@ fn weigh(
     opening_variance = (ah_per_point * interval.opening.level_error).powi(2)
     closing_variance = (ah_per_point * interval.closing.level_error).powi(2)
     count_variance = (fraction(settings.current_error) * interval.gross_ah).powi(2)
-    shares_rest = i > 0 and intervals[i - 1].end == interval.start
-    carry = if shares_rest { opening_variance / variance } else { 0.0 }
+    shares_level = i > 0 and intervals[i - 1].end == interval.start
+    carry = if shares_level { opening_variance / variance } else { 0.0 }
 
     (own_x, own_y) = quantities(interval)
     (x, y, hours) = (own_x + carry * x, own_y + carry * y, interval.hours() + carry * hours)

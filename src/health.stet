@@ -3,7 +3,7 @@ import ./charging { Charging, Day, Days, lately }
 import ./curve { Percent }
 import ./fit { Estimate }
 import ./floats
-import ./intervals { Interval, is_fully_logged, is_totaled, joins_rests, never_overlap }
+import ./intervals { Interval, is_fully_logged, is_totaled, joins_levels, never_overlap }
 import ./logs { Log }
 import ./period { Period, cycled_lately, is_current, starts_latest_cycles, too_old }
 import ./settings { Settings }
@@ -39,7 +39,7 @@ pub data Assessment {
 }
 
 pub fn assess(log: Log, settings: Settings) -> Assessment {
-  claim every interval in result.used { joins_rests(interval, log.readings, settings) }
+  claim every interval in result.used { joins_levels(interval, log.readings, settings) }
   claim every interval in result.used { is_fully_logged(interval, log.readings, settings.max_gap) }
   claim every interval in result.used { is_totaled(interval, log.readings) }
   claim never_overlap(result.used)

@@ -1,11 +1,10 @@
-// The intervals from one rest to the next, and the charge that the sensor counted in each.
+// The intervals from one known level to the next, and the charge that the sensor counted in each.
 //
 // Shallow intervals are kept too. Picking only those that look deep would favor the ones that a
 // voltage error had exaggerated, and so make batteries look smaller than they are.
 import ./curve { Percent }
-import ./levels { KnownLevel }
+import ./levels { KnownLevel, is_well_founded, level_at }
 import ./logs { Log, Reading, is_gap }
-import ./rests { follows_calm, rest_at, shares_time_with_next }
 import ./settings { Settings }
 
 pub data Interval {
@@ -86,32 +85,31 @@ pub spec fn never_overlap(intervals: [Interval]) -> Bool {
   }
 }
 
-// The interval runs from one of the log's rests to the next, with the levels that were read there.
-pub spec fn joins_rests(interval: Interval, readings: [Reading], settings: Settings) -> Bool {
+// The interval runs from one of the log's rests or finished charges to the next, with their levels.
+pub spec fn joins_levels(interval: Interval, readings: [Reading], settings: Settings) -> Bool {
   (first, last) = (interval.opening.index, interval.closing.index)
-  are_neighboring_rests(readings, first, last, settings)
-    and identical(rest_at(readings, first, settings), interval.opening)
-    and identical(rest_at(readings, last, settings), interval.closing)
-    and follows_calm(readings, first, settings)
-    and follows_calm(readings, last, settings)
-    and not shares_time_with_next(readings, last)
+  are_neighboring_levels(readings, first, last, settings)
+    and identical(level_at(readings, first, settings), interval.opening)
+    and identical(level_at(readings, last, settings), interval.closing)
+    and is_well_founded(interval.opening, readings, settings)
+    and is_well_founded(interval.closing, readings, settings)
 }
 
-spec fn are_neighboring_rests(
+spec fn are_neighboring_levels(
   readings: [Reading],
   first: Int,
   last: Int,
   settings: Settings,
 ) -> Bool {
   first < last
-    and rest_at(readings, first, settings) is not none
-    and rest_at(readings, last, settings) is not none
-    and every i in first + 1..last { rest_at(readings, i, settings) is none }
+    and level_at(readings, first, settings) is not none
+    and level_at(readings, last, settings) is not none
+    and every i in first + 1..last { level_at(readings, i, settings) is none }
 }
 
 // Returns all of the log's usable intervals, in order of time.
 pub fn find(log: Log, settings: Settings) -> List<Interval> {
-  claim every interval in result { joins_rests(interval, log.readings, settings) }
+  claim every interval in result { joins_levels(interval, log.readings, settings) }
   claim every interval in result { is_fully_logged(interval, log.readings, settings.max_gap) }
   claim every interval in result { is_totaled(interval, log.readings) }
   claim never_overlap(result)
@@ -119,7 +117,7 @@ pub fn find(log: Log, settings: Settings) -> List<Interval> {
   // Only a gap keeps an interval out.
   claim every first in 0..log.readings.size {
     every last in 0..log.readings.size {
-      if are_neighboring_rests(log.readings, first, last, settings)
+      if are_neighboring_levels(log.readings, first, last, settings)
           and is_unbroken(log.readings, first, last, settings.max_gap) {
         any interval in result {
           interval.opening.index == first and interval.closing.index == last
@@ -136,31 +134,31 @@ pub fn find(log: Log, settings: Settings) -> List<Interval> {
   between(found, log, settings.max_gap)
 }
 
-pub fn between(rests: [KnownLevel], log: Log, max_gap: Duration) -> List<Interval> {
-  require every rest in rests { rest.index < log.readings.size }
-  require every i in 1..rests.size { rests[i - 1].index < rests[i].index }
+pub fn between(known: [KnownLevel], log: Log, max_gap: Duration) -> List<Interval> {
+  require every it in known { it.index < log.readings.size }
+  require every i in 1..known.size { known[i - 1].index < known[i].index }
 
   claim every interval in result { is_fully_logged(interval, log.readings, max_gap) }
   claim every interval in result { is_totaled(interval, log.readings) }
   claim never_overlap(result)
   claim every interval in result {
-    any i in 1..rests.size {
-      identical(interval.opening, rests[i - 1]) and identical(interval.closing, rests[i])
+    any i in 1..known.size {
+      identical(interval.opening, known[i - 1]) and identical(interval.closing, known[i])
     }
   }
 
   // Only a gap keeps an interval out.
-  claim every i in 1..rests.size {
-    if is_unbroken(log.readings, rests[i - 1].index, rests[i].index, max_gap) {
+  claim every i in 1..known.size {
+    if is_unbroken(log.readings, known[i - 1].index, known[i].index, max_gap) {
       any interval in result {
-        interval.opening.index == rests[i - 1].index and interval.closing.index == rests[i].index
+        interval.opening.index == known[i - 1].index and interval.closing.index == known[i].index
       }
     }
   }
 
   var intervals = List<Interval>()
-  for i in 1..rests.size {
-    if total(rests[i - 1], rests[i], log.readings, max_gap) is some(interval) {
+  for i in 1..known.size {
+    if total(known[i - 1], known[i], log.readings, max_gap) is some(interval) {
       intervals.push(interval)
     }
   }
@@ -168,7 +166,7 @@ pub fn between(rests: [KnownLevel], log: Log, max_gap: Duration) -> List<Interva
   intervals
 }
 
-// Returns none if there's a gap between the two rests.
+// Returns none if there's a gap between the two levels.
 fn total(
   opening: KnownLevel,
   closing: KnownLevel,

@@ -1,33 +1,37 @@
-// Finds the readings at which the charge level is known.
+// Finds the readings at which the charge level is known: the ends of rests and of finished charges.
 import ./curve { Level, Percent }
+import ./floats { is_finished_at }
 import ./logs { Reading }
-import ./rests { follows_calm, is_in_order, quiet_since, rest_at, shares_time_with_next }
+import ./rests {
+  follows_calm, is_in_order, is_quiet_step, quiet_since, rest_at, shares_time_with_next,
+}
 import ./settings { Settings }
+
+pub type Source = rest | finished_charge
 
 pub data KnownLevel {
   index: Size,  // the position of its reading in the log
   level: Level,
   level_error: F64,  // one standard deviation, in points of charge
   drift: Percent,    // how far the level seemed to move in the last half of the rest time
+  source: Source = :rest,
 }
 
 pub fn find(readings: [Reading], settings: Settings) -> List<KnownLevel> {
   proved require is_in_order(readings)
 
-  claim every rest in result { rest.index < readings.size }
+  claim every it in result { it.index < readings.size }
   claim every i in 1..result.size { result[i - 1].index < result[i].index }
 
-  // It finds every rest, and nothing else.
-  claim every rest in result { identical(rest_at(readings, rest.index, settings), rest) }
+  // It finds every known level, and nothing else.
+  claim every it in result { identical(level_at(readings, it.index, settings), it) }
   claim every last in 0..readings.size {
-    if rest_at(readings, last, settings) is not none {
-      any rest in result { rest.index == last }
+    if level_at(readings, last, settings) is not none {
+      any it in result { it.index == last }
     }
   }
 
-  // A level is never read from a battery that was in use, or unwatched, within the rest time.
-  claim every rest in result { follows_calm(readings, rest.index, settings) }
-  claim every rest in result { not shares_time_with_next(readings, rest.index) }
+  claim every it in result { is_well_founded(it, readings, settings) }
 
   var known = List<KnownLevel>(), first = 0
   for last in 0..readings.size {
@@ -38,15 +42,76 @@ pub fn find(readings: [Reading], settings: Settings) -> List<KnownLevel> {
       continue
     }
 
-    // If another reading has this time, that's a gap, and an interval that ended here would have
-    // it.
-    is_contradicted = last + 1 < readings.size and readings[last + 1].time == readings[last].time
-    if not is_contradicted and rests.measure(readings[first..=last], last, settings) is some(rest) {
-      known.push(rest)
-    }
-
+    known += in_quiet_run(readings, first, last, settings)
     first = last + 1
   }
 
   known
+}
+
+// A run of quiet readings gives the rest that it ends in, or failing that, its finished charges.
+fn in_quiet_run(
+  readings: [Reading],
+  first: Size,
+  last: Size,
+  settings: Settings,
+) -> List<KnownLevel> {
+  require first <= last < readings.size
+  proved require is_in_order(readings)
+
+  // If another reading has this time, that's a gap, and an interval that ended here would have it.
+  is_contradicted = last + 1 < readings.size and readings[last + 1].time == readings[last].time
+  if not is_contradicted and rests.measure(readings[first..=last], last, settings) is some(rest) {
+    return [rest]
+  }
+
+  var charges = List<KnownLevel>()
+  for index in first..last + 1 {
+    if floats.finishes_charge(readings, index, settings) {
+      level_error = settings.curve.level_error(settings.curve.top_volts(), settings.voltage_error)
+      charges.push(KnownLevel {
+        index,
+        level: 100,
+        level_error,
+        drift: 0,
+        source: :finished_charge,
+      })
+    }
+  }
+
+  charges
+}
+
+// A level is never read from a battery that was in use, or unwatched, within the rest time, unless
+// it had finished charging. Nor is it read at a time that the next reading has too.
+pub spec fn is_well_founded(known: KnownLevel, readings: [Reading], settings: Settings) -> Bool {
+  not shares_time_with_next(readings, known.index) and match known.source {
+    :rest => follows_calm(readings, known.index, settings)
+    :finished_charge => is_finished_at(readings, known.index, settings)
+  }
+}
+
+// The level that's known at this reading, if one is. This states the rules apart from the code.
+pub spec fn level_at(readings: [Reading], i: Int, settings: Settings) -> KnownLevel? {
+  opaque
+  if rest_at(readings, i, settings) is some(rest) { return rest }
+  if not is_finished_at(readings, i, settings) or leads_into_rest(readings, i, settings) {
+    return none
+  }
+
+  KnownLevel {
+    index: try Size.of(i),
+    level: 100,
+    level_error: settings.curve.level_error(settings.curve.top_volts(), settings.voltage_error),
+    drift: 0,
+    source: :finished_charge,
+  }
+}
+
+// The current stays within the rest current, with no gap, from this reading to the end of a rest.
+pub spec fn leads_into_rest(readings: [Reading], first: Int, settings: Settings) -> Bool {
+  any last in first..readings.size {
+    rest_at(readings, last, settings) is not none
+      and every i in first..last { is_quiet_step(readings, i, settings) }
+  }
 }

@@ -449,6 +449,47 @@ test "the last finished charge is reported, however old it is" with scenarios {
   })
 }
 
+// Each row is a time in minutes, a voltage and a current. A rest and a charge come before the rows,
+// and a rest after them.
+fn one_day(name: Str, rows: [(Int, F64, F64)]) -> Text {
+  morning: List<(Int, F64, F64)> = [(0, 11.81, 0.0), (120, 11.81, 0.0), (360, 13.0, 17.5)]
+  night: List<(Int, F64, F64)> = [(1080, 11.81, 0.0), (1200, 11.81, 0.0)]
+  (morning + rows + night)
+    .map(((minutes, volts, amps)) => {
+      row_of(name, logs.Reading { time: diaries.first_midnight + 1m * minutes, volts, amps })
+    })
+    .join("")
+}
+
+const float_edges_report: [u8] = embed "../test/float_edges.txt"
+
+test "an interval ends at a finished charge, and at nothing that falls short of one"
+    with scenarios {
+  lights = (840, 11.9, -17.5)
+  units = [
+    one_day("a-exact", [(600, 13.2, 1.0), (660, 13.2, 1.0), lights]),
+    one_day("b-59-minutes", [(600, 13.6, 0.5), (659, 13.6, 0.5), lights]),
+    one_day("c-low-volts", [(600, 13.6, 0.5), (630, 13.19, 0.5), (660, 13.6, 0.5), lights]),
+    one_day("d-high-amps", [(600, 13.6, 1.01), (660, 13.6, 0.5), lights]),
+    one_day("e-two-readings", [(600, 13.6, 0.5), (660, 13.6, 0.5), (660, 13.7, 0.5), lights]),
+    one_day("f-gap-after", [(600, 13.6, 0.5), (660, 13.6, 0.5)]),
+    one_day("g-gap-within", [(480, 13.6, 0.5), (780, 13.6, 0.5), lights]),
+    one_day("h-twice", [
+      (480, 13.6, 0.5),
+      (540, 13.6, 0.5),
+      (600, 12.9, -0.5),
+      (660, 13.6, 0.5),
+      (720, 13.6, 0.5),
+      lights,
+    ]),
+  ]
+
+  with_tool(() => {
+    expect run_command("{float_options} -", input: header + units.join(""))
+      == CommandResult { stdout: float_edges_report.utf8_lossy() }
+  })
+}
+
 test "the float voltage must be over three voltage errors above the curve's top" with scenarios {
   (options, too_low, enough, top) = each(
     ("", "12.75", "13.2", "12.73"),

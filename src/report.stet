@@ -6,6 +6,7 @@ import ./curve { Percent }
 import ./fit
 import ./health { Assessment }
 import ./intervals { Interval }
+import ./levels { KnownLevel }
 import ./settings { Settings }
 
 // A unit's label, the numbers behind it, and every interval that was used.
@@ -51,14 +52,21 @@ fn interval_table(used: [Interval], settings: Settings) -> Text {
     rows.push([
       timestamp(interval.start),
       timestamp(interval.end),
-      "{interval.opening.level}",
-      "{interval.closing.level}",
+      level_cell(interval.opening),
+      level_cell(interval.closing),
       interval.net_ah.to_fixed(2),
       if intervals.is_deep(interval, settings) { "yes" } else { "no" },
     ])
   }
 
   unicode.format_table(rows, [:left, :left, :right, :right, :right])
+}
+
+fn level_cell(known: KnownLevel) -> Text {
+  match known.source {
+    :rest => "{known.level}"
+    :finished_charge => "float"
+  }
 }
 
 pub fn timestamp(moment: Moment) -> Text { time.format(moment).replace(".000Z", "Z") }
