@@ -41,6 +41,29 @@ pub fn readings(spells: [Spell]) -> List<Reading> {
   log + [0h, 4h].map(hour => Reading { time: midnight + hour, volts: dawn_volts, amps: bias_amps })
 }
 
+// The charger holds the battery at float for an hour from each noon, and then lets it rest.
+pub fn with_early_float(log: [Reading]) -> List<Reading> {
+  log.flat_map(it => {
+    if hour_of(it) != 12 { return [it] }
+    [
+      Reading { ..it, volts: 13.6 },
+      Reading { ..it, time: it.time + 1h, volts: 13.6 },
+      Reading { ..it, time: it.time + 2h },
+    ]
+  })
+}
+
+// The battery is in use all afternoon, so it rests only at dawn.
+pub fn with_busy_afternoons(log: [Reading]) -> List<Reading> {
+  log.map(it => match hour_of(it) {
+    12 => Reading { ..it, volts: 12.9, amps: it.amps + 1.5 }
+    16 => Reading { ..it, volts: 12.9, amps: it.amps - 1.5 }
+    else => it
+  })
+}
+
+fn hour_of(reading: Reading) -> Int { (reading.time - first_midnight) / 1h % 24 }
+
 // What a battery does once it has stopped cycling.
 pub table Lull | volts: F64 | stir_amps: F64 {
   dead         | 10.8       | 0.0

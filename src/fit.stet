@@ -13,7 +13,7 @@ pub data Estimate { low: Percent, best: Percent, high: Percent, bias_amps: F64 }
   where low <= best <= high
 
 // Every tenth of a percent is tried, up to this.
-const largest_capacity: Percent = 200
+pub const largest_capacity: Percent = 200
 
 // How well one capacity explains the intervals, with the bias that suits it best.
 data Trial { capacity: Percent, bias_amps: F64, chi_squared: F64 }

@@ -7,6 +7,7 @@ import ./intervals { Interval, is_fully_logged, is_totaled, joins_levels, never_
 import ./logs { Log }
 import ./period { Period, cycled_lately, is_current, starts_latest_cycles, too_old }
 import ./settings { Settings }
+import ./shortfall { has_finished_charge, is_raised, stopped_short }
 
 // Fewer deep cycles than this often give no estimate, however sound the battery is.
 const min_cycles_to_confirm = 6
@@ -75,15 +76,28 @@ pub fn assess(log: Log, settings: Settings) -> Assessment {
     )
   }
 
-  // The estimate is the fit of the used intervals, and is withheld only for too few deep cycles.
+  // The estimate is the fit of the used intervals, with its top raised for a charger's shortfall.
+  // It's withheld only for too few deep cycles.
   spec cycles =
     result.used.count(it => (it.closing.level - it.opening.level).abs() >= settings.min_depth)
   claim (result.finding == :few_cycles) == (cycles < settings.min_cycles)
   claim (result.finding == :no_fit) == (cycles >= settings.min_cycles and result.estimate is none)
   claim if cycles < settings.min_cycles {
     result.estimate is none
+  } else if fit.estimate(result.used, settings) is some(fitted) {
+    result.estimate is some(range) and is_raised(range, fitted, result.used, settings)
   } else {
-    identical(result.estimate, fit.estimate(result.used, settings))
+    result.estimate is none
+  }
+
+  // A battery isn't condemned for its charger: it's worn whether or not the charges stopped short.
+  claim if result.finding.label == :worn {
+    fit.estimate(result.used, settings) is some(range) and range.high < settings.worn_below
+  }
+
+  claim if result.finding.label == :worn and has_finished_charge(result.used) {
+    fit.estimate(stopped_short(result.used, settings), settings) is some(range)
+      and range.high < settings.worn_below
   }
 
   // The days that are reported, and that decide the label below, are those of every gap-free
@@ -179,8 +193,10 @@ pub fn assess(log: Log, settings: Settings) -> Assessment {
     return Assessment { finding: :few_cycles, used, last_finished_charge }
   }
 
-  estimate = fit.estimate(used, settings)
+  fitted = fit.estimate(used, settings)
     else return Assessment { finding: :no_fit, used, last_finished_charge }
+
+  estimate = shortfall.allow_for(fitted, used, settings)
 
   // The sun and the load are the home's, so the days from before a change of capacity count too.
   last_days = found[period.first_recent(found, last.time, settings)..]

@@ -40,6 +40,8 @@ data Options {
   rest_current: Positive?,
   // count a finished charge as full: set this a little below the charger's float voltage
   float_voltage: Positive?,
+  // how many points short of full a finished charge may be
+  shortfall: Share = defaults.shortfall,
   // the random error in a resting voltage
   voltage_error: Positive = defaults.voltage_error,
   // the random error in the charge that's counted between two rests
@@ -60,6 +62,7 @@ Options is cli.Cli {
   min_depth as "--min-depth PERCENT"
   rest_current as "--rest-current AMPS"
   float_voltage as "--float-voltage VOLTS"
+  shortfall as "--shortfall PERCENT"
   voltage_error as "--voltage-error VOLTS"
   current_error as "--current-error PERCENT"
   calibration_error as "--calibration-error PERCENT"
@@ -99,6 +102,7 @@ fn read_settings(options: Options) -> Settings {
     rest_time: options.rest_time,
     rest_current: options.rest_current else (options.rated_ah / 100.0),
     float_voltage: options.float_voltage,
+    shortfall: options.shortfall,
     voltage_error: options.voltage_error,
     current_error: options.current_error,
     calibration_error: options.calibration_error,

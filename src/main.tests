@@ -490,6 +490,75 @@ test "an interval ends at a finished charge, and at nothing that falls short of 
   })
 }
 
+const floating_report: [u8] = embed "../test/floating.txt"
+const floating_unseen_report: [u8] = embed "../test/floating_unseen.txt"
+
+test "a home that floats until its lights come on is labeled, given the float voltage"
+    with scenarios {
+  input = diary_log([[floating(4)]])
+  with_tool(() => {
+    expect run_command("{float_options} -", input: input)
+      == CommandResult { stdout: floating_report.utf8_lossy() }
+    expect run_command("--rated-ah 100 --max-gap 4h --shortfall 10 -", input: input)
+      == CommandResult { stdout: floating_unseen_report.utf8_lossy() }
+  })
+}
+
+fn expect_float_summary(options: Str, input: Str, rows: Str) {
+  titles = "unit,label,capacity_percent,low_percent,high_percent,bias_amps,"
+    + "full_days,short_days,intervals,deep_cycles,reason,last_finished_charge\n"
+  with_tool(() => {
+    expect run_command("{float_options} --summary {options} -", input: input)
+      == CommandResult { stdout: titles + rows }
+  })
+}
+
+test "a battery that floats is worn only if it would be with its charges short" with scenarios {
+  expected = """
+    a,worn,55.0,48.5,64.0,0.250,4,0,8,8,the whole range is below the threshold,2026-11-04T16:00:00Z
+    b,unknown,70.0,61.8,81.5,0.250,4,0,8,8,the range includes the threshold,2026-11-04T16:00:00Z
+    c,worn,70.0,61.8,75.4,0.250,4,0,8,8,the whole range is below the threshold,2026-11-04T13:00:00Z
+    d,unknown,,,,,,,4,0,there are too few deep cycles,
+    e,unknown,,,,,,,4,4,there are too few deep cycles,2026-11-02T16:00:00Z
+
+    """
+  units = [
+    diaries.readings([floating(4, 55.0)]),
+    diaries.readings([floating(4, 70.0)]),
+    diaries.with_early_float(diaries.readings([full(4, 70.0)])),
+    diaries.with_busy_afternoons(diaries.readings([short(4)])),
+    diaries.readings([floating(2)]),
+  ]
+
+  expect_float_summary("", fleet_log(units), expected)
+}
+
+test "with no shortfall, a finished charge gives the range of a full rest" with scenarios {
+  expected = """
+    a,worn,55.0,48.5,59.3,0.250,4,0,8,8,the whole range is below the threshold,2026-11-04T16:00:00Z
+    b,worn,70.0,61.8,75.4,0.250,4,0,8,8,the whole range is below the threshold,2026-11-04T16:00:00Z
+
+    """
+  input = diary_log([[floating(4, 55.0)], [floating(4, 70.0)]])
+  expect_float_summary("--shortfall 0", input, expected)
+}
+
+test "a raised top doesn't hide a change of capacity" with scenarios {
+  expected = """
+    a,healthy,100.0,87.2,117.9,0.250,17,0,6,6,"the capacity is good, and the battery gets full charges",2026-11-17T16:00:00Z
+
+    """
+  expect_float_summary("", diary_log([[floating(14, 70.0), floating(3)]]), expected)
+}
+
+test "a shortfall that leaves no estimate raises the top to 200%" with scenarios {
+  expected = """
+    a,healthy,100.0,88.3,200.0,0.250,4,0,8,8,"the capacity is good, and the battery gets full charges",2026-11-04T16:00:00Z
+
+    """
+  expect_float_summary("--shortfall 40", diary_log([[floating(4)]]), expected)
+}
+
 test "the float voltage must be over three voltage errors above the curve's top" with scenarios {
   (options, too_low, enough, top) = each(
     ("", "12.75", "13.2", "12.73"),
@@ -566,6 +635,7 @@ test "the defaults are those that the owner settled" {
   expect (defaults.last_days, defaults.max_gap, defaults.rest_time) == (60, 15m, 2h)
   expect (defaults.voltage_error, defaults.current_error) == (0.02, 2)
   expect (defaults.calibration_error, defaults.charge_loss) == (3, 10)
+  expect (defaults.float_voltage, defaults.shortfall) == (none, 5)
 }
 
 test "a value that makes no sense is refused" with scenarios {
@@ -576,6 +646,8 @@ test "a value that makes no sense is refused" with scenarios {
     "--rated-ah 100 --min-cycles 0",
     "--rated-ah 100 --worn-below 101",
     "--rated-ah 100 --rest-time 0s",
+    "--rated-ah 100 --shortfall 100.1",
+    "--rated-ah 100 --shortfall -1",
   )
 
   with_tool(() => {

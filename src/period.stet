@@ -124,7 +124,8 @@ fn latest_cycles(found: [Interval], settings: Settings) -> Size? {
   none
 }
 
-// Says whether both give a range of capacities, and no capacity is in both.
+// Says whether both give a range of capacities, and no capacity is in both. Their tops aren't
+// raised for a charger's shortfall, since that's the same before and after a change.
 fn disagree(these: [Interval], those: [Interval], settings: Settings) -> Bool {
   one = fit.estimate(these, settings) else return false
   other = fit.estimate(those, settings) else return false

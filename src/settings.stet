@@ -15,6 +15,7 @@ pub data Settings {
   rest_time: Span = 2h,
   rest_current: F64,
   float_voltage: Positive? = none,
+  shortfall: Share = 5,
   voltage_error: Positive = 0.02,
   current_error: Share = 2,
   calibration_error: Share = 3,
