@@ -1,8 +1,9 @@
-"""Prints made-up logs for homes with 100 Ah batteries: make_logs.py [UNITS [DAYS]]
+"""Prints made-up logs for homes with 100 Ah batteries: make_logs.py [--floating] [UNITS [DAYS]]
 
 Each unit is named after the truth about it, as in worn-0001-52Ah. The homes have cloudy days,
 phones on charge by day, a standby load, charging losses, slow-settling voltages, sensors that are
-off, and loggers that drop out.
+off, and loggers that drop out. With --floating, a charger holds each full battery at 13.6 V until
+the lights come on at sunset, so a home seldom rests except at dawn.
 """
 import math
 import random
@@ -32,6 +33,8 @@ def resting_volts(level):
 def print_unit(number, times):
     rng = random.Random(number)
     kind, capacities, clear_day_ah, evening_ah, lights_on = KINDS[number % len(KINDS)]
+    if floating:
+        lights_on = 18.5
     capacity = rng.randint(*capacities)
     name = f"{kind}-{number:04}-{capacity}Ah"
     bias, gain = rng.uniform(-0.5, 0.5), rng.uniform(0.98, 1.02)
@@ -49,7 +52,8 @@ def print_unit(number, times):
         # The controller tapers the charge near the top, and cuts the load near the bottom.
         amps = min(sun - load * (level > 0.2), (1 - level) * capacity)
         lag += (0.015 * amps - lag) * (1 - math.exp(-1 / STEPS_PER_HOUR / 0.8))
-        volts = resting_volts(level) + 0.02 * amps + lag + rng.gauss(0, 0.01)
+        is_held = floating and amps < sun - load
+        volts = (13.6 if is_held else resting_volts(level) + 0.02 * amps + lag) + rng.gauss(0, 0.01)
         level += amps * (0.93 if amps > 0 else 1) / STEPS_PER_HOUR / capacity
 
         if rng.random() < 0.0005:
@@ -62,8 +66,10 @@ def print_unit(number, times):
     sys.stdout.writelines(rows)
 
 
-units = int(sys.argv[1]) if len(sys.argv) > 1 else len(KINDS)
-days = int(sys.argv[2]) if len(sys.argv) > 2 else 30
+floating = "--floating" in sys.argv
+numbers = [int(word) for word in sys.argv[1:] if word != "--floating"]
+units = numbers[0] if numbers else len(KINDS)
+days = numbers[1] if len(numbers) > 1 else 30
 times = [
     (datetime(2026, 11, 1) + timedelta(hours=step / STEPS_PER_HOUR)).isoformat() + "+03:00"
     for step in range(days * 24 * STEPS_PER_HOUR)

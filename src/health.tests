@@ -1,5 +1,6 @@
 import ./diaries { Spell, full, short }
 import ./homes { Conditions, Home }
+import ./levels
 import ./logs { Reading }
 
 const usual = Settings { rated_ah: 100.0, rest_current: 1.0 }
@@ -371,4 +372,52 @@ test "a collapse to half is never passed as good after four deep cycles, nor one
 test "too few days are still the reason when the deep cycles have stopped" {
   readings = diaries.readings_with_lull([short(5)], :restless, 24h * 14)
   expect assess(Log(readings), Settings { ..usual, max_gap: 4h }).finding == :charging_unclear
+}
+
+const with_float = Settings { ..usual, float_voltage: 13.2 }
+
+test "a home that rests only at dawn gets its label from its finished charges" {
+  (home, finding) = each(
+    (Home {}, Finding.sound),
+    (Home { capacity_ah: 55.0 }, Finding.low_capacity),
+    (Home { sun_ah: 20.0, lights_ah: 50.0 }, Finding.few_cycles),
+  )
+
+  busy = Home { ..home.floating_until_dusk(), bias_amps: each(-0.7, 0.0, 0.7) }
+  expect assessed(busy, with_float).finding == finding
+  if finding == :sound { expect assessed(busy).finding == :few_cycles }
+}
+
+type Points = Int where 0 <= it <= 15
+
+test "a good battery isn't called worn for a charger that stops within the shortfall" (
+  conditions: Conditions,
+  points: Points,
+) {
+  home = Home { ..conditions.home(82.0).floating_until_dusk(), stops_at: 1.0 - F64(points) / 100.0 }
+  expect assessed(home, Settings { ..with_float, shortfall: Percent(points) }).finding.label
+    != :worn
+}
+
+test "a worn battery that floats is never called healthy or merely undercharged" (
+  conditions: Conditions,
+  points: Points,
+) {
+  home = Home { ..conditions.home(72.0).floating_until_dusk(), stops_at: 1.0 - F64(points) / 100.0 }
+  expect assessed(home, with_float).finding.label is :worn | :unknown
+}
+
+test "a home that rests after every finished charge is assessed as without the float voltage" (
+  conditions: Conditions,
+  capacity: RecentAh,
+  points: Points,
+) {
+  home = Home { ..conditions.home(F64(capacity)), floats: true, days: 10 }
+  found = assessed(home, Settings { ..with_float, shortfall: Percent(points) })
+
+  // Noise can get an evening's rest dropped, and so can lights that are dim enough to pass for one.
+  rests_at_dusk = levels.find(home.readings(), usual).count(it => it.index % 144 == 107)
+  if rests_at_dusk == home.days {
+    expect Assessment { ..found, last_finished_charge: none } == assessed(home)
+  }
 }

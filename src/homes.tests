@@ -3,13 +3,16 @@
 import random
 import ./logs { Reading }
 
-// The sun shines from 6:00, and four hours after it has gone the lights are on for four more.
+// The sun shines from 6:00, and some hours after it has gone the lights are on for four more.
 // Readings are ten minutes apart.
 pub data Home {
   capacity_ah: F64 = 100.0,
   sun_ah: F64 = 60.0,
   sun_hours: Int = 8,
+  dusk_hours: Int = 4,
   lights_ah: F64 = 35.0,
+  stops_at: F64 = 0.99,  // the level at which the charger stops
+  floats: Bool = false,  // It then holds the battery at 13.6 V until sunset.
   variation: F64 = 0.3,  // the most that a day's amounts differ from those, as a share
   bias_amps: F64 = 0.3,
   sensor_gain: F64 = 1.0,
@@ -32,18 +35,21 @@ pub fn Home.readings(self) -> List<Reading> {
     for step in 0..144 {
       // The controller stops charging near the top, and cuts the lights near the bottom.
       since_sunset = step / 6 - 6 - @sun_hours
-      amps = if -@sun_hours <= since_sunset < 0 {
-        min(sun_amps, (0.99 - level) * @capacity_ah / step_hours)
-      } else if 4 <= since_sunset < 8 {
+      is_sunny = -@sun_hours <= since_sunset < 0
+      amps = if is_sunny {
+        min(sun_amps, (@stops_at - level) * @capacity_ah / step_hours)
+      } else if @dusk_hours <= since_sunset < @dusk_hours + 4 {
         max(-light_amps, (0.15 - level) * @capacity_ah / step_hours)
       } else {
         0.0
       }
 
       lag_volts += (0.02 * amps - lag_volts) * (1.0 - (-step_hours / @settling_hours).exp())
+      is_held = @floats and is_sunny and amps < sun_amps
+      volts = if is_held { 13.6 } else { volts_at(level) + 0.02 * amps + lag_volts }
       readings.push(Reading {
         time: Moment.epoch() + 24h * day + 10m * step,
-        volts: volts_at(level) + 0.02 * amps + lag_volts + @volts_noise * rng.normal(),
+        volts: volts + @volts_noise * rng.normal(),
         amps: @sensor_gain * amps + @bias_amps + 0.03 * rng.normal(),
       })
 
@@ -59,13 +65,18 @@ fn Home.daily_share(self, edit rng: random.Rng) -> F64 {
   1.0 - @variation + 2.0 * @variation * rng.float()
 }
 
+// The owner's commonest home, whose lights come on as the float ends.
+pub fn Home.floating_until_dusk(self) -> Home { Home { ..self, floats: true, dusk_hours: 0 } }
+
 // The logger is off for the same hour of every day.
 pub fn Home.readings_without(self, hour: Int) -> List<Reading> {
   @readings().filter(it => (it.time - Moment.epoch()) / 1h % 24 != hour)
 }
 
 fn volts_at(level: F64) -> F64 {
-  tenth = (level * 10.0).floor().to_int(0, 9) else panic("the controller keeps the level in range")
+  tenths =
+    (level * 10.0).floor().to_int(0, 10) else panic("the controller keeps the level in range")
+  tenth = min(tenths, 9)  // A full battery is at the end of the last segment.
   share = level * 10.0 - F64(tenth)
   resting_volts[tenth] * (1.0 - share) + resting_volts[tenth + 1] * share
 }

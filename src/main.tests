@@ -175,10 +175,11 @@ test "the report of a home with gaps keeps the rules, and agrees with the summar
   min_cycles: MinCycles,
   worn_below: Threshold,
 ) with scenarios {
-  intact = Home { ..conditions.home(F64(capacity)), days: 10 }.readings()
-  (input, logged) = damage(intact, outages)
+  resting = Home { ..conditions.home(F64(capacity)), days: 10 }
+  (home, options) = each((resting, ""), (resting.floating_until_dusk(), "--float-voltage 13.2"))
+  (input, logged) = damage(home.readings(), outages)
   limits = Limits { max_gap: 10m * gap_steps, min_depth, min_cycles, worn_below }
-  command = "--rated-ah 100 --max-gap {limits.max_gap} --min-depth {min_depth} --min-cycles {min_cycles} --worn-below {worn_below} -"
+  command = "--rated-ah 100 --max-gap {limits.max_gap} --min-depth {min_depth} --min-cycles {min_cycles} --worn-below {worn_below} {options} -"
   with_tool(() => {
     result = run_command(command, input: input)
     expect (result.exit_code, result.stderr) == (0, "")

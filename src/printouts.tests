@@ -21,6 +21,10 @@ const punctuation = ascii_set("%(),;")
 
 fn tenths(word: Str) -> Tenths { Tenths.read(word) else panic("{word} isn't a percentage") }
 
+fn level(word: Str) -> Tenths {
+  if word == "float" { 100 } else { tenths(word) }
+}
+
 fn moment(word: Str) -> Moment { time.parse(word) else panic("{word} isn't a time") }
 
 pub fn Printout.label(self) -> Str { @lines[0].words().list()[1] }
@@ -38,8 +42,8 @@ pub fn Printout.rows(self) -> List<Row> {
     Row {
       start: moment(start),
       end: moment(end),
-      from: tenths(from),
-      to: tenths(to),
+      from: level(from),
+      to: level(to),
       ah: ah.to_float() else panic("{ah} isn't a number"),
       is_deep: deep == "yes",
     }
@@ -54,7 +58,7 @@ pub fn Printout.summary_cells(self) -> List<Text> {
   bias = @words("sensor bias") else [""]
   days = @words("days") else ["", "", ""]
   counts = @words("intervals") else panic("every unit has this line")
-  [
+  cells: List<Text> = [
     name,
     @label(),
     capacity[0],
@@ -67,6 +71,8 @@ pub fn Printout.summary_cells(self) -> List<Text> {
     counts[3],
     reason.trim_suffix(")"),
   ]
+
+  cells + (@words("last finished charge") else []).map(it => it.replace("none", ""))
 }
 
 pub data Limits { max_gap: Duration, min_depth: Int, min_cycles: Int, worn_below: Int }
