@@ -4,6 +4,7 @@ import ./curve { Percent }
 import ./fit { Estimate }
 import ./floats
 import ./intervals { Interval, is_fully_logged, is_totaled, joins_levels, never_overlap }
+import ./levels { rests_after_every_charge }
 import ./logs { Log }
 import ./period { Period, cycled_lately, is_current, starts_latest_cycles, too_old }
 import ./settings { Settings }
@@ -99,6 +100,9 @@ pub fn assess(log: Log, settings: Settings) -> Assessment {
     fit.estimate(stopped_short(result.used, settings), settings) is some(range)
       and range.high < settings.worn_below
   }
+
+  // A home that rests after every finished charge is judged by its rests alone.
+  claim if rests_after_every_charge(log.readings, settings) { not has_finished_charge(result.used) }
 
   // The days that are reported, and that decide the label below, are those of every gap-free
   // interval in the last days, whether or not the capacity has changed.
@@ -203,7 +207,9 @@ pub fn assess(log: Log, settings: Settings) -> Assessment {
   history = charging.daily(last_days, log.readings, estimate, settings)
   latest = period.latest_estimate(used, settings)
 
-  // Without this step, the claims on the latest cycles need a long search.
+  // Without these steps, the claims on the days and the latest cycles need a long search.
+  prove identical(history, charging.daily(recent, log.readings, estimate, settings))
+  prove are_counts_of(Days.of(history), history)
   prove every start in 0..used.size {
     if starts_latest_cycles(used, start, settings) {
       identical(fit.estimate(used[start..], settings), latest)

@@ -3,7 +3,7 @@
 // Shallow intervals are kept too. Picking only those that look deep would favor the ones that a
 // voltage error had exaggerated, and so make batteries look smaller than they are.
 import ./curve { Percent }
-import ./levels { KnownLevel, is_well_founded, level_at }
+import ./levels { KnownLevel, is_well_founded, level_at, rests_after_every_charge }
 import ./logs { Log, Reading, is_gap }
 import ./settings { Settings }
 
@@ -113,6 +113,9 @@ pub fn find(log: Log, settings: Settings) -> List<Interval> {
   claim every interval in result { is_fully_logged(interval, log.readings, settings.max_gap) }
   claim every interval in result { is_totaled(interval, log.readings) }
   claim never_overlap(result)
+  claim if rests_after_every_charge(log.readings, settings) {
+    every it in result { it.opening.source == :rest and it.closing.source == :rest }
+  }
 
   // Only a gap keeps an interval out.
   claim every first in 0..log.readings.size {

@@ -32,10 +32,19 @@ pub fn find(readings: [Reading], settings: Settings) -> List<KnownLevel> {
   }
 
   claim every it in result { is_well_founded(it, readings, settings) }
+  claim if rests_after_every_charge(readings, settings) {
+    every it in result { it.source == :rest }
+  }
 
   var known = List<KnownLevel>(), first = 0
   for last in 0..readings.size {
-    invariant last == readings.size or first == quiet_since(readings, last, settings)
+    invariant first == quiet_since(readings, last, settings)
+    invariant every it in known { it.index < first }
+    invariant every i in 0..first {
+      if level_at(readings, i, settings) is not none {
+        any it in known { it.index == i }
+      }
+    }
 
     if last + 1 < readings.size
         and rests.stays_quiet(readings[last], readings[last + 1], settings) {
@@ -58,6 +67,20 @@ fn in_quiet_run(
 ) -> List<KnownLevel> {
   require first <= last < readings.size
   proved require is_in_order(readings)
+  proved require first == quiet_since(readings, last, settings)
+  proved require not is_quiet_step(readings, last, settings)
+
+  claim every it in result { first <= it.index <= last }
+  claim every i in 1..result.size { result[i - 1].index < result[i].index }
+  claim every it in result { identical(level_at(readings, it.index, settings), it) }
+  claim every it in result { is_well_founded(it, readings, settings) }
+  claim every i in first..last + 1 {
+    if level_at(readings, i, settings) is not none {
+      any it in result { it.index == i }
+    }
+  }
+
+  proof only_the_end_rests(readings, first, last, settings)
 
   // If another reading has this time, that's a gap, and an interval that ended here would have it.
   is_contradicted = last + 1 < readings.size and readings[last + 1].time == readings[last].time
@@ -114,4 +137,31 @@ pub spec fn leads_into_rest(readings: [Reading], first: Int, settings: Settings)
     rest_at(readings, last, settings) is not none
       and every i in first..last { is_quiet_step(readings, i, settings) }
   }
+}
+
+proof fn only_the_end_rests(readings: [Reading], first: Int, last: Int, settings: Settings) {
+  require 0 <= first <= last < readings.size
+  require every i in first..last { is_quiet_step(readings, i, settings) }
+  require not is_quiet_step(readings, last, settings)
+
+  claim every i in first..last { rest_at(readings, i, settings) is none }
+  claim every i in first..last + 1 {
+    leads_into_rest(readings, i, settings) == (rest_at(readings, last, settings) is not none)
+  }
+}
+
+pub spec fn rests_after_every_charge(readings: [Reading], settings: Settings) -> Bool {
+  every i in 0..readings.size {
+    if is_finished_at(readings, i, settings) { leads_into_rest(readings, i, settings) }
+  }
+}
+
+// A home that rests after every finished charge has the same known levels as without the option.
+pub proof fn rests_come_first(readings: [Reading], i: Int, settings: Settings) {
+  require rests_after_every_charge(readings, settings)
+
+  spec without = Settings { ..settings, float_voltage: none }
+  claim identical(level_at(readings, i, settings), level_at(readings, i, without))
+
+  rests.float_voltage_is_ignored(readings, i, settings)
 }
