@@ -200,3 +200,15 @@ fn total(
   (start, end) = (readings[opening.index].time, readings[closing.index].time)
   Interval { opening, closing, start, end, net_ah, gross_ah, inflow_hours }
 }
+
+// A home that rests after every finished charge has the same intervals as without the option.
+pub proof fn rests_come_first(log: Log, settings: Settings) {
+  require rests_after_every_charge(log.readings, settings)
+
+  spec without = Settings { ..settings, float_voltage: none }
+  claim if find(log, settings) returns these and find(log, without) returns those {
+    identical(these, those)
+  }
+
+  levels.rests_come_first(log.readings, settings)
+}

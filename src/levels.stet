@@ -157,11 +157,36 @@ pub spec fn rests_after_every_charge(readings: [Reading], settings: Settings) ->
 }
 
 // A home that rests after every finished charge has the same known levels as without the option.
-pub proof fn rests_come_first(readings: [Reading], i: Int, settings: Settings) {
-  require rests_after_every_charge(readings, settings)
+pub proof fn rests_come_first(readings: [Reading], settings: Settings) {
+  require is_in_order(readings), rests_after_every_charge(readings, settings)
 
   spec without = Settings { ..settings, float_voltage: none }
-  claim identical(level_at(readings, i, settings), level_at(readings, i, without))
+  claim if find(readings, settings) returns these and find(readings, without) returns those {
+    identical(these, those)
+  }
 
-  rests.float_voltage_is_ignored(readings, i, settings)
+  prove every i in 0..readings.size {
+    identical(level_at(readings, i, settings), level_at(readings, i, without))
+  }
+
+  if find(readings, settings) returns these and find(readings, without) returns those {
+    same_levels(these, those)
+  }
 }
+
+proof fn same_levels(a: [KnownLevel], b: [KnownLevel]) {
+  require a.strictly_sorted(comes_before), b.strictly_sorted(comes_before)
+  require every one in a {
+    any other in b { identical(one, other) }
+  }
+
+  require every one in b {
+    any other in a { identical(one, other) }
+  }
+
+  claim identical(a, b)
+
+  if a.size > 0 { same_levels(a[1..], b[1..]) }
+}
+
+spec fn comes_before(a: KnownLevel, b: KnownLevel) -> Bool { a.index < b.index }

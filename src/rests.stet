@@ -148,14 +148,4 @@ proof fn closing_readings(readings: [Reading], start: Moment, first: Int) {
   require every i in 0..readings.size { (readings[i].time >= start) == (i >= first) }
 
   claim identical(since(readings, start), readings[first..])
-
-  filter_all(readings[first..], it => it.time >= start)
-}
-
-pub proof fn float_voltage_is_ignored(readings: [Reading], last: Int, settings: Settings) {
-  spec without = Settings { ..settings, float_voltage: none }
-  claim quiet_since(readings, last, settings) == quiet_since(readings, last, without)
-  claim identical(rest_at(readings, last, settings), rest_at(readings, last, without))
-
-  if last > 0 { float_voltage_is_ignored(readings, last - 1, settings) }
 }
