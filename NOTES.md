@@ -1,7 +1,7 @@
 # Notes
 
 ## Open questions about the spec
-None.
+- **Should a rest be dropped when a bias hides a real current in it?** It isn't, since answers without `--float-voltage` have to stay as they were. But that can break rule 5. A simulated 82% battery with weak sun (under 1.8 A) and a bias of -0.8 A seemed to rest while it charged, and was called worn, with a range of 55.6% to 78.9%. It had no finished charge, so the option makes no difference. The alternative is to take the fitted bias off a rest's current before comparing it with `--rest-current`.
 
 ## Rules that must always hold
 1. An interval that contains a logging gap is never used, for the estimate or to count a day, whether it ends at a rest or a finished charge.
