@@ -28,16 +28,29 @@ A log is CSV with these columns, in volts and amps. Current is positive while ch
 
 Run it once for each model of battery. For anything but 12 V flooded lead-acid, pass `--curve` a CSV with the columns `voltage` (at rest) and `charge` (0 to 100). Set `--max-gap` a little above the logger's period. Readings are held in memory: 100 million rows took under a minute and 3 GB.
 
+### Homes that float until dusk
+
+A home that has its lights on as soon as the sun goes rests only at dawn, so it shows no deep cycles. `--float-voltage` counts each finished charge as a full battery, which gives it some. Set it a little below the charger's float voltage, such as 13.2 for 13.6 V. It must be more than three voltage errors above the curve's top, so above 12.79 by default.
+
+    python3 demo/make_logs.py --floating > tmp/floating.csv
+    tmp/main --rated-ah 100 --float-voltage 13.2 tmp/floating.csv
+
+A finished charge's level shows as `float` among the intervals. Each report then has a line `last finished charge:`, and the summary a last column, `last_finished_charge`. That's the latest in the whole log, whether or not an interval uses it. An unknown home with none lately needs its panel checked.
+
+`--shortfall` is how many points short of full the charger may stop, and is 5 by default. A charger that stops further short than that looks like wear, and so does a voltmeter that reads low. A voltmeter that reads high hides wear: on the demo's floating homes, 0.05 V too much made batteries look 11% to 18% larger. A starved home that rests only at dawn stays unknown.
+
+### Exit codes
+
 It exits with 0 whatever the labels are, 1 for a malformed log or curve, 2 for a bad option or an unreadable file, and 3 if output was lost.
 
 ## How it decides
 
 The numbers here are defaults, and most have an option.
 
-1. A **rest** is 2 hours with a current of at most 1% of the rated capacity (1 A for 100 Ah). Its closing voltage gives the charge level.
-2. An **interval** runs from one rest to the next, unless two readings in it are over 15 minutes apart, or differ at one time. Those that start in the log's last 60 days are used. One whose level moves by 20 points is a **deep cycle**.
-3. It fits *counted charge = capacity × change in level + bias × hours*, with error in both charge and level. The **range** is that fit's 95% range. It's raised at the top if putting all of the error in the levels would give more, and widened for calibration error, unsettled voltages and charging losses.
-4. It follows the level through each interval of the last 60 days, from one rest's level to the next's, to count the days that were **full** (reached 90%) or **short**.
+1. A **rest** is 2 hours with a current of at most 1% of the rated capacity (1 A for 100 Ah). Its closing voltage gives the charge level. With `--float-voltage`, a **finished charge** is the end of an hour or more (half the rest time) at or above that voltage, with no gap and no more current than a rest's. Its level is 100%. It's passed over if the current stays that low, with no gap, until the end of a rest.
+2. An **interval** runs from one rest or finished charge to the next, unless two readings in it are over 15 minutes apart, or differ at one time. Those that start in the log's last 60 days are used. One whose level moves by 20 points is a **deep cycle**.
+3. It fits *counted charge = capacity × change in level + bias × hours*, with error in both charge and level. The **range** is that fit's 95% range. It's raised at the top if putting all of the error in the levels would give more, and widened for calibration error, unsettled voltages and charging losses. If the intervals have any finished charge, they're fitted again with each one 5 points short of full, and the range gets the higher of the two tops. A second fit that gives no estimate has a top of 200%.
+4. It follows the level through each interval of the last 60 days, from one known level to the next, to count the days that were **full** (reached 90%) or **short**.
 
 | Label | When |
 |-|-|
@@ -51,7 +64,7 @@ The numbers here are defaults, and most have an option.
 
 The first row that fits applies. The **latest cycles** are the latest 6 deep ones, with the intervals among and after them. The **latest 14 days** are the latest 14 that were counted full or short, passing over unclear ones. With fewer than 14, those two rows don't apply.
 
-After a change of capacity, the estimate and the listed intervals come from the latest cycles alone. The days are still counted over all of the last 60, with the capacity and bias that are reported. So the days before a replacement still count, and a new battery's shortage can take 12 days to show. An earlier day whose peak no rest saw can be miscounted, since its battery had another capacity.
+After a change of capacity, the estimate and the listed intervals come from the latest cycles alone. The change is judged by the ranges before `--shortfall` raises their tops. The days are still counted over all of the last 60, with the capacity and bias that are reported. So the days before a replacement still count, and a new battery's shortage can take 12 days to show. An earlier day whose peak no rest or finished charge saw can be miscounted, since its battery had another capacity.
 
 Last, a label that may no longer describe the battery is withheld. The unit is unknown instead, with the same numbers, and the first row that fits gives the reason. One that's unknown anyway keeps its reason.
 
@@ -65,7 +78,7 @@ A few cycles can't always settle whether the capacity has fallen, so a small or 
 
 A battery that has died makes no new deep cycles, so it can keep its label for up to 14 days. A logger that has stopped is judged as of its last reading, however long ago that was. The full report has the intervals' dates.
 
-Only a sensor's bias and `--calibration-error` are allowed for. A current sensor that reads far too low looks like wear, and so does a wrong curve. A stuck sensor isn't detected, so its unit can keep a label until it has gone 14 days without a deep cycle.
+Only a sensor's bias and `--calibration-error` are allowed for. A current sensor that reads far too low looks like wear, and so does a wrong curve. A bias near `--rest-current` can make a weak charge pass for a rest, which on rare simulated homes got a good battery called worn. A stuck sensor isn't detected, so its unit can keep a label until it has gone 14 days without a deep cycle.
 
 Worn doesn't need both charges and discharges. A logger that's off at the same hour each day leaves only one kind, which tells capacity from bias poorly. In simulations of such homes, 2 of about 2,500 good batteries were called worn. Their latest cycles often give no estimate, so a good battery there is usually unknown.
 
@@ -78,15 +91,19 @@ The proofs run from the rows that were parsed to each unit's assessment. They ho
 Proved, of the units:
 - Adding a row changes only its own unit. Each unit that was added is listed once, in order of name, with all of its readings and no others.
 - The same readings make the same log, whatever their order and repeats.
+- The last finished charge is the latest in the whole log, and is missing only if there's none.
 
 Proved, of the intervals that are listed and used for the estimate:
 - None contains a gap, and no two overlap.
-- Each runs from one rest to the next. The log covers the whole rest time before each of its ends, with no more than the rest current, and the levels are the curve's for the closing voltages there.
+- Each runs from one rest or finished charge to the next, passing over just the finished charges that lead into a rest.
+- At an end that's a rest, the log covers the whole rest time before it, with no more than the rest current, and the level is the curve's for the closing voltage. At a finished charge, it covers half of that time, at or above the float voltage too, and the level is 100%.
 - Each one's charge is the total of its own readings.
-- They're all of the gap-free intervals that start in the last 60 days. The one exception is when the latest cycles start later and give a range that doesn't meet the whole period's. Then they're just the latest cycles.
+- They're all of the gap-free intervals that start in the last 60 days. The one exception is when the latest cycles start later and give a range that doesn't meet the whole period's, before either top is raised. Then they're just the latest cycles.
+- If every finished charge leads into a rest, the log has the same intervals as without `--float-voltage`, and its range's top isn't raised. That the label and numbers then come out the same is only tested.
 
 Proved, of the numbers and the label:
-- The estimate is the fit of the used intervals. It's left out only when they have too few deep cycles, or the fit gives none.
+- The estimate is the fit of the used intervals, with only its top raised for `--shortfall`, as step 3 says. It's left out only when they have too few deep cycles, or the first fit gives none.
+- A unit is worn only if the fit's whole range is below the threshold both with its finished charges full and with them short by `--shortfall`.
 - The days are counted from all of the gap-free intervals that start in the last 60 days, and from no others, even after a change of capacity. The counts that are reported are those of the days that decide the label.
 - A unit is unknown unless a deep cycle started within 14 days of its last reading.
 - A unit is worn exactly when it has such a cycle, the top of its range is below the threshold, and its latest cycles don't give a best estimate at or above the threshold. It's healthy or undercharged only when the bottom of its range is at or above the threshold.
@@ -96,10 +113,10 @@ Proved, of the numbers and the label:
 - A healthy unit was full on 7 of its latest 14 days, or on one in five of all that were counted. An undercharged one was short on 12 of its latest 14, or on at least 7 in all and over four for each full one.
 
 Only tested:
-- **The fit,** including that its range holds the true capacity. So it's only tested that shade, a sensor's bias or a daily gap doesn't get a good battery called worn. The fit is compared with plain least squares, and tried on simulated batteries whose capacity is known. It's a 95% range, so it sometimes misses, and there's no field data.
+- **The fit,** including that its range holds the true capacity. So it's only tested that shade, a sensor's bias, a daily gap or a charger that stops within `--shortfall` seldom gets a good battery called worn. The fit is compared with plain least squares, and tried on simulated batteries whose capacity is known. It's a 95% range, so it sometimes misses, and there's no field data.
 - **That a change of capacity is noticed.** Large ones are drawn, with and without noise. So are collapses, and replacements whose true capacity is near the threshold, without noise.
 - **The level between two points of the curve,** its error, and the median of a rest's voltages.
 - **Telling full days from short ones,** and putting them in order. That's compared with a plain count, and with made-up days whose truth is known. A peak that no rest sees is only as right as the estimate, so one near 90% can be counted either way.
-- **Reading the files and options, and printing.** Drawn fleets are shuffled over several files, and each unit must get the report that it gets alone. The printed reports of drawn homes with gaps are read back, and checked against their readings, the rules on gaps, overlap, wear and cycles, and the summary.
+- **Reading the files and options, and printing,** including the limit on `--float-voltage`. Drawn fleets are shuffled over several files, and each unit must get the report that it gets alone. The printed reports of drawn homes with gaps, with and without finished charges, are read back, and checked against their readings, the rules on gaps, overlap, wear and cycles, and the summary.
 
 That a curve rises, and that a range contains its best estimate, is checked at run time.
