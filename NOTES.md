@@ -1,7 +1,8 @@
 # Notes
 
 ## Open questions about the spec
-- **Should a rest be dropped when a bias hides a real current in it?** It isn't, since answers without `--float-voltage` have to stay as they were. But that can break rule 5. A simulated 82% battery with weak sun (under 1.8 A) and a bias of -0.8 A seemed to rest while it charged, and was called worn, with a range of 55.6% to 78.9%. It had no finished charge, so the option makes no difference. The alternative is to take the fitted bias off a rest's current before comparing it with `--rest-current`.
+- **Should a unit whose rows are all bad be listed?** The ticket doesn't say. It is, as unknown, since rule 6 gives every unit a label and a home with a failed sensor would otherwise vanish from the report. Only a row with the header's number of cells is trusted for a name, so a line that's cut off at `KE-` makes up no unit, and a unit that has only such lines isn't listed. The alternative is to list only the units of good rows.
+- **Should a repeated header with its columns in another order stop the run?** It doesn't, since the ticket makes a repeated header a bad row. The rows after it are still read by the file's first header, so a swap of just voltage and current gives wrong readings, and only the header is reported. The alternatives are to stop, or to follow the new header.
 
 ## Rules that must always hold
 1. An interval that contains a logging gap is never used, for the estimate or to count a day, whether it ends at a rest or a finished charge.
@@ -15,6 +16,9 @@
 9. A unit is unknown unless a deep cycle started within 14 days of its last reading.
 10. A battery whose latest deep cycles put its capacity at or above the threshold is never called worn.
 11. A home that rests after every finished charge, with no gap or larger current in between, gets the same label, numbers and intervals as without `--float-voltage`.
+12. A bad row never gives a reading, and never costs the reading of a good row.
+13. No row is skipped without being counted.
+14. On logs with no bad rows, `--skip-bad-rows` changes nothing.
 
 ## Other rules
 - Settled by the owner: the defaults stand, including the threshold of 80%, and 6 deep cycles of 20 points.
@@ -24,8 +28,12 @@
 - Settled by the owner: a home whose rests and finished charges show too few deep cycles stays unknown. That includes one that never finishes a charge and rests only at dawn, always at the cutoff, although it may well be undercharged.
 - Settled by the owner: README.md's limits on stopped loggers, failed sensors, logs with only charges or discharges, charging losses and the rest time all stand.
 - Settled by the owner: a day from before a change of capacity counts even when no rest saw its peak, and README.md's limit on that stands.
+- Settled by the owner: a rest is judged by the logged current, with no fitted bias taken off. So README.md's limit on a bias near `--rest-current` stands, as an exception to rule 5.
 - A battery that's short of charge and *might* be worn is unknown, so "undercharged" always means that the battery is worth keeping.
-- A row with an empty voltage or current is a missed reading, which makes a gap only if its neighbors are too far apart. Any other malformed row stops the run before anything is printed. An empty file has no units.
+- A row with an empty voltage or current is a missed reading, which makes a gap only if its neighbors are too far apart. Any other malformed row is a bad row, which stops the run before anything is printed, unless `--skip-bad-rows` is given. An empty file has no units.
+- A line of only spaces or commas isn't blank, so it's a bad row. So is a row with an empty voltage and an unreadable current, or the other way around.
+- A bad row names its unit if just its time, voltage or current can't be read, unless it's a repeated header, which is told by a cell that says `voltage` or `current`.
+- The skipped rows' messages and count are printed once the logs are read, before the report. If a later header or file stops the run, those so far come before its message. The count has no commas.
 - An exact repeat of a reading is ignored. Two different readings at one time count as a gap, so no used interval includes that time, even as its end.
 - Units are listed in order of name, and times and days are in UTC.
 - A rest's voltage is the median over the last quarter of the rest time. The rest is dropped if that's off the curve, or if its level moved by over 5 points in the last half of the rest time. Up to three voltage errors above the curve counts as its top.

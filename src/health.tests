@@ -401,7 +401,7 @@ test "a good battery isn't called worn for a charger that stops within the short
   expect found.finding.label != :worn or found == assessed(home)
 }
 
-// This is the open question in NOTES.md. The battery is good, so the label is wrong.
+// The battery is good, so the label is wrong. The owner settled that this limit stands.
 test "a weak charge that a bias hides passes for a rest, with or without the float voltage" {
   conditions = Conditions { sun: 1, lights: 1, bias: 0, settling: 0, noise: 3, losses: 0, seed: 14 }
   home = Home { ..conditions.home(82.0).floating_until_dusk(), stops_at: 1.0 }
