@@ -110,19 +110,22 @@ pub type Parser { rows: csv.LineReader }
 pub fn Parser.new() -> Parser { Parser { rows: csv.named_line_reader(',') } }
 
 pub fn Parser.add_line(edit self, line: [u8], edit fleet: Fleet) {
-  @handle(@rows.add_line(line), edit fleet)
-
-  // No cell has a line break, so a stray quote is reported on its own line.
-  if @rows.is_mid_row() { @handle(@rows.end(), edit fleet) }
-}
-
-fn Parser.handle(self, outcome: csv.LineResult, edit fleet: Fleet) {
-  match outcome {
+  match @split(line) {
     :row => @add_row(edit fleet)
     // This was the header or a blank line.
     :need_input => if not @rows.names.is_empty() { @check_header() }
     :invalid(reason) => fail @error("{reason.message()}")
   }
+}
+
+// No cell has a line break, so a row ends with its line, and a stray quote spoils no other.
+fn Parser.split(edit self, line: [u8]) -> csv.LineResult {
+  outcome = @rows.add_line(line)
+  if not @rows.is_mid_row() { return outcome }
+
+  // A row that's too long is refused while its quote is still open, and has to be ended too.
+  ending = @rows.end()
+  if outcome is :invalid(_) { outcome } else { ending }
 }
 
 fn Parser.check_header(self) {

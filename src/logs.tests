@@ -34,6 +34,30 @@ test "a bad row is refused, with its line" {
   expect parse("{header}\n{row}\n") fails BadLog { line: 3, problem }
 }
 
+test "the line after a bad row is read as if the bad one weren't there" {
+  too_long = "x".repeat((1 << 20) + 1)
+  (row, problem) = each(
+    (concat(["\"a,1970-01-01T00:00:00Z,12,0"]), "a quote isn't closed"),
+    (concat(["a,1970-01-01T00:00:00Z,1\"2,0"]), "an unquoted cell contains a quote"),
+    (concat(["a,1970-01-01T00:00:00Z,\"1\"2,0"]), "there's text after a cell's closing quote"),
+    (concat(["a,1970-01-01T00:00:00Z,12,0\r"]), "a CR isn't followed by an LF"),
+    (concat(["a,1970-01-01T0"]), "a row has a different number of cells than the header"),
+    (concat([[0xff], ",1970-01-01T00:00:00Z,12,0"]), "the data isn't valid UTF-8"),
+    (concat([[0xff], ",\"1970-01-01T00:00:00Z,12,0"]), "a quote isn't closed"),
+    (concat([too_long]), "a row is too long"),
+    (concat(["\"", too_long]), "a row is too long"),
+  )
+
+  var fleet = Fleet(), parser = Parser()
+  parser.add_line(header.trim(), edit fleet)
+  for line in [2, 4] {
+    expect parser.add_line(row, edit fleet) fails BadLog { line, problem }
+    parser.add_line("\"a\",{Moment.from_seconds(line)},12,1", edit fleet)
+  }
+
+  expect fleet.into_units().map(unit => unit.log.readings) == [[at(2, 12.0, 1.0), at(4, 12.0, 1.0)]]
+}
+
 test "a missing column is named, even if no rows follow" {
   expect parse("\nunit,time,voltage\n" + each("", "a,1970-01-01T00:00:00Z,12\n")) fails BadLog {
     line: 2,
