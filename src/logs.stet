@@ -109,11 +109,15 @@ pub type Parser { rows: csv.LineReader }
 
 pub fn Parser.new() -> Parser { Parser { rows: csv.named_line_reader(',') } }
 
+// Says whether the header has been read, so that any later line is a row.
+pub fn Parser.is_past_header(self) -> Bool { not @rows.names.is_empty() }
+
+// After a bad row, the next line may still be added. After a bad header, it mustn't be.
 pub fn Parser.add_line(edit self, line: [u8], edit fleet: Fleet) {
   match @split(line) {
     :row => @add_row(edit fleet)
     // This was the header or a blank line.
-    :need_input => if not @rows.names.is_empty() { @check_header() }
+    :need_input => if @is_past_header() { @check_header() }
     :invalid(reason) => fail @error("{reason.message()}")
   }
 }

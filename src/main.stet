@@ -12,6 +12,9 @@ import ./summary
 // This is here for its other fields, whose defaults the options share.
 const defaults = Settings { rated_ah: 1.0, rest_current: 1.0 }
 
+// Bad rows after this many are only counted.
+const max_bad_rows_shown = 10
+
 // Estimates the remaining capacity of solar batteries from their voltage and current logs.
 data Options {
   // CSV files with the columns unit, time, voltage and current, or - for standard input
@@ -20,6 +23,8 @@ data Options {
   rated_ah: Positive,
   // print one row of CSV for each unit, without its intervals
   summary: Bool,
+  // go on past a log's rows that can't be read, and count them on standard error
+  skip_bad_rows: Bool,
   // CSV of resting voltage and percent charge, if the batteries aren't 12 V lead-acid
   curve: cli.File?,
   // the percentage of the rated capacity below which a battery is worn
@@ -114,25 +119,50 @@ fn read_settings(options: Options) -> Settings {
   }
 }
 
-fn read_units(files: [cli.FileOrDash]) -> List<logs.Unit> {
-  var fleet = logs.Fleet()
+fn locate(file: cli.FileOrDash, bad: logs.BadLog) -> Text {
+  "{file.text()}:{bad.line}: {bad.problem}"
+}
+
+fn read_log(file: cli.FileOrDash, skip_bad_rows: Bool, edit fleet: logs.Fleet, edit skipped: Int) {
+  var parser = logs.Parser()
+  io.reader_or_stdin(file.path()).each_line(line => {
+    may_skip = skip_bad_rows and parser.is_past_header()
+    parser.add_line(line, edit fleet) catch bad {
+      if not may_skip { fail bad }
+      skipped += 1
+      if skipped <= max_bad_rows_shown { warn(locate(file, bad)) }
+    }
+  }) catch e {
+    match e {
+      logs.BadLog(bad) => fail Failure.bad_input(locate(file, bad))
+      io.Error(reason) => fail Failure.read_failed(reason.unquoted())
+    }
+  }
+}
+
+fn report_skipped(count: Int) {
+  if count > 0 {
+    warn("skipped {count} bad {if count == 1 { "row" } else { "rows" }}")
+  }
+}
+
+fn read_units(files: [cli.FileOrDash], skip_bad_rows: Bool) -> List<logs.Unit> {
+  var fleet = logs.Fleet(), skipped = 0
   for file in files {
-    var parser = logs.Parser()
-    io.reader_or_stdin(file.path()).each_line(line => parser.add_line(line, edit fleet)) catch e {
-      match e {
-        logs.BadLog(bad) => fail Failure.bad_input("{file.text()}:{bad.line}: {bad.problem}")
-        io.Error(reason) => fail Failure.read_failed(reason.unquoted())
-      }
+    read_log(file, skip_bad_rows, edit fleet, edit skipped) catch failure {
+      report_skipped(skipped)
+      fail failure
     }
   }
 
+  report_skipped(skipped)
   fleet.into_units()
 }
 
 fn run(options: Options) {
   chosen = read_settings(options)
   check_float_voltage(chosen)
-  units = read_units(options.logs)
+  units = read_units(options.logs, options.skip_bad_rows)
   io.with_stdout(add => {
     if options.summary { add(summary.header(chosen)) }
     for i, unit in units {
@@ -149,8 +179,11 @@ fn run(options: Options) {
   }
 }
 
+fn warn(message: Str) { Log.line("battery-health: {system.unquoted_line(message)}") }
+
 fn report_error(exit_code: u8, message: Str) -> u8 {
-  io.report(exit_code, "battery-health: {system.unquoted_line(message)}")
+  warn(message)
+  exit_code
 }
 
 fn main() -> u8 {

@@ -676,6 +676,145 @@ test "a log that's damaged or missing stops the run" with scenarios {
   })
 }
 
+const skip_options = "--rated-ah 100 --max-gap 4h --skip-bad-rows"
+const bad_time = "the time must look like 2027-01-07T06:30:00+03:00"
+const bad_cell_count = "a row has a different number of cells than the header"
+
+fn diary_rows(name: Str, spell: Spell) -> List<Text> {
+  diaries.readings([spell]).map(it => row_of(name, it))
+}
+
+fn warnings(messages: [Text]) -> Text { messages.map(it => "battery-health: {it}\n").join("") }
+
+const good_and_worn = """
+  KE-1,healthy,100.0,88.3,107.7,0.250,4,0,8,8,"the capacity is good, and the battery gets full charges"
+  KE-2,worn,50.0,44.1,53.9,0.250,4,0,8,8,the whole range is below the threshold
+
+  """
+
+test "a bad row is skipped and counted, but only with the option" with scenarios {
+  var rows = diary_rows("KE-1", full(4)) + diary_rows("KE-2", full(4, 50.0))
+  stdout = summary.header(defaults) + good_and_worn
+  with_tool(() => {
+    write_file("logs.csv", header + rows.join(""))
+    expect run_command("{skip_options} --summary logs.csv") == CommandResult { stdout }
+
+    rows.insert(3, "KE-1,2026-11-01T10:00:00Z,ERR,9.5\n")
+    write_file("logs.csv", header + rows.join(""))
+    message = "logs.csv:5: the voltage isn't a number"
+    expect run_command("--rated-ah 100 --max-gap 4h --summary logs.csv") == refusal(1, message)
+    expect run_command("{skip_options} --summary logs.csv")
+      == CommandResult { stdout, stderr: warnings([message, "skipped 1 bad row"]) }
+  })
+}
+
+const skipped_gap_report: [u8] = embed "../test/skipped_gap.txt"
+
+test "a skipped row leaves a gap if its neighbors are too far apart" with scenarios {
+  var rows = diary_rows("KE-1", full(4))
+  rows[8] = "KE-1,2026-11-02T08:00:00Z,13.2,NaN\n"
+  with_tool(() => {
+    expect run_command("{skip_options} -", input: header + rows.join("")) == CommandResult {
+      stdout: skipped_gap_report.utf8_lossy(),
+      stderr: warnings(["-:10: the current isn't a number", "skipped 1 bad row"]),
+    }
+  })
+}
+
+test "stray quotes and a cut-off line spoil only themselves, and count as one run's"
+    with scenarios {
+  var east = diary_rows("KE-1", full(4))
+  east.insert(9, "KE-1,2026-11-02T10:00:00Z,13.1\",4.0\n\nKE-1,2026-11-02T11:00:00Z,,\n")
+  east.insert(2, "KE-1,\"2026-11-01T06:00:00Z,12.1,3.0\n")
+  input = header + diary_rows("KE-2", full(4, 50.0)).join("") + "KE-2,2026-11-05T0"
+  with_tool(() => {
+    write_file("east.csv", header + east.join(""))
+    expect run_command("{skip_options} --summary east.csv -", input: input) == CommandResult {
+      stdout: summary.header(defaults) + good_and_worn,
+      stderr: warnings([
+        "east.csv:4: a quote isn't closed",
+        "east.csv:12: an unquoted cell contains a quote",
+        "-:28: {bad_cell_count}",
+        "skipped 3 bad rows",
+      ]),
+    }
+  })
+}
+
+const skipped_header_report: [u8] = embed "../test/skipped_header.txt"
+
+test "a repeated header, an extra cell and a missing name give no reading" with scenarios {
+  var rows = diary_rows("KE-1", full(4))
+  rows.insert(12, header)
+  rows += ["KE-1,2026-11-02T04:00:00Z,12.5,0.25,7\n", ",2026-11-03T04:00:00Z,12.5,0.25\n"]
+  with_tool(() => {
+    expect run_command("{skip_options} -", input: header + rows.join("")) == CommandResult {
+      stdout: skipped_header_report.utf8_lossy(),
+      stderr: warnings([
+        "-:14: {bad_time}",
+        "-:29: {bad_cell_count}",
+        "-:30: the unit has no name",
+        "skipped 3 bad rows",
+      ]),
+    }
+  })
+}
+
+test "only the first 10 bad rows are shown, and none breaks a rest or a float" with scenarios {
+  rows = diaries.readings([floating(5)]).flat_map(it => {
+    errs = (it.time - diaries.first_midnight) / 1h % 12 == 0
+    [row_of("KE-3", it)] + if errs { ["KE-3,{it.time + 10m},13.6,ERR\n"] } else { [] }
+  })
+
+  input = header + rows.join("") + "KE-3,31/12/2026 12:00,12.4,0.25\n"
+  shown = List.filled_by(10, i => "-:{3 + 4 * i}: the current isn't a number")
+  with_tool(() => {
+    result = run_command("{skip_options} --float-voltage 13.2 --summary -", input: input)
+    expect (result.exit_code, result.stderr) == (0, warnings(shown + ["skipped 12 bad rows"]))
+    expect result.stdout.lines()[1..] == [
+      `KE-3,healthy,100.0,88.8,115.6,0.250,5,0,10,10,"the capacity is good, and the battery gets full charges",2026-11-05T16:00:00Z`,
+    ]
+  })
+}
+
+test "a log's own bad header stops the run, even when bad rows are skipped" with scenarios {
+  (start, message) = each(
+    ("unit,time,volts,current\n", "1: the header has no column named voltage"),
+    ("\n\"unit,time,voltage,current\n", "2: a quote isn't closed"),
+    ("unit,time,time,voltage,current\n", "1: two columns have the same name"),
+    ("ERR\n", "1: the header has no column named unit"),
+  )
+
+  with_tool(() => {
+    write_file("west.csv", start + one_reading)
+    expect run_command("--rated-ah 100 {each("", "--skip-bad-rows")} one.csv west.csv")
+      == refusal(1, "west.csv:{message}")
+  })
+}
+
+test "a bad curve or option stops the run, even when bad rows are skipped" with scenarios {
+  (options, exit_code) = each(("--curve torn.csv", 1), ("--float-voltage 12", 2))
+  with_tool(() => {
+    write_file("torn.csv", "voltage,charge\n11,0\nERR,50\n13,100\n")
+    result = run_command("{skip_options} {options} one.csv")
+    expect result.exit_code == exit_code
+    expect result == run_command("--rated-ah 100 {options} one.csv")
+  })
+}
+
+test "the rows that were skipped are counted even if a later file stops the run" with scenarios {
+  with_tool(() => {
+    expect run_command("{skip_options} - x.csv", input: one_reading + "a\n") == CommandResult {
+      exit_code: 2,
+      stderr: warnings([
+        "-:3: {bad_cell_count}",
+        "skipped 1 bad row",
+        "x.csv: no such file or folder",
+      ]),
+    }
+  })
+}
+
 test "a reader that goes away ends the tool with 141" with scenarios {
   with_tool(() => {
     process = start_command("--rated-ah 100 one.csv")
