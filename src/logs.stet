@@ -65,7 +65,7 @@ pub type Fleet { readings: Map<Text, List<Reading>> }
 
 pub fn Fleet.new() -> Fleet { Fleet { readings: Map() } }
 
-// A row that's a missed reading still names its unit.
+// A row that gives no reading can still name its unit.
 fn Fleet.add(edit self, name: Str, reading: Reading?) {
   spec before = (old @readings).get(name) else []
   claim @readings.get(name) is some(now)
@@ -141,15 +141,24 @@ fn Parser.check_header(self) {
 fn Parser.add_row(self, edit fleet: Fleet) {
   name = @cell("unit")
   if name.is_empty() { fail @error("the unit has no name") }
+  reading = @reading() catch bad {
+    // A unit gets a label even if its sensor or its clock has spoiled every row.
+    if not @is_repeated_header() { fleet.add(name, none) }
+    fail bad
+  }
+
+  fleet.add(name, reading)
+}
+
+// Either name will do, since the first may be stuck to a byte-order mark or a cut-off line.
+fn Parser.is_repeated_header(self) -> Bool { @rows.row.has("voltage") or @rows.row.has("current") }
+
+// Returns none for a missed reading.
+fn Parser.reading(self) -> Reading? {
   moment =
     time.parse(@cell("time")) else fail @error("the time must look like 2027-01-07T06:30:00+03:00")
   (volts, amps) = (@number("voltage"), @number("current"))
-
-  if volts is some(v) and amps is some(a) {
-    fleet.add(name, Reading { time: moment, volts: v, amps: a })
-  } else {
-    fleet.add(name, none)
-  }
+  Reading { time: moment, volts: try volts, amps: try amps }
 }
 
 fn Parser.cell(self, column: Str) -> Str {

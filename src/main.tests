@@ -777,6 +777,28 @@ test "only the first 10 bad rows are shown, and none breaks a rest or a float" w
   })
 }
 
+test "a unit whose rows are all bad is unknown, but a torn line or a header makes up none"
+    with scenarios {
+  input = header + """
+    KE-1,2026-11-01T00:00:00Z,ERR,ERR
+    KE-2,31/12/2026 12:00,12.4,0.25
+    KE-
+    00Z,12.4,0.25
+    \u{feff}unit,time,voltage,current
+    \u{feff}voltage,time,unit,current
+    KE-unit,time,voltage,current
+
+    """
+  with_tool(() => {
+    result = run_command("{skip_options} --summary -", input: input)
+    expect result.stderr.ends_with("skipped 7 bad rows\n")
+    expect result.stdout.lines()[1..] == [
+      "KE-1,unknown,,,,,,,0,0,there are too few deep cycles",
+      "KE-2,unknown,,,,,,,0,0,there are too few deep cycles",
+    ]
+  })
+}
+
 test "a log's own bad header stops the run, even when bad rows are skipped" with scenarios {
   (start, message) = each(
     ("unit,time,volts,current\n", "1: the header has no column named voltage"),
