@@ -799,6 +799,70 @@ test "a unit whose rows are all bad is unknown, but a torn line or a header make
   })
 }
 
+table Smudge | bytes: [u8] {
+  quote      | "\""
+  comma      | ","
+  carriage   | "\r"
+  not_text   | [0xff]
+  zero       | [0]
+  word       | "ERR"
+  digit      | "7"
+}
+
+// A copy of a row with a smudge in it, or else cut short, which may or may not still be readable.
+data Miscopy { row: u8, column: u8, smudge: Smudge?, is_in_second_file: Bool }
+type Miscopies = List<Miscopy> where it.size <= 16
+
+fn Miscopy.of(self, row: [u8]) -> List<u8> {
+  at = Int(@column) % row.size
+  concat([row[..at], if @smudge is some(it) { concat([it.bytes, row[at..]]) } else { ['\n'] }])
+}
+
+// Asks the plain command about a line alone. Returns none if that doesn't stop the run.
+fn problem_with(line: [u8]) -> Text? {
+  result = run_command("--rated-ah 100 -", input: concat([header, line]))
+  if result.exit_code == 0 { return none }
+  result.stderr.trim().trim_prefix("battery-health: -:2: ")
+}
+
+test "skipping the lines that would stop the run is like deleting them by hand" (
+  miscopies: Miscopies,
+) with scenarios {
+  rows = diary_rows("KE-1", full(4))
+  with_tool(() => {
+    var messages = List<Text>(), by_hand = concat([header])
+    for name in ["east.csv", "west.csv"] {
+      var lines: List<List<u8>> = [concat([header])]
+      for i, row in rows {
+        here = miscopies.filter(it => {
+          Int(it.row) % rows.size == i and it.is_in_second_file == (name == "west.csv")
+        })
+
+        // Each good row is in just one of the files, so that its loss would show.
+        is_home = (i % 2 == 0) == (name == "east.csv")
+        for line in here.map(it => it.of(row)) + if is_home { [concat([row])] } else { [] } {
+          lines.push(line)
+          if problem_with(line) is some(problem) {
+            messages.push("{name}:{lines.size}: {problem}")
+          } else {
+            by_hand += line
+          }
+        }
+      }
+
+      write_file("./{name}", lines.join([]))
+    }
+
+    expected = run_command("--rated-ah 100 --max-gap 4h -", input: by_hand)
+    expect expected.exit_code == 0
+    expect run_command("{skip_options} -", input: by_hand) == expected
+
+    count = "skipped {messages.size.with_noun("bad row")}"
+    stderr = if messages.is_empty() { "" } else { warnings(messages.first_items(10) + [count]) }
+    expect run_command("{skip_options} east.csv west.csv") == CommandResult { ..expected, stderr }
+  })
+}
+
 test "a log's own bad header stops the run, even when bad rows are skipped" with scenarios {
   (start, message) = each(
     ("unit,time,volts,current\n", "1: the header has no column named voltage"),

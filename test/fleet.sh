@@ -23,6 +23,14 @@ diff - labels <<END
 20 worn worn
 END
 
+# Spoiled copies of some rows, each just before its original, change no answer.
+awk 'NR % 100 == 2 { print "\"" $0 } NR % 100 == 50 { print $0 "ERR" } { print }' logs.csv > torn.csv
+bad_rows=$(($(wc -l < torn.csv) - $(wc -l < logs.csv)))
+"$PROGRAM" --rated-ah 100 --summary --skip-bad-rows torn.csv > torn_summary.csv 2> warnings
+cmp summary.csv torn_summary.csv
+echo "battery-health: skipped $bad_rows bad rows" > count
+tail -n +11 warnings | diff count -
+
 # These homes have their lights on at sunset. A starved one never finishes a charge.
 python3 "$make_logs" --floating 100 60 > logs.csv
 count_labels --float-voltage 13.2
