@@ -65,6 +65,8 @@ pub type Fleet { readings: Map<Text, List<Reading>> }
 
 pub fn Fleet.new() -> Fleet { Fleet { readings: Map() } }
 
+spec fn Fleet.readings_of(self, name: Text) -> [Reading] { @readings.get(name) else [] }
+
 // A row that gives no reading can still name its unit.
 fn Fleet.add(edit self, name: Str, reading: Reading?) {
   spec before = (old @readings).get(name) else []
@@ -106,6 +108,8 @@ pub data BadLog { line: Int, problem: Text }
 
 // Reads one CSV file a line at a time.
 pub type Parser { rows: csv.LineReader }
+  // A stray quote is never left open for the next line.
+  claim not @rows.is_mid_row() and not @rows.reread_after_error
 
 pub fn Parser.new() -> Parser { Parser { rows: csv.named_line_reader(',') } }
 
@@ -114,6 +118,13 @@ pub fn Parser.is_past_header(self) -> Bool { not @rows.names.is_empty() }
 
 // After a bad row, the next line may still be added. After a bad header, it mustn't be.
 pub fn Parser.add_line(edit self, line: [u8], edit fleet: Fleet) {
+  // A line that's refused gives no reading, and takes none away.
+  claim if fails {
+    every name: Text {
+      identical(fleet.readings_of(name), (old fleet).readings_of(name))
+    }
+  }
+
   match @split(line) {
     :row => @add_row(edit fleet)
     // This was the header or a blank line.

@@ -124,6 +124,14 @@ fn locate(file: cli.FileOrDash, bad: logs.BadLog) -> Text {
 }
 
 fn read_log(file: cli.FileOrDash, skip_bad_rows: Bool, edit fleet: logs.Fleet, edit skipped: Int) {
+  // Just the refused lines are counted, each once. A call that failed has no result.
+  claim if succeeds {
+    skipped == old skipped + logs.Parser.add_line.calls.count(call => call.result is none)
+  }
+
+  // Without the option, no run gets past a bad row.
+  claim if succeeds and not skip_bad_rows { logs.Parser.add_line never failed _ }
+
   var parser = logs.Parser()
   io.reader_or_stdin(file.path()).each_line(line => {
     may_skip = skip_bad_rows and parser.is_past_header()
