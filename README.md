@@ -39,9 +39,25 @@ A finished charge's level shows as `float` among the intervals. Each report then
 
 `--shortfall` is how many points short of full the charger may stop, and is 5 by default. A charger that stops further short than that looks like wear, and so does a voltmeter that reads low. A voltmeter that reads high hides wear: on the demo's floating homes, 0.05 V too much made batteries look 11% to 18% larger. A starved home that rests only at dawn stays unknown.
 
+### Logs with bad rows
+
+One row that can't be read stops the run. `--skip-bad-rows` goes on from the next line instead, as for a line that was cut off, a stray quote, `ERR` or `NaN` for a number, or a repeated header.
+
+    tmp/main --rated-ah 100 --skip-bad-rows --summary east.csv west.csv
+
+Standard error gets the run's first 10 bad rows, and then the count of them all:
+
+    battery-health: east.csv:5: the voltage isn't a number
+    battery-health: west.csv:28: a row has a different number of cells than the header
+    battery-health: skipped 2 bad rows
+
+A bad row gives no reading, which makes a gap only if its neighbors are too far apart. A unit whose every row has a bad time, voltage or current is listed as unknown. One whose rows can't even be split into the header's cells isn't listed. A log's own bad header, a bad curve, a bad option and an unreadable file still stop the run.
+
+Damage that leaves a row readable isn't noticed, with or without the option: `-17.25` cut off at `-1` is a reading, and junk before a name makes another unit. Rows are read by their file's first header, so don't join exports whose columns are in different orders. Pass them as separate files.
+
 ### Exit codes
 
-It exits with 0 whatever the labels are, 1 for a malformed log or curve, 2 for a bad option or an unreadable file, and 3 if output was lost.
+It exits with 0 whatever the labels are and however many rows were skipped, 1 for a malformed log or curve, 2 for a bad option or an unreadable file, and 3 if output was lost.
 
 ## How it decides
 
@@ -86,7 +102,11 @@ The defaults allow 10% for charging losses and 2 hours for a rest, and no field 
 
 ## What's proved, and what's tested
 
-The proofs run from the rows that were parsed to each unit's assessment. They hold for any log and settings, but don't rule out a crash.
+Apart from those on bad rows, the proofs run from the rows that were parsed to each unit's assessment. They hold for any log and settings, but don't rule out a crash.
+
+Proved, of bad rows:
+- A line that's refused gives no reading, takes none away, and leaves no quote open for the next line.
+- In a log that's read to its end, each refused line is counted once, and no other is. Without `--skip-bad-rows`, a log with such a line is never read to its end.
 
 Proved, of the units:
 - Adding a row changes only its own unit. Each unit that was added is listed once, in order of name, with all of its readings and no others.
@@ -117,6 +137,7 @@ Only tested:
 - **That a change of capacity is noticed.** Large ones are drawn, with and without noise. So are collapses, and replacements whose true capacity is near the threshold, without noise.
 - **The level between two points of the curve,** its error, and the median of a rest's voltages.
 - **Telling full days from short ones,** and putting them in order. That's compared with a plain count, and with made-up days whose truth is known. A peak that no rest sees is only as right as the estimate, so one near 90% can be counted either way.
+- **Which lines are bad rows,** that each good row gives its reading, the messages and count that are printed, and that `--skip-bad-rows` changes nothing on logs with none. Logs with drawn damage must give the report that they give with the bad lines deleted by hand.
 - **Reading the files and options, and printing,** including the limit on `--float-voltage`. Drawn fleets are shuffled over several files, and each unit must get the report that it gets alone. The printed reports of drawn homes with gaps, with and without finished charges, are read back, and checked against their readings, the rules on gaps, overlap, wear and cycles, and the summary.
 
 That a curve rises, and that a range contains its best estimate, is checked at run time.
