@@ -102,15 +102,17 @@ The defaults allow 10% for charging losses and 2 hours for a rest, and no field 
 
 ## What's proved, and what's tested
 
-Apart from those on bad rows, the proofs run from the rows that were parsed to each unit's assessment. They hold for any log and settings, but don't rule out a crash.
+The proofs hold for any log and options, though the numbers here are the defaults. Apart from those on bad rows, they start once the rows have been read, and stop before anything is printed. They don't rule out a crash.
+
+They show that a label follows from the estimate and the days. That the estimate and the days are true of the battery is only tested.
 
 Proved, of bad rows:
 - A line that's refused gives no reading, takes none away, and leaves no quote open for the next line.
 - In a log that's read to its end, each refused line is counted once, and no other is. Without `--skip-bad-rows`, a log with such a line is never read to its end.
 
 Proved, of the units:
-- Adding a row changes only its own unit. Each unit that was added is listed once, in order of name, with all of its readings and no others.
-- The same readings make the same log, whatever their order and repeats.
+- Each unit is listed once, in order of name, with all of the readings that were taken for it and no others. Which unit a row names, if any, is only tested.
+- The order of a unit's readings, and exact repeats, make no difference.
 - The last finished charge is the latest in the whole log, and is missing only if there's none.
 
 Proved, of the intervals that are listed and used for the estimate:
@@ -118,25 +120,28 @@ Proved, of the intervals that are listed and used for the estimate:
 - Each runs from one rest or finished charge to the next, passing over just the finished charges that lead into a rest.
 - At an end that's a rest, the log covers the whole rest time before it, with no more than the rest current, and the level is the curve's for the closing voltage. At a finished charge, it covers half of that time, at or above the float voltage too, and the level is 100%.
 - Each one's charge is the total of its own readings.
-- They're all of the gap-free intervals that start in the last 60 days. The one exception is when the latest cycles start later and give a range that doesn't meet the whole period's, before either top is raised. Then they're just the latest cycles.
+- They're all of the gap-free intervals that start in the last 60 days, or after a change of capacity, just the latest cycles. A change means that those cycles' range doesn't meet the whole period's, before `--shortfall` raises either top.
 - If every finished charge leads into a rest, the log has the same intervals as without `--float-voltage`, and its range's top isn't raised. That the label and numbers then come out the same is only tested.
 
 Proved, of the numbers and the label:
 - The estimate is the fit of the used intervals, with only its top raised for `--shortfall`, as step 3 says. It's left out only when they have too few deep cycles, or the first fit gives none.
 - A unit is worn only if the fit's whole range is below the threshold both with its finished charges full and with them short by `--shortfall`.
-- The days are counted from all of the gap-free intervals that start in the last 60 days, and from no others, even after a change of capacity. The counts that are reported are those of the days that decide the label.
 - A unit is unknown unless a deep cycle started within 14 days of its last reading.
 - A unit is worn exactly when it has such a cycle, the top of its range is below the threshold, and its latest cycles don't give a best estimate at or above the threshold. It's healthy or undercharged only when the bottom of its range is at or above the threshold.
 - With too few deep cycles among the used intervals, the label is unknown.
-- A unit whose latest cycles give a best estimate below the threshold is never healthy or undercharged. With `--min-cycles` at 6 or more, nor is one whose latest cycles give no estimate.
-- A unit that was short on 12 of its latest 14 days is never healthy, and one that was full on 7 of them is never undercharged. If it has 14 such days, its range doesn't go below the threshold, and the rules above on its latest cycles don't make it unknown, the first is undercharged and the second is healthy. That's of the days as they were counted, and telling full ones from short is only tested.
+- A unit whose latest cycles give a best estimate below the threshold is never healthy or undercharged. With `--min-cycles` at 6 or more, nor is one whose latest cycles give no estimate. A best estimate counts charging losses as capacity, so a battery that has fallen to 76% can still be healthy weeks later.
+
+Proved, of the days. The "latest 14" pass over unclear days, so they can be up to 60 days old. A home with frequent gaps can be healthy though it hasn't had a full charge for weeks.
+- All of the gap-free intervals that start in the last 60 days go to the counting of days, even after a change of capacity. The counting itself is only tested. The days that are reported are the ones that decide the label.
+- A unit that was short on 12 of its latest 14 days is never healthy, and one that was full on 7 of them is never undercharged.
+- Given 14 such days and a whole range at or above the threshold, 12 short ones mean undercharged and 7 full ones mean healthy, unless the rules above on cycles make the unit unknown.
 - A healthy unit was full on 7 of its latest 14 days, or on one in five of all that were counted. An undercharged one was short on 12 of its latest 14, or on at least 7 in all and over four for each full one.
 
 Only tested:
 - **The fit,** including that its range holds the true capacity. So it's only tested that shade, a sensor's bias, a daily gap or a charger that stops within `--shortfall` seldom gets a good battery called worn. The fit is compared with plain least squares, and tried on simulated batteries whose capacity is known. It's a 95% range, so it sometimes misses, and there's no field data.
 - **That a change of capacity is noticed.** Large ones are drawn, with and without noise. So are collapses, and replacements whose true capacity is near the threshold, without noise.
 - **The level between two points of the curve,** its error, and the median of a rest's voltages.
-- **Telling full days from short ones,** and putting them in order. That's compared with a plain count, and with made-up days whose truth is known. A peak that no rest sees is only as right as the estimate, so one near 90% can be counted either way.
+- **Counting the days:** telling full ones from short, that a day with a gap is never short, and putting them in order. That's compared with a plain count, and with made-up days whose truth is known. A peak that no rest sees is only as right as the estimate, so one near 90% can be counted either way.
 - **Which lines are bad rows,** that each good row gives its reading, the messages and count that are printed, and that `--skip-bad-rows` changes nothing on logs with none. Logs with drawn damage must give the report that they give with the bad lines deleted by hand.
 - **Reading the files and options, and printing,** including the limit on `--float-voltage`. Drawn fleets are shuffled over several files, and each unit must get the report that it gets alone. The printed reports of drawn homes with gaps, with and without finished charges, are read back, and checked against their readings, the rules on gaps, overlap, wear and cycles, and the summary.
 
