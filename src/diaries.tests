@@ -62,6 +62,10 @@ pub fn with_busy_afternoons(log: [Reading]) -> List<Reading> {
   })
 }
 
+pub fn delayed(log: [Reading], delay: Duration) -> List<Reading> {
+  log.map(it => Reading { ..it, time: it.time + delay })
+}
+
 fn hour_of(reading: Reading) -> Int { (reading.time - first_midnight) / 1h % 24 }
 
 // What a battery does once it has stopped cycling.

@@ -365,6 +365,20 @@ test "any label lasts for exactly 14 days from the start of the latest deep cycl
   expect_log_summary(fleet_log(units), expected)
 }
 
+test "a level counts for the date of its own reading" with scenarios {
+  expected = """
+    a,healthy,100.0,89.5,106.1,0.250,10,0,20,20,"the capacity is good, and the battery gets full charges"
+    b,healthy,100.0,89.5,106.1,0.250,10,0,20,20,"the capacity is good, and the battery gets full charges"
+    c,healthy,100.0,89.5,106.1,0.250,5,5,20,20,"the capacity is good, and the battery gets full charges"
+
+    """
+
+  // Every second day, a rest at 100% ends at 00:00, at 00:05 or at 23:55.
+  readings = diaries.readings(List.filled_by(10, i => if i % 2 == 0 { full(1) } else { short(1) }))
+  units = [8h, 8h + 5m, 8h - 5m].map(delay => diaries.delayed(readings, delay))
+  expect_log_summary(fleet_log(units), expected)
+}
+
 const replaced_report: [u8] = embed "../test/replaced.txt"
 
 test "a starved home's new battery isn't healthy for filling once" with scenarios {
