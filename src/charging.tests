@@ -150,6 +150,27 @@ test "each day counts as what it was, though the capacity and the bias stray fro
     == truth + [:unclear]
 }
 
+type Minutes = Int where 0 <= it < 1440
+type Fills = List<Bool> where it.size <= 8
+
+test "the full days are the dates on which the battery was full, wherever midnight falls" (
+  fills: Fills,
+  minutes: Minutes,
+) {
+  spells = [diaries.short(1)] + fills.map(it => Spell { days: 1, fills: it })
+  delay = each(1m * minutes, 1h * (minutes / 60))
+  log = Log(diaries.delayed(diaries.readings(spells), delay))
+  settings = Settings { rated_ah: 100.0, rest_current: 1.0, max_gap: 4h }
+  estimate = Estimate { low: 95, best: 100, high: 105, bias_amps: 0.25 }
+  used = intervals.find(log, settings)
+
+  first_date = used[0].start.round_down(24h)
+  full_dates = log.readings.filter(it => it.volts == 12.73).map(it => it.time.round_down(24h))
+  days = daily(used, log.readings, estimate, settings)
+  expect days.count(day => day == :full) == Set.of(full_dates).size
+  for date in full_dates { expect days[(date - first_date) / 24h] == :full }
+}
+
 fn run_of(days: Size, kind: Day) -> List<Day> { List.filled(days, kind) }
 
 // It takes 14 full or short days to overrule the whole period, and unclear ones don't help.
