@@ -49,6 +49,7 @@
 - With `--min-cycles` below 6, latest cycles that give no estimate change no label, so a collapse can go unseen. Below 3 they may be too few intervals for any fit.
 - The 60 days and the 14 days of rule 9 end at the unit's last reading, so a stray reading two weeks or more in the future makes the unit unknown. A row with an empty voltage or current isn't a reading.
 - Within an interval, what the counted charge misses the closing level by is shared out in proportion to the charge that has flowed. So a day is full if an interval closes in it at `--full-at` or above, as one that ends at a finished charge always does, whatever `--shortfall` is.
+- A level counts for the UTC date of its own reading, and 00:00:00 belongs to the new day. An interval's opening level counts only if it also closes one, so the first level after a gap makes no day full.
 - The range's bottom allows for at least half of `--charge-loss`, and for about all of it where the charges are quick or are all that's logged.
 - A day is short only if gap-free intervals of the last 60 days cover all of it. One that's partly covered and not seen to be full is unclear.
 - A reason speaks of the latest 14 days ("has lately gone short of charge", "now gets full charges") only where the period as a whole would give another label.

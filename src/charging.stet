@@ -94,9 +94,9 @@ pub fn daily(
   var days = Map<Moment, Seen>()
   for interval in used {
     own = readings[interval.opening.index..=interval.closing.index]
-    for i, level in levels_after_steps(interval, own, estimate, settings) {
+    for (time, level) in levels_after_steps(interval, own, estimate, settings) {
       if level >= F64(settings.full_at) {
-        days.get_or_insert(own[i].time.round_down(24h), Seen {}).got_full = true
+        days.get_or_insert(time.round_down(24h), Seen {}).got_full = true
       }
     }
 
@@ -112,28 +112,29 @@ pub fn daily(
   days.entry_list().sorted_by(entry => entry.key).map(entry => entry.value.day())
 }
 
-// The level at each of the interval's own readings but the first. The count strays as it goes, so
-// what it misses the closing level by is shared out, in proportion to the charge that has flowed.
+// The time and level of each of the interval's own readings but the first. The count strays as it
+// goes, so what it misses the closing level by is shared out, in proportion to the charge that has
+// flowed.
 fn levels_after_steps(
   interval: Interval,
   own: [Reading],
   estimate: Estimate,
   settings: Settings,
-) -> List<F64> {
+) -> List<(Moment, F64)> {
   ah_per_point = fit.capacity_ah(estimate.best, settings) / 100.0
   counted_swing = (interval.net_ah - estimate.bias_amps * interval.hours()) / ah_per_point
   miss = F64(interval.swing()) - counted_swing
 
-  var levels = List<F64>(), level = F64(interval.opening.level), gross_ah = 0.0
+  var levels = List<(Moment, F64)>(), level = F64(interval.opening.level), gross_ah = 0.0
   for i in 1..own.size - 1 {
     step = intervals.step_ah(own[i - 1], own[i])
     bias_ah = estimate.bias_amps * intervals.hours(own[i].time - own[i - 1].time)
     level += (step - bias_ah) / ah_per_point
     gross_ah += step.abs()
     share = if interval.gross_ah > 0.0 { gross_ah / interval.gross_ah } else { 1.0 }
-    levels.push(level + share * miss)
+    levels.push((own[i].time, level + share * miss))
   }
 
-  levels.push(F64(interval.closing.level))
+  levels.push((interval.end, F64(interval.closing.level)))
   levels
 }

@@ -50,15 +50,15 @@ test "days come in order of date, even when one interval spans short and full on
 // midnight, the battery holds 100 Ah, and the sensor reads 2 A too high.
 fn plain_days(used: [Interval], readings: [Reading]) -> List<Day> {
   var days = List<Day>()
-  for day in 0..7 {
+  for day in 0..=7 {
     var hours_covered = 0, got_full = false
     for hour in 24 * day..24 * (day + 1) {
-      interval = used.first_where(it => it.opening.index <= hour < it.closing.index) else continue
-      hours_covered += 1
-      if plain_level(interval, readings, hour + 1) >= 90.0 { got_full = true }
+      if used.any(it => it.opening.index <= hour < it.closing.index) { hours_covered += 1 }
+      interval = used.first_where(it => it.opening.index < hour <= it.closing.index) else continue
+      if plain_level(interval, readings, hour) >= 90.0 { got_full = true }
     }
 
-    if hours_covered == 0 { continue }
+    if hours_covered == 0 and not got_full { continue }
     days.push(if got_full { :full } else if hours_covered == 24 { :short } else { :unclear })
   }
 
