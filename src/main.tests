@@ -379,6 +379,22 @@ test "a level counts for the date of its own reading" with scenarios {
   expect_log_summary(fleet_log(units), expected)
 }
 
+test "a home that's switched off has full days only if it's left full" with scenarios {
+  expected = """
+    a,undercharged,105.2,95.2,109.8,0.217,0,59,120,120,"the capacity is good, but the battery seldom gets a full charge"
+    b,healthy,104.7,94.0,111.1,0.097,60,0,96,96,"the capacity is good, and the battery gets full charges"
+    c,undercharged,104.9,93.2,112.0,0.081,0,59,96,96,"the capacity is good, but the battery seldom gets a full charge"
+
+    """
+  units = [
+    diaries.lossy(top_volts: 12.5, amps_in: 13.8, amps_out: 12.5, days_off: 0),
+    diaries.lossy(top_volts: 12.73, amps_in: 19.32, amps_out: 17.5, days_off: 12),
+    diaries.lossy(top_volts: 12.5, amps_in: 13.8, amps_out: 12.5, days_off: 12),
+  ]
+
+  expect_log_summary(fleet_log(units), expected)
+}
+
 const replaced_report: [u8] = embed "../test/replaced.txt"
 
 test "a starved home's new battery isn't healthy for filling once" with scenarios {
