@@ -1,6 +1,8 @@
 import random
 import ./curve { Level, Percent }
 import ./diaries { Spell }
+import ./health
+import ./holidays { Holiday }
 import ./levels { KnownLevel }
 import ./logs { Log }
 
@@ -169,6 +171,27 @@ test "the full days are the dates on which the battery was full, wherever midnig
   days = daily(used, log.readings, estimate, settings)
   expect days.count(day => day == :full) == Set.of(full_dates).size
   for date in full_dates { expect days[(date - first_date) / 24h] == :full }
+}
+
+test "the days of a home that's switched off are full just when its battery is" (holiday: Holiday) {
+  truth = holiday.readings()
+  log = Log(truth.map(it => it.0))
+  settings = Settings { rated_ah: 100.0, rest_current: 1.0, max_gap: 1h }
+  estimate = health.assess(log, settings).estimate else panic("it has enough deep cycles")
+  used = intervals.find(log, settings)
+  days = daily(used, log.readings, estimate, settings)
+
+  // A rest's level is read to a tenth of a point. Any other is only as right as the estimate.
+  for i, day in truth.chunks(24).list()[..days.size - 1] {
+    if day.all(((reading, level)) => level < if reading.amps.abs() <= 1.0 { 89.8 } else { 85.0 }) {
+      expect days[i] != :full
+    }
+
+    is_seen = day.any(((reading, level)) => level > 90.2 and reading.amps.abs() <= 1.0)
+    if (is_seen and not holiday.ends_unsettled) or day.any(it => it.1 >= 95.0) {
+      expect days[i] == :full
+    }
+  }
 }
 
 fn run_of(days: Size, kind: Day) -> List<Day> { List.filled(days, kind) }

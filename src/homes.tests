@@ -73,7 +73,7 @@ pub fn Home.readings_without(self, hour: Int) -> List<Reading> {
   @readings().filter(it => (it.time - Moment.epoch()) / 1h % 24 != hour)
 }
 
-fn volts_at(level: F64) -> F64 {
+pub fn volts_at(level: F64) -> F64 {
   tenths =
     (level * 10.0).floor().to_int(0, 10) else panic("the controller keeps the level in range")
   tenth = min(tenths, 9)  // A full battery is at the end of the last segment.
