@@ -19,6 +19,7 @@
 12. A bad row never gives a reading, and never costs the reading of a good row.
 13. No row is skipped without being counted.
 14. On logs with no bad rows, `--skip-bad-rows` changes nothing.
+15. However long a battery rests below `--full-at`, the rest adds no full day.
 
 ## Other rules
 - Settled by the owner: the defaults stand, including the threshold of 80%, and 6 deep cycles of 20 points.
@@ -48,7 +49,8 @@
 - If the latest `--min-cycles` deep cycles give a range that doesn't meet the whole period's, only they and the intervals among and after them are listed and used for the estimate, and the report says so. Until then, the estimate mixes the two batteries.
 - With `--min-cycles` below 6, latest cycles that give no estimate change no label, so a collapse can go unseen. Below 3 they may be too few intervals for any fit.
 - The 60 days and the 14 days of rule 9 end at the unit's last reading, so a stray reading two weeks or more in the future makes the unit unknown. A row with an empty voltage or current isn't a reading.
-- Within an interval, what the counted charge misses the closing level by is shared out in proportion to the charge that has flowed. So a day is full if an interval closes in it at `--full-at` or above, as one that ends at a finished charge always does, whatever `--shortfall` is.
+- Within an interval, what the counted charge misses the closing level by is shared out in proportion to the charge that has flowed outside rests. So a day is full if an interval closes in it at `--full-at` or above, as one that ends at a finished charge always does, whatever `--shortfall` is.
+- Through a rest, even one that's dropped, the count is corrected by the steady rate at which it strays from the voltage, and no level is above what its own reading's voltage shows. Above the curve that's 100%, and below it 0%. In a rest of under 24 hours, whose voltage may still be settling, the correction can only cancel a change that was counted.
 - A level counts for the UTC date of its own reading, and 00:00:00 belongs to the new day. An interval's opening level counts only if it also closes one, so the first level after a gap makes no day full.
 - The range's bottom allows for at least half of `--charge-loss`, and for about all of it where the charges are quick or are all that's logged.
 - A day is short only if gap-free intervals of the last 60 days cover all of it. One that's partly covered and not seen to be full is unclear.

@@ -6,6 +6,7 @@ import ./fit { Estimate }
 import ./intervals { Interval }
 import ./logs { Reading }
 import ./settings { Settings }
+import ./tracking
 
 // A day in UTC that the intervals touch. It's short only if they cover all of it, since otherwise
 // the battery may have filled unseen.
@@ -94,8 +95,9 @@ pub fn daily(
   var days = Map<Moment, Seen>()
   for interval in used {
     own = readings[interval.opening.index..=interval.closing.index]
-    for (time, level) in levels_after_steps(interval, own, estimate, settings) {
-      if level >= F64(settings.full_at) {
+    for (time, level) in tracking.levels(interval, own, estimate, settings) {
+      // Without this margin, rounding would decide the days of a rest that's exactly at the limit.
+      if level >= F64(settings.full_at) - 1e-9 {
         days.get_or_insert(time.round_down(24h), Seen {}).got_full = true
       }
     }
@@ -110,31 +112,4 @@ pub fn daily(
 
   // An interval that spans several days adds its full ones first, so the map isn't in order.
   days.entry_list().sorted_by(entry => entry.key).map(entry => entry.value.day())
-}
-
-// The time and level of each of the interval's own readings but the first. The count strays as it
-// goes, so what it misses the closing level by is shared out, in proportion to the charge that has
-// flowed.
-fn levels_after_steps(
-  interval: Interval,
-  own: [Reading],
-  estimate: Estimate,
-  settings: Settings,
-) -> List<(Moment, F64)> {
-  ah_per_point = fit.capacity_ah(estimate.best, settings) / 100.0
-  counted_swing = (interval.net_ah - estimate.bias_amps * interval.hours()) / ah_per_point
-  miss = F64(interval.swing()) - counted_swing
-
-  var levels = List<(Moment, F64)>(), level = F64(interval.opening.level), gross_ah = 0.0
-  for i in 1..own.size - 1 {
-    step = intervals.step_ah(own[i - 1], own[i])
-    bias_ah = estimate.bias_amps * intervals.hours(own[i].time - own[i - 1].time)
-    level += (step - bias_ah) / ah_per_point
-    gross_ah += step.abs()
-    share = if interval.gross_ah > 0.0 { gross_ah / interval.gross_ah } else { 1.0 }
-    levels.push((own[i].time, level + share * miss))
-  }
-
-  levels.push((interval.end, F64(interval.closing.level)))
-  levels
 }

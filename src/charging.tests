@@ -49,7 +49,8 @@ test "days come in order of date, even when one interval spans short and full on
 }
 
 // Goes through the week a day at a time, and works out each level afresh. The log is hourly from a
-// midnight, the battery holds 100 Ah, and the sensor reads 2 A too high.
+// midnight, the battery holds 100 Ah, and the sensor reads 2 A too high. Its readings are too far
+// apart to make a rest within an interval, which the holidays below are for.
 fn plain_days(used: [Interval], readings: [Reading]) -> List<Day> {
   var days = List<Day>()
   for day in 0..=7 {
@@ -192,6 +193,56 @@ test "the days of a home that's switched off are full just when its battery is" 
       expect days[i] == :full
     }
   }
+}
+
+const left_charged = Holiday {
+  top: 80,
+  efficiency: 90,
+  bias: 0,
+  days_off: 12,
+  extra_hours: 3,
+  is_left_charged: true,
+  trickle: none,
+  hides_peak: false,
+  ends_unsettled: false,
+}
+
+fn days_of(readings: [Reading], full_at: Level = 90) -> Days {
+  settings = Settings { rated_ah: 100.0, rest_current: 1.0, max_gap: 1h, full_at }
+  health.assess(Log(readings), settings).days else panic("it has enough deep cycles")
+}
+
+test "a rest that's exactly at the limit is full on every day" {
+  top = each(80, 90, 100)
+  readings = Holiday { ..left_charged, top, bias: each(-25, 0, 25) }.readings().map(it => it.0)
+  expect days_of(readings, full_at: Percent(top)).short == 0
+}
+
+test "a long rest's voltage adds no full day by its noise, or by settling slowly" (seed: u16) {
+  var rng = random.new(seed)
+  off = diaries.first_midnight + 24h * 8 + 12h
+  readings = Holiday { ..left_charged, top: 84 }.readings().map(((it, _)) => {
+    surface = if it.time >= off { 0.3 * (-intervals.hours(it.time - off) / 3.0).exp() } else { 0.0 }
+    Reading { ..it, volts: it.volts + surface + 0.02 * (2.0 * rng.float() - 1.0) }
+  })
+
+  expect days_of(readings).full == 0
+}
+
+test "a battery that lies flat for days gets no full day from it" {
+  holiday = Holiday {
+    ..left_charged,
+    top: 85,
+    is_left_charged: false,
+    trickle: -15,
+    hides_peak: true,
+  }
+
+  readings = holiday.readings().map(((it, level)) => {
+    if level < 15.0 { Reading { ..it, volts: 10.8 } } else { it }
+  })
+
+  expect days_of(readings).full == 0
 }
 
 fn run_of(days: Size, kind: Day) -> List<Day> { List.filled(days, kind) }

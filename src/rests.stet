@@ -15,6 +15,19 @@ pub fn stays_quiet(earlier: Reading, later: Reading, settings: Settings) -> Bool
     and not is_gap(earlier, later, settings.max_gap)
 }
 
+// The first and last position of each run of quiet readings that lasts for the rest time, whether
+// or not it gives a level.
+pub fn spans(readings: [Reading], settings: Settings) -> List<(Size, Size)> {
+  var found = List<(Size, Size)>(), first: Size = 0
+  for last, reading in readings {
+    if last + 1 < readings.size and stays_quiet(reading, readings[last + 1], settings) { continue }
+    if reading.time - readings[first].time >= settings.rest_time { found.push((first, last)) }
+    first = last + 1
+  }
+
+  found
+}
+
 // Returns none if the quiet readings are too few, off the curve or still settling.
 pub fn measure(quiet: [Reading], index: Size, settings: Settings) -> KnownLevel? {
   require not quiet.is_empty()
