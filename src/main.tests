@@ -829,6 +829,41 @@ test "a unit whose rows are all bad is unknown, but a torn line or a header make
   })
 }
 
+test "a repeated header whose columns have moved stops the run" with scenarios {
+  (titles, order) =
+    each(("unit,time,current,voltage", [0, 1, 3, 2]), ("Time,Unit,Voltage,Current", [1, 0, 2, 3]))
+
+  rows = diary_rows("KE-1", full(5))
+  moved = rows[20..].map(row => order.map(i => row.trim().split(',').list()[i]).join(",") + "\n")
+  with_tool(() => {
+    write_file("log.csv", header + rows[..20].join("") + "{titles}\n" + moved.join(""))
+    expect run_command("--rated-ah 100 --max-gap 4h {each("--skip-bad-rows", "")} log.csv")
+      == refusal(1, "log.csv:22: the columns have changed")
+  })
+}
+
+test "a header in capitals is no unit, and a row that names a fault is no header" with scenarios {
+  var rows = diary_rows("KE-1", full(5)).map(row => row.replace("\n", ",\n"))
+  rows.insert(8, "Unit,Time,Voltage,Current,Fault\n")
+  rows.insert(17, "KE-unit,time,voltage,current,fault\n")
+  rows.insert(29, "KE-1,2026-11-04T23:00:00Z,11.unit,time,voltage,current,fault\n")
+  rows += [
+    "KE-2,2027-01-01T00:00:00Z,12.5,ERR,current\n",
+    "KE-3,2027-01-01T00:00:00Z,ERR,0,voltage\n",
+  ]
+
+  input = "unit,time,voltage,current,fault\n" + rows.join("")
+  with_tool(() => {
+    result = run_command("{skip_options} --summary -", input: input)
+    expect result.exit_code == 0 and result.stderr.ends_with("skipped 5 bad rows\n")
+    expect result.stdout.lines()[1..] == [
+      `KE-1,healthy,100.0,88.8,107.1,0.250,5,0,10,10,"the capacity is good, and the battery gets full charges"`,
+      "KE-2,unknown,,,,,,,0,0,there are too few deep cycles",
+      "KE-3,unknown,,,,,,,0,0,there are too few deep cycles",
+    ]
+  })
+}
+
 table Smudge | bytes: [u8] {
   quote      | "\""
   comma      | ","
