@@ -864,6 +864,55 @@ test "a header in capitals is no unit, and a row that names a fault is no header
   })
 }
 
+type Column = Int where 0 <= it < 6
+type Swaps = List<(Column, Column)> where it.size <= 2
+type Word = unit | time | voltage | current | sensor
+
+// How one export writes its header.
+data Style { in_capitals: Bool, is_quoted: Bool, is_padded: Bool, has_mark: Bool, is_latin1: Bool }
+
+fn Style.header(self, order: [Int]) -> List<u8> {
+  last = if @is_latin1 { concat([[0xb0], "C"]) } else { concat(["°C"]) }
+  titles = ["unit", "time", "voltage", "current", "fault"].map(it => concat([it])) + [last]
+  cells = order.map(i => {
+    title = if @in_capitals { titles[i].upper_ascii() } else { titles[i] }
+    padded = if @is_padded { concat([" ", title]) } else { title }
+    if @is_quoted { concat(["\"", padded, "\""]) } else { padded }
+  })
+
+  concat([if @has_mark { "\u{feff}" } else { "" }, cells.join([',']), "\n"])
+}
+
+test "joined exports give just their own units, or stop the run where a column has moved" (
+  swaps: Swaps,
+  style: Style,
+  faults: (Word, Word),
+) with scenarios {
+  var order: List<Int> = [0, 1, 2, 3, 4, 5]
+  for (i, j) in swaps { order.swap(i, j) }
+
+  east = "unit,time,voltage,current,fault,°C\n"
+    + Sample.good.rows().map(it => it.join(",") + ",,\n").join("")
+  failed: List<Text> = ["KE-3", "2026-11-01T00:00:00Z", "ERR", "0", faults.0.name, faults.1.name]
+  west = Sample.worn.rows().map(it => it + ["", ""]) + [failed]
+  input = concat([
+    east,
+    style.header(order),
+    west.map(row => order.map(i => row[i]).join(",") + "\n").join(""),
+  ])
+
+  with_tool(() => {
+    result = run_command("{skip_options} --summary -", input: input)
+    if order[..4] == [0, 1, 2, 3] {
+      expect result.stderr.ends_with("skipped 2 bad rows\n")
+      expect result.stdout.lines()[1..].map(row => row.split(',').list()[..2].join(" "))
+        == ["KE-1 healthy", "KE-10 worn", "KE-3 unknown"]
+    } else {
+      expect result == refusal(1, "-:28: the columns have changed")
+    }
+  })
+}
+
 table Smudge | bytes: [u8] {
   quote      | "\""
   comma      | ","
