@@ -1,15 +1,14 @@
 # Notes
 
 ## Open questions about the spec
-- **Should a unit whose rows are all bad be listed?** The ticket doesn't say. It is, as unknown, since rule 6 gives every unit a label and a home with a failed sensor would otherwise vanish from the report. Only a row with the header's number of cells is trusted for a name, so a line that's cut off at `KE-` makes up no unit, and a unit that has only such lines isn't listed. The alternative is to list only the units of good rows.
-- **Should a repeated header with its columns in another order stop the run?** It doesn't, since the ticket makes a repeated header a bad row. The rows after it are still read by the file's first header, so a swap of just voltage and current gives wrong readings, and only the header is reported. The alternatives are to stop, or to follow the new header.
+None.
 
 ## Rules that must always hold
 1. An interval that contains a logging gap is never used, for the estimate or to count a day, whether it ends at a rest or a finished charge.
 2. No two used intervals overlap, whatever they end at, so no charge is counted twice.
 3. A battery is called worn only when its whole uncertainty range lies below the threshold, both with its finished charges full and with them short by `--shortfall`.
 4. Too few deep enough cycles always means unknown.
-5. A good battery isn't replaced because it gets too little sun, or because its current sensor is off by a bias, or by up to `--calibration-error`.
+5. A good battery isn't replaced because it gets too little sun, or because its current sensor is off by a steady bias, or by up to `--calibration-error`.
 6. Every unit in the logs gets one label, whatever the order of the rows and files.
 7. A battery that was short on 12 of its latest 14 full or short days is never called healthy, even after a change of capacity.
 8. A battery whose latest deep cycles put its capacity below the threshold is never called healthy or undercharged.
@@ -20,6 +19,7 @@
 13. No row is skipped without being counted.
 14. On logs with no bad rows, `--skip-bad-rows` changes nothing.
 15. However long a battery rests below `--full-at`, the rest adds no full day.
+16. No row gives a reading after a repeated header has shown that its file's columns moved.
 
 ## Other rules
 - Settled by the owner: the defaults stand, including the threshold of 80%, and 6 deep cycles of 20 points.
@@ -30,10 +30,13 @@
 - Settled by the owner: README.md's limits on stopped loggers, failed sensors, logs with only charges or discharges, charging losses and the rest time all stand.
 - Settled by the owner: a day from before a change of capacity counts even when no rest saw its peak, and README.md's limit on that stands.
 - Settled by the owner: a rest is judged by the logged current, with no fitted bias taken off. So README.md's limit on a bias near `--rest-current` stands, as an exception to rule 5.
+- Settled by the owner: a unit whose rows are all bad is listed, as unknown.
 - A battery that's short of charge and *might* be worn is unknown, so "undercharged" always means that the battery is worth keeping.
 - A row with an empty voltage or current is a missed reading, which makes a gap only if its neighbors are too far apart. Any other malformed row is a bad row, which stops the run before anything is printed, unless `--skip-bad-rows` is given. An empty file has no units.
 - A line of only spaces or commas isn't blank, so it's a bad row. So is a row with an empty voltage and an unreadable current, or the other way around.
-- A bad row names its unit if just its time, voltage or current can't be read, unless it's a repeated header, which is told by a cell that says `voltage` or `current`.
+- A bad row names its unit if it has the header's number of cells, unless it's a repeated header.
+- Spaces, quotes and a byte-order mark don't hide a name in a repeated header, and nor do bytes that aren't UTF-8 in another cell. A name hasn't moved if the first header has it in that column too, in capitals or not.
+- A repeated header that stops the run isn't counted as skipped.
 - The skipped rows' messages and count are printed once the logs are read, before the report. If a later header or file stops the run, those so far come before its message. The count has no commas.
 - An exact repeat of a reading is ignored. Two different readings at one time count as a gap, so no used interval includes that time, even as its end.
 - Units are listed in order of name, and times and days are in UTC.

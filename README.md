@@ -53,11 +53,22 @@ Standard error gets the run's first 10 bad rows, and then the count of them all:
 
 A bad row gives no reading, which makes a gap only if its neighbors are too far apart. A unit whose every row has a bad time, voltage or current is listed as unknown. One whose rows can't even be split into the header's cells isn't listed. A log's own bad header, a bad curve, a bad option and an unreadable file still stop the run.
 
-Damage that leaves a row readable isn't noticed, with or without the option: `-17.25` cut off at `-1` is a reading, and junk before a name makes another unit. Rows are read by their file's first header, so don't join exports whose columns are in different orders. Pass them as separate files.
+Damage that leaves a row readable isn't noticed, with or without the option: `-17.25` cut off at `-1` is a reading, and junk before a name makes another unit.
+
+A bad row is a **repeated header** if at least three of `unit`, `time`, `voltage` and `current` are among its cells, in capitals or not. It names no unit. If it has the header's number of cells, and one of those names is in another column, the run stops, with or without the option:
+
+    battery-health: joined.csv:22: the columns have changed
+
+Pass such exports as separate files. A change of columns still goes unnoticed, and its rows are misread, if:
+- the second export's header is missing;
+- that header has fewer than three of the names, as `unit,time,amps,volts` does, when it also makes up a unit called `unit`;
+- it has another number of cells or a stray quote, as when it's stuck to the end of a cut-off line.
+
+A change of units under the same names, such as to milliamps, isn't noticed either.
 
 ### Exit codes
 
-It exits with 0 whatever the labels are and however many rows were skipped, 1 for a malformed log or curve, 2 for a bad option or an unreadable file, and 3 if output was lost.
+It exits with 0 whatever the labels are and however many rows were skipped, 1 for a malformed log or curve or a change of columns, 2 for a bad option or an unreadable file, and 3 if output was lost.
 
 ## How it decides
 
@@ -94,7 +105,7 @@ A few cycles can't always settle whether the capacity has fallen, so a small or 
 
 A battery that has died makes no new deep cycles, so it can keep its label for up to 14 days. A logger that has stopped is judged as of its last reading, however long ago that was. The full report has the intervals' dates.
 
-Only a sensor's bias and `--calibration-error` are allowed for. A current sensor that reads far too low looks like wear, and so does a wrong curve. A bias near `--rest-current` can make a weak charge pass for a rest, which on rare simulated homes got a good battery called worn. A stuck sensor isn't detected, so its unit can keep a label until it has gone 14 days without a deep cycle.
+Only a sensor's steady bias and `--calibration-error` are allowed for. A current sensor that reads far too low looks like wear, and so does a wrong curve. A bias near `--rest-current` can make a weak charge pass for a rest, which on rare simulated homes got a good battery called worn. A stuck sensor isn't detected, so its unit can keep a label until it has gone 14 days without a deep cycle.
 
 Worn doesn't need both charges and discharges. A logger that's off at the same hour each day leaves only one kind, which tells capacity from bias poorly. In simulations of such homes, 2 of about 2,500 good batteries were called worn. Their latest cycles often give no estimate, so a good battery there is usually unknown.
 
@@ -109,6 +120,7 @@ They show that a label follows from the estimate and the days. That the estimate
 Proved, of bad rows:
 - A line that's refused gives no reading, takes none away, and leaves no quote open for the next line.
 - In a log that's read to its end, each refused line is counted once, and no other is. Without `--skip-bad-rows`, a log with such a line is never read to its end.
+- Once a line has been taken for a change of columns, no later line of that log is read, and reading it fails. Telling such a line is only tested.
 
 Proved, of the units:
 - Each unit is listed once, in order of name, with all of the readings that were taken for it and no others. Which unit a row names, if any, is only tested.
@@ -142,7 +154,7 @@ Only tested:
 - **That a change of capacity is noticed.** Large ones are drawn, with and without noise. So are collapses, and replacements whose true capacity is near the threshold, without noise.
 - **The level between two points of the curve,** its error, and the median of a rest's voltages.
 - **Counting the days:** telling full ones from short, that a day with a gap is never short, and putting them in order. That's compared with a plain count, and with made-up days whose truth is known, including homes that are switched off for up to three weeks. A peak that no rest sees is only as right as the estimate, so one near 90% can be counted either way.
-- **Which lines are bad rows,** that each good row gives its reading, the messages and count that are printed, and that `--skip-bad-rows` changes nothing on logs with none. Logs with drawn damage must give the report that they give with the bad lines deleted by hand.
+- **Which lines are bad rows, repeated headers or changes of columns,** that each good row gives its reading, the messages and count that are printed, and that `--skip-bad-rows` changes nothing on logs with none. Logs with drawn damage must give the report that they give with the bad lines deleted by hand.
 - **Reading the files and options, and printing,** including the limit on `--float-voltage`. Drawn fleets are shuffled over several files, and each unit must get the report that it gets alone. The printed reports of drawn homes with gaps, with and without finished charges, are read back, and checked against their readings, the rules on gaps, overlap, wear and cycles, and the summary.
 
 That a curve rises, and that a range contains its best estimate, is checked at run time.

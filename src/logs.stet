@@ -106,6 +106,12 @@ pub fn Fleet.into_units(take self) -> List<Unit> {
 
 pub data BadLog { line: Int, problem: Text }
 
+// A repeated header has shown that the rows after it don't follow the file's first one.
+pub data ColumnsChanged { line: Int }
+
+const columns = ["unit", "time", "voltage", "current"]
+const byte_order_mark = "\u{feff}"
+
 // Reads one CSV file a line at a time.
 pub type Parser { rows: csv.LineReader }
   // A stray quote is never left open for the next line.
@@ -116,7 +122,8 @@ pub fn Parser.new() -> Parser { Parser { rows: csv.named_line_reader(',') } }
 // Says whether the header has been read, so that any later line is a row.
 pub fn Parser.is_past_header(self) -> Bool { not @rows.names.is_empty() }
 
-// After a bad row, the next line may still be added. After a bad header, it mustn't be.
+// After a bad row, the next line may still be added. After a bad header or a change of columns, it
+// mustn't be.
 pub fn Parser.add_line(edit self, line: [u8], edit fleet: Fleet) {
   // A line that's refused gives no reading, and takes none away.
   claim if fails {
@@ -126,10 +133,17 @@ pub fn Parser.add_line(edit self, line: [u8], edit fleet: Fleet) {
   }
 
   match @split(line) {
-    :row => @add_row(edit fleet)
+    :row => @add_row(edit fleet) catch bad {
+      @check_columns(@rows.row)
+      @note_unit(@rows.row, edit fleet)
+      fail bad
+    }
     // This was the header or a blank line.
     :need_input => if @is_past_header() { @check_header() }
-    :invalid(reason) => fail @error("{reason.message()}")
+    :invalid(reason) => {
+      if @salvage(line, reason) is some(cells) { @check_columns(cells) }
+      fail @error("{reason.message()}")
+    }
   }
 }
 
@@ -144,43 +158,68 @@ fn Parser.split(edit self, line: [u8]) -> csv.LineResult {
 }
 
 fn Parser.check_header(self) {
-  for column in ["unit", "time", "voltage", "current"] {
+  for column in columns {
     if not @rows.names.has(column) { fail @error("the header has no column named {column}") }
   }
 }
 
 fn Parser.add_row(self, edit fleet: Fleet) {
-  name = @cell("unit")
+  name = @cell(@rows.row, "unit")
   if name.is_empty() { fail @error("the unit has no name") }
-  reading = @reading() catch bad {
-    // A unit gets a label even if its sensor or its clock has spoiled every row.
-    if not @is_repeated_header() { fleet.add(name, none) }
-    fail bad
-  }
-
-  fleet.add(name, reading)
+  fleet.add(name, @reading())
 }
 
-// Either name will do, since the first may be stuck to a byte-order mark or a cut-off line.
-fn Parser.is_repeated_header(self) -> Bool { @rows.row.has("voltage") or @rows.row.has("current") }
+// A line can have the header's number of cells though it isn't all UTF-8, or has a byte-order mark
+// before a quote, as where two exports were joined.
+fn Parser.salvage(self, line: [u8], reason: csv.ErrorKind) -> List<Text>? {
+  if reason is not :invalid_utf8 | :bare_quote { return none }
+  [cells] = (csv.rows(line.utf8_lossy().trim_prefix(byte_order_mark), ',') catch _ { return none })
+    else return none
+  if cells.size == @rows.names.size { cells } else { none }
+}
+
+// The cells are a bad row's.
+fn Parser.check_columns(self, cells: [Text]) {
+  if not is_repeated_header(cells) { return }
+  for i, cell in cells {
+    if columns.any(column => says(cell, column) and not says(@rows.names[i], column)) {
+      fail ColumnsChanged { line: @rows.line }
+    }
+  }
+}
+
+// A unit gets a label even if its sensor or its clock has spoiled every row.
+fn Parser.note_unit(self, cells: [Text], edit fleet: Fleet) {
+  name = @cell(cells, "unit")
+  if not name.is_empty() and not is_repeated_header(cells) { fleet.add(name, none) }
+}
+
+// Three names will do, since the first may be stuck to a cut-off line.
+fn is_repeated_header(cells: [Text]) -> Bool {
+  columns.count(column => cells.any(cell => says(cell, column))) >= 3
+}
+
+fn says(cell: Str, column: Str) -> Bool {
+  cell.trim_prefix(byte_order_mark).trim().equals_no_case_ascii(column)
+}
 
 // Returns none for a missed reading.
 fn Parser.reading(self) -> Reading? {
-  moment =
-    time.parse(@cell("time")) else fail @error("the time must look like 2027-01-07T06:30:00+03:00")
+  moment = time.parse(@cell(@rows.row, "time"))
+    else fail @error("the time must look like 2027-01-07T06:30:00+03:00")
   (volts, amps) = (@number("voltage"), @number("current"))
   Reading { time: moment, volts: try volts, amps: try amps }
 }
 
-fn Parser.cell(self, column: Str) -> Str {
-  from self
+fn Parser.cell(self, cells: [Text], column: Str) -> Str {
+  from cells
 
-  (@rows.get(column) else panic("the header was checked")).trim()
+  cells[@rows.names.find(column) else panic("the header was checked")].trim()
 }
 
 // Returns none for an empty cell, which is a measurement that the logger missed.
 fn Parser.number(self, column: Str) -> F64? {
-  text = @cell(column)
+  text = @cell(@rows.row, column)
   if text.is_empty() { return none }
   number = text.to_float() else fail @error("the {column} isn't a number")
   number

@@ -58,6 +58,31 @@ test "the line after a bad row is read as if the bad one weren't there" {
   expect fleet.into_units().map(unit => unit.log.readings) == [[at(2, 12.0, 1.0), at(4, 12.0, 1.0)]]
 }
 
+test "a bad row with three of the names shows a change of columns, if one has moved" {
+  row = each(",unit,voltage,current", "x,time,current,voltage", "voltage,time,unit,amps")
+  expect parse("{header}{row}\n") fails ColumnsChanged { line: 2 }
+}
+
+test "any other bad row leaves the columns as they were" {
+  row = each(
+    "time,unit,volts,amps",
+    "time,time,time,unit",
+    "time,unit,voltage",
+    "a,1970-01-01Ttime,unit,voltage,current",
+  )
+
+  expect parse("{header}{row}\n") fails BadLog { line: 2, .. }
+}
+
+test "a header may be repeated though another of its columns has a name in capitals" {
+  expect parse("unit,time,voltage,current,Unit\n".repeat(2)) fails BadLog { line: 2, .. }
+}
+
+test "a row that can be read is no header, whatever its other cells say" {
+  units = parse("unit,time,voltage,current,x,y\nunit,1970-01-01T00:00:00Z,12,0,voltage,time\n")
+  expect units.map(unit => unit.log.readings) == [[at(0, 12.0, 0.0)]]
+}
+
 test "a missing column is named, even if no rows follow" {
   expect parse("\nunit,time,voltage\n" + each("", "a,1970-01-01T00:00:00Z,12\n")) fails BadLog {
     line: 2,
@@ -72,7 +97,7 @@ test "a damaged file is read or refused, without a panic" (position: u16, new_by
 
   var fleet = Fleet(), parser = Parser()
   for line in input.split('\n') {
-    parser.add_line(line, edit fleet) catch bad {
+    parser.add_line(line, edit fleet) catch BadLog(bad) {
       expect 1 <= bad.line <= 4
       return
     }

@@ -119,8 +119,8 @@ fn read_settings(options: Options) -> Settings {
   }
 }
 
-fn locate(file: cli.FileOrDash, bad: logs.BadLog) -> Text {
-  "{file.text()}:{bad.line}: {bad.problem}"
+fn locate(file: cli.FileOrDash, line: Int, problem: Str) -> Text {
+  "{file.text()}:{line}: {problem}"
 }
 
 fn read_log(file: cli.FileOrDash, skip_bad_rows: Bool, edit fleet: logs.Fleet, edit skipped: Int) {
@@ -132,17 +132,26 @@ fn read_log(file: cli.FileOrDash, skip_bad_rows: Bool, edit fleet: logs.Fleet, e
   // Without the option, no run gets past a bad row.
   claim if succeeds and not skip_bad_rows { logs.Parser.add_line never failed _ }
 
+  // With it or without, no line is read once the columns have changed, and the run stops.
+  claim before logs.Parser.add_line(_, _, _) {
+    logs.Parser.add_line never failed logs.ColumnsChanged
+  }
+
+  claim if succeeds { logs.Parser.add_line never failed logs.ColumnsChanged }
+
   var parser = logs.Parser()
   io.reader_or_stdin(file.path()).each_line(line => {
     may_skip = skip_bad_rows and parser.is_past_header()
-    parser.add_line(line, edit fleet) catch bad {
+    parser.add_line(line, edit fleet) catch logs.BadLog(bad) {
       if not may_skip { fail bad }
       skipped += 1
-      if skipped <= max_bad_rows_shown { warn(locate(file, bad)) }
+      if skipped <= max_bad_rows_shown { warn(locate(file, bad.line, bad.problem)) }
     }
   }) catch e {
     match e {
-      logs.BadLog(bad) => fail Failure.bad_input(locate(file, bad))
+      logs.BadLog(bad) => fail Failure.bad_input(locate(file, bad.line, bad.problem))
+      logs.ColumnsChanged(at) =>
+        fail Failure.bad_input(locate(file, at.line, "the columns have changed"))
       io.Error(reason) => fail Failure.read_failed(reason.unquoted())
     }
   }

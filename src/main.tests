@@ -815,7 +815,7 @@ test "a unit whose rows are all bad is unknown, but a torn line or a header make
     KE-
     00Z,12.4,0.25
     \u{feff}unit,time,voltage,current
-    \u{feff}voltage,time,unit,current
+    ,time,voltage,current
     KE-unit,time,voltage,current
 
     """
