@@ -913,6 +913,47 @@ test "joined exports give just their own units, or stop the run where a column h
   })
 }
 
+// A row at noon on each of 20 days, from the day on which five days' diary ends.
+fn failed_rows(name: Str, cells: Str) -> Text {
+  List
+    .filled_by(20, i => "{name},{diaries.first_midnight + 24h * (5 + i) + 12h},{cells}\n")
+    .join("")
+}
+
+test "a label doesn't outlast a sensor that logs errors" with scenarios {
+  expected = """
+    a,healthy,100.0,88.8,107.1,0.250,5,0,10,10,"the capacity is good, and the battery gets full charges"
+    b,unknown,100.0,88.8,107.1,0.250,5,0,10,10,there has been no deep cycle in the last 14 days
+    c,unknown,100.0,88.8,107.1,0.250,5,0,10,10,there has been no deep cycle in the last 14 days
+    d,healthy,100.0,88.8,107.1,0.250,5,0,10,10,"the capacity is good, and the battery gets full charges"
+    e,unknown,55.0,48.8,58.9,0.250,5,0,10,10,there has been no deep cycle in the last 14 days
+
+    """
+  input = [
+    diary_log([[full(5)], [full(5)], [full(5)], [full(5)], [full(5, 55.0)]]),
+    "a,2026-11-19T16:00:00Z,10.8,ERR\n",  // The latest cycle started 336 hours before.
+    "b,2026-11-19T16:00:01Z,10.8,ERR\n",
+    failed_rows("c", "10.8,ERR"),
+    "d,2026-12-25T00:00:00Z,10.\nd,2026-12-25T04:00,10.8,0\n",
+    failed_rows("e", "NaN,0"),
+  ].join("")
+
+  with_tool(() => {
+    result = run_command("{skip_options} --summary -", input: input)
+    expect (result.exit_code, result.stdout) == (0, summary.header(defaults) + expected)
+    expect result.stderr.ends_with("skipped 44 bad rows\n")
+  })
+}
+
+test "a label doesn't outlast a sensor that logs nothing" with scenarios {
+  expected = """
+    a,unknown,100.0,88.8,107.1,0.250,5,0,10,10,there has been no deep cycle in the last 14 days
+    b,healthy,100.0,88.8,107.1,0.250,5,0,10,10,"the capacity is good, and the battery gets full charges"
+
+    """
+  expect_log_summary(diary_log([[full(5)], [full(5)]]) + failed_rows("a", "10.8,"), expected)
+}
+
 table Smudge | bytes: [u8] {
   quote      | "\""
   comma      | ","
