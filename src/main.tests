@@ -954,6 +954,51 @@ test "a label doesn't outlast a sensor that logs nothing" with scenarios {
   expect_log_summary(diary_log([[full(5)], [full(5)]]) + failed_rows("a", "10.8,"), expected)
 }
 
+// What follows the name and the time in a row that gives no reading.
+table Blank    | rest: [u8]             | is_whole: Bool {
+  no_volts     | ",,0"                  | true
+  no_amps      | ",10.8,"               | true
+  bad_volts    | ",NaN,0"               | true
+  bad_amps     | ",10.8,ERR"            | true
+  garbled      | [',', 0xff, ',', 0xff] | true
+  cut_off      | ",10."                 | false
+  extra_cell   | ",10.8,ERR,7"          | false
+  spoiled_time | "?,10.8,0"             | false
+}
+
+type DaysLater = Int where -5 <= it <= 70
+data LateRow { blank: Blank, days: DaysLater, is_own: Bool }
+type LateRows = List<LateRow> where it.size <= 4
+
+test "a label needs a deep cycle within 14 days of the last row, and the numbers stay" (
+  late: LateRows,
+) with scenarios {
+  spell = each(full(8), full(8, 55.0), short(8))
+  last_cycle = diaries.first_midnight + 24h * 7 + 16h
+  lines = late.map(it => {
+    concat([
+      if it.is_own { "a" } else { "b" },
+      ",{last_cycle + 24h * it.days}",
+      it.blank.rest,
+      "\n",
+    ])
+  })
+
+  with_tool(() => {
+    write_file("a.csv", diary_log([[spell]]))
+    var expected = copy csv.rows(run_command("{skip_options} --summary a.csv").stdout, ',')[1]
+    expect expected[1] != "unknown"
+    if late.any(it => it.is_own and it.blank.is_whole and it.days > 14) {
+      (expected[1], expected[10]) = ("unknown", "there has been no deep cycle in the last 14 days")
+    }
+
+    files = each("- a.csv", "a.csv -")
+    result =
+      run_command("{skip_options} --summary {files}", input: concat([header, lines.join([])]))
+    expect csv.rows(result.stdout, ',')[1] == expected
+  })
+}
+
 table Smudge | bytes: [u8] {
   quote      | "\""
   comma      | ","
