@@ -51,7 +51,7 @@ Standard error gets the run's first 10 bad rows, and then the count of them all:
     battery-health: west.csv:28: a row has a different number of cells than the header
     battery-health: skipped 2 bad rows
 
-A bad row gives no reading, which makes a gap only if its neighbors are too far apart. A unit whose every row has a bad time, voltage or current is listed as unknown. One whose rows can't even be split into the header's cells isn't listed. A log's own bad header, a bad curve, a bad option and an unreadable file still stop the run.
+A bad row gives no reading, which makes a gap only if its neighbors are too far apart. It can still be its unit's last row (see below). A unit whose every row has a bad time, voltage or current is listed as unknown. One whose rows can't even be split into the header's cells isn't listed. A log's own bad header, a bad curve, a bad option and an unreadable file still stop the run.
 
 Damage that leaves a row readable isn't noticed, with or without the option: `-17.25` cut off at `-1` is a reading, and junk before a name makes another unit.
 
@@ -97,13 +97,15 @@ Last, a label that may no longer describe the battery is withheld. The unit is u
 
 | It would be | But |
 |-|-|
-| healthy, undercharged or worn | Its latest deep cycle started more than 14 days (336 hours) before its last reading. |
+| healthy, undercharged or worn | Its latest deep cycle started more than 14 days (336 hours) before its last row. |
 | worn | The latest cycles alone give a best estimate of at least 80%. |
 | healthy or undercharged | The latest cycles alone give no estimate. This doesn't apply with `--min-cycles` below 6. |
 
+A unit's **last row** is the latest in time that has the header's number of cells, its name and a readable time, even if the voltage or current is empty or bad. So a failed sensor makes a unit unknown within 14 days. The 60 days end at the last reading, so its numbers stay.
+
 A few cycles can't always settle whether the capacity has fallen, so a small or very recent fall can still be missed. Even a collapse can go unseen for its first few deep cycles, or for longer with `--min-cycles` below 6, and a new battery can stay worn until it has had 6 of its own, or for as long as they give no estimate.
 
-A battery that has died makes no new deep cycles, so it can keep its label for up to 14 days. A logger that has stopped is judged as of its last reading, however long ago that was. The full report has the intervals' dates.
+A battery that has died makes no new deep cycles, so it can keep its label for up to 14 days. A logger that has stopped is judged as of its last row, however long ago that was. The full report has the intervals' dates.
 
 Only a sensor's steady bias and `--calibration-error` are allowed for. A current sensor that reads far too low looks like wear, and so does a wrong curve. A bias near `--rest-current` can make a weak charge pass for a rest, which on rare simulated homes got a good battery called worn. A stuck sensor isn't detected, so its unit can keep a label until it has gone 14 days without a deep cycle.
 
@@ -124,6 +126,7 @@ Proved, of bad rows:
 
 Proved, of the units:
 - Each unit is listed once, in order of name, with all of the readings that were taken for it and no others. Which unit a row names, if any, is only tested.
+- A unit's last row is the latest of its readings and of the other rows that were taken for it. Which other rows those are is only tested.
 - The order of a unit's readings, and exact repeats, make no difference.
 - The last finished charge is the latest in the whole log, and is missing only if there's none.
 
@@ -138,7 +141,7 @@ Proved, of the intervals that are listed and used for the estimate:
 Proved, of the numbers and the label:
 - The estimate is the fit of the used intervals, with only its top raised for `--shortfall`, as step 3 says. It's left out only when they have too few deep cycles, or the first fit gives none.
 - A unit is worn only if the fit's whole range is below the threshold both with its finished charges full and with them short by `--shortfall`.
-- A unit is unknown unless a deep cycle started within 14 days of its last reading.
+- A unit is unknown unless a deep cycle started within 14 days of its last row.
 - A unit is worn exactly when it has such a cycle, the top of its range is below the threshold, and its latest cycles don't give a best estimate at or above the threshold. It's healthy or undercharged only when the bottom of its range is at or above the threshold.
 - With too few deep cycles among the used intervals, the label is unknown.
 - A unit whose latest cycles give a best estimate below the threshold is never healthy or undercharged. With `--min-cycles` at 6 or more, nor is one whose latest cycles give no estimate. A best estimate counts charging losses as capacity, so a battery that has fallen to 76% can still be healthy weeks later.
@@ -154,7 +157,7 @@ Only tested:
 - **That a change of capacity is noticed.** Large ones are drawn, with and without noise. So are collapses, and replacements whose true capacity is near the threshold, without noise.
 - **The level between two points of the curve,** its error, and the median of a rest's voltages.
 - **Counting the days:** telling full ones from short, that a day with a gap is never short, and putting them in order. That's compared with a plain count, and with made-up days whose truth is known, including homes that are switched off for up to three weeks. A peak that no rest sees is only as right as the estimate, so one near 90% can be counted either way.
-- **Which lines are bad rows, repeated headers or changes of columns,** that each good row gives its reading, the messages and count that are printed, and that `--skip-bad-rows` changes nothing on logs with none. Logs with drawn damage must give the report that they give with the bad lines deleted by hand.
+- **Which lines are bad rows, repeated headers or changes of columns,** that each good row gives its reading, the messages and count that are printed, and that `--skip-bad-rows` changes nothing on logs with none. Logs with drawn damage must give the report that they give with the bad lines deleted by hand, so long as none is its unit's last row.
 - **Reading the files and options, and printing,** including the limit on `--float-voltage`. Drawn fleets are shuffled over several files, and each unit must get the report that it gets alone. The printed reports of drawn homes with gaps, with and without finished charges, are read back, and checked against their readings, the rules on gaps, overlap, wear and cycles, and the summary.
 
 That a curve rises, and that a range contains its best estimate, is checked at run time.

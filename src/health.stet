@@ -118,7 +118,7 @@ pub fn assess(log: Log, settings: Settings) -> Assessment {
   }
 
   // No label outlives the battery's latest deep cycle by more than 14 days.
-  spec is_cycling = log.readings.last() is some(end) and cycled_lately(all, end.time, settings)
+  spec is_cycling = log.last_row() is some(end) and cycled_lately(all, end, settings)
   claim is_cycling or result.finding.label == :unknown
   claim if result.finding == :no_recent_cycle { not is_cycling }
 
@@ -216,7 +216,9 @@ pub fn assess(log: Log, settings: Settings) -> Assessment {
     }
   }
 
-  has_recent_cycle = period.has_recent_cycle(found, last.time, settings)
+  // A label ages while a failed sensor logs rows with no readings, though the numbers don't.
+  last_row = log.last_row() else panic("a reading is a row")
+  has_recent_cycle = period.has_recent_cycle(found, last_row, settings)
   earned = judge(estimate, latest, charging.judge(history), settings.worn_below)
   finding = confirm(earned, has_recent_cycle, latest, settings)
   Assessment {

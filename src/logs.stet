@@ -7,22 +7,33 @@ pub type Finite = F64 where it.is_finite()
 // The current is positive while the battery charges.
 pub data Reading { time: Moment, volts: Finite, amps: Finite }
 
-// One unit's readings, in time order.
-pub type Log { pub readonly readings: List<Reading> }
+// One unit's readings, in time order. A blank is a row that has a time but gives no reading.
+pub type Log { pub readonly readings: List<Reading>, pub readonly last_blank: Moment? }
   claim every i in 0..@readings.size {
     every j in i..@readings.size { @readings[i].time <= @readings[j].time }
   }
 
 // Exports often overlap, so a reading that's repeated exactly is kept once.
-pub fn Log.new(take readings: List<Reading>) -> Log {
+pub fn Log.new(take readings: List<Reading>, last_blank: Moment? = none) -> Log {
   // No reading is lost or made up, so none that conflicts with another can be hidden.
   claim every reading in old readings { result.readings.has(reading) }
   claim every reading in result.readings { (old readings).has(reading) }
   claim result.readings.strictly_sorted(comes_before)
+  claim result.last_blank == last_blank
 
   readings.sort_by(reading => (reading.time, reading.volts, reading.amps))
   readings.dedup()
-  Log { readings }
+  Log { readings, last_blank }
+}
+
+// The time of the unit's latest row, whether or not that gave a reading.
+pub fn Log.last_row(self) -> Moment? {
+  claim every reading in @readings { result is some(last) and reading.time <= last }
+  claim if @last_blank is some(blank) { result is some(last) and blank <= last }
+  claim result == @last_blank or any reading in @readings { result == reading.time }
+
+  reading = @readings.last() else return @last_blank
+  max(reading.time, @last_blank else reading.time)
 }
 
 spec fn comes_before(a: Reading, b: Reading) -> Bool {
@@ -60,44 +71,63 @@ pub fn is_gap(earlier: Reading, later: Reading, max_gap: Duration) -> Bool {
 
 pub data Unit { name: Text, log: Log }
 
-// The readings that have been read so far, by the name of their unit.
-pub type Fleet { readings: Map<Text, List<Reading>> }
+// What a row that names its unit has besides.
+type Row = reading(Reading) | blank(Moment) | undated
 
-pub fn Fleet.new() -> Fleet { Fleet { readings: Map() } }
+data Rows { readings: List<Reading> = [], last_blank: Moment? = none }
 
-spec fn Fleet.readings_of(self, name: Text) -> [Reading] { @readings.get(name) else [] }
+// The rows that have been read so far, by the name of their unit.
+pub type Fleet { rows: Map<Text, Rows> }
 
-// A row that gives no reading can still name its unit.
-fn Fleet.add(edit self, name: Str, reading: Reading?) {
-  spec before = (old @readings).get(name) else []
-  claim @readings.get(name) is some(now)
-    and identical(now, if reading is some(it) { before + [it] } else { before })
+pub fn Fleet.new() -> Fleet { Fleet { rows: Map() } }
+
+spec fn Fleet.readings_of(self, name: Text) -> [Reading] { @rows.get(name)?.readings else [] }
+
+fn Fleet.add(edit self, name: Str, row: Row) {
+  spec before = (old @rows).get(name) else Rows {}
+  claim @rows.get(name) is some(now)
+    and identical(
+      now.readings,
+      if row is :reading(it) { before.readings + [it] } else { before.readings },
+    )
+  claim @rows.get(name) is some(now)
+    and if row is :blank(time) {
+      now.last_blank == if before.last_blank is some(last) and last > time { last } else { time }
+    } else {
+      now.last_blank == before.last_blank
+    }
+
   claim every other: Text {
-    other == name or identical(@readings.get(other), (old @readings).get(other))
+    other == name or identical(@rows.get(other), (old @rows).get(other))
   }
 
-  edit readings = @readings.get_or_insert(name, [])
-  if reading is some(it) { readings.push(it) }
+  edit rows = @rows.get_or_insert(name, Rows {})
+  match row {
+    :reading(it) => rows.readings.push(it)
+    :blank(time) => rows.last_blank = max(time, rows.last_blank else time)
+    :undated => {}
+  }
 }
 
 // Returns every unit that a row named, in order of name.
 pub fn Fleet.into_units(take self) -> List<Unit> {
   claim every i in 1..result.size { result[i - 1].name < result[i].name }
-  claim every name, _ in (old self).readings {
+  claim every name, _ in (old self).rows {
     any unit in result { unit.name == name }
   }
 
   claim every unit in result {
-    (old self).readings.get(unit.name) is some(readings) and identical(unit.log, Log(readings))
+    (old self).rows.get(unit.name) is some(rows)
+      and identical(unit.log, Log(rows.readings, rows.last_blank))
   }
 
-  spec entries = @readings.entry_list()
+  spec entries = @rows.entry_list()
   var units = List<Unit>()
-  for name, readings in take @readings {
+  for name, rows in take @rows {
     invariant units.size <= entries.size
       and every i in 0..units.size { units[i].name == entries[i].key }
 
-    units.push(Unit { name, log: Log(readings) })
+    units.push(Unit { name, log: Log(take rows.readings, rows.last_blank) })
   }
 
   units.sort_by(unit => unit.name[..])
@@ -111,6 +141,7 @@ pub data ColumnsChanged { line: Int }
 
 const columns = ["unit", "time", "voltage", "current"]
 const byte_order_mark = "\u{feff}"
+const not_utf8 = "\u{fffd}"  // what `salvage` leaves in place of such bytes
 
 // Reads one CSV file a line at a time.
 pub type Parser { rows: csv.LineReader }
@@ -134,14 +165,13 @@ pub fn Parser.add_line(edit self, line: [u8], edit fleet: Fleet) {
 
   match @split(line) {
     :row => @add_row(edit fleet) catch bad {
-      @check_columns(@rows.row)
-      @note_unit(@rows.row, edit fleet)
+      @add_bad_row(@rows.row, edit fleet)
       fail bad
     }
     // This was the header or a blank line.
     :need_input => if @is_past_header() { @check_header() }
     :invalid(reason) => {
-      if @salvage(line, reason) is some(cells) { @check_columns(cells) }
+      if @salvage(line, reason) is some(cells) { @add_bad_row(cells, edit fleet) }
       fail @error("{reason.message()}")
     }
   }
@@ -166,7 +196,7 @@ fn Parser.check_header(self) {
 fn Parser.add_row(self, edit fleet: Fleet) {
   name = @cell(@rows.row, "unit")
   if name.is_empty() { fail @error("the unit has no name") }
-  fleet.add(name, @reading())
+  fleet.add(name, @row())
 }
 
 // A line can have the header's number of cells though it isn't all UTF-8, or has a byte-order mark
@@ -178,20 +208,22 @@ fn Parser.salvage(self, line: [u8], reason: csv.ErrorKind) -> List<Text>? {
   if cells.size == @rows.names.size { cells } else { none }
 }
 
-// The cells are a bad row's.
-fn Parser.check_columns(self, cells: [Text]) {
-  if not is_repeated_header(cells) { return }
-  for i, cell in cells {
-    if columns.any(column => says(cell, column) and not says(@rows.names[i], column)) {
+// A unit gets a label even if its sensor or its clock has spoiled every row, and the label ages
+// while the sensor does.
+fn Parser.add_bad_row(self, cells: [Text], edit fleet: Fleet) {
+  if is_repeated_header(cells) { return @check_columns(cells) }
+
+  name = @cell(cells, "unit")
+  if name.is_empty() or name.contains(not_utf8) { return }
+  fleet.add(name, if time.parse(@cell(cells, "time")) is some(at) { :blank(at) } else { :undated })
+}
+
+fn Parser.check_columns(self, titles: [Text]) {
+  for i, title in titles {
+    if columns.any(column => says(title, column) and not says(@rows.names[i], column)) {
       fail ColumnsChanged { line: @rows.line }
     }
   }
-}
-
-// A unit gets a label even if its sensor or its clock has spoiled every row.
-fn Parser.note_unit(self, cells: [Text], edit fleet: Fleet) {
-  name = @cell(cells, "unit")
-  if not name.is_empty() and not is_repeated_header(cells) { fleet.add(name, none) }
 }
 
 // Three names will do, since the first may be stuck to a cut-off line.
@@ -203,12 +235,11 @@ fn says(cell: Str, column: Str) -> Bool {
   cell.trim_prefix(byte_order_mark).trim().equals_no_case_ascii(column)
 }
 
-// Returns none for a missed reading.
-fn Parser.reading(self) -> Reading? {
+fn Parser.row(self) -> Row {
   moment = time.parse(@cell(@rows.row, "time"))
     else fail @error("the time must look like 2027-01-07T06:30:00+03:00")
-  (volts, amps) = (@number("voltage"), @number("current"))
-  Reading { time: moment, volts: try volts, amps: try amps }
+  (some(volts), some(amps)) = (@number("voltage"), @number("current")) else return :blank(moment)
+  :reading(Reading { time: moment, volts, amps })
 }
 
 fn Parser.cell(self, cells: [Text], column: Str) -> Str {

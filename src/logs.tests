@@ -22,6 +22,14 @@ test "a row with an empty measurement names its unit, but isn't a reading" {
   expect units.map(unit => (unit.name, unit.log.readings.size)) == [("a", 0), ("b", 0)]
 }
 
+test "a name that isn't UTF-8 makes up no unit" {
+  var fleet = Fleet(), parser = Parser()
+  parser.add_line(header.trim(), edit fleet)
+  line = concat(["KE", [0xff], ",1970-01-01T00:00:00Z,12,0"])
+  expect parser.add_line(line, edit fleet) fails BadLog { .. }
+  expect fleet.into_units().is_empty()
+}
+
 test "a bad row is refused, with its line" {
   (row, problem) = each(
     (",1970-01-01T00:00:00Z,12,0", "the unit has no name"),

@@ -954,6 +954,15 @@ test "a label doesn't outlast a sensor that logs nothing" with scenarios {
   expect_log_summary(diary_log([[full(5)], [full(5)]]) + failed_rows("a", "10.8,"), expected)
 }
 
+test "a row with no reading bridges no gap" with scenarios {
+  var rows = diary_rows("KE-1", full(4))
+  rows[8] = "KE-1,2026-11-02T08:00:00Z,13.2,\n"
+  with_tool(() => {
+    expect run_command("--rated-ah 100 --max-gap 4h -", input: header + rows.join(""))
+      == CommandResult { stdout: skipped_gap_report.utf8_lossy() }
+  })
+}
+
 // What follows the name and the time in a row that gives no reading.
 table Blank    | rest: [u8]             | is_whole: Bool {
   no_volts     | ",,0"                  | true

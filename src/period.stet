@@ -71,17 +71,17 @@ spec fn shows_change(found: [Interval], recent: Int, latest: Int, settings: Sett
     and max(whole.low, now.low) > min(whole.high, now.high)
 }
 
-pub fn has_recent_cycle(found: [Interval], log_end: Moment, settings: Settings) -> Bool {
-  claim result == cycled_lately(found, log_end, settings)
+pub fn has_recent_cycle(found: [Interval], last_row: Moment, settings: Settings) -> Bool {
+  claim result == cycled_lately(found, last_row, settings)
 
-  found.any(it => is_deep(it, settings) and log_end - it.start <= max_cycle_age)
+  found.any(it => is_deep(it, settings) and last_row - it.start <= max_cycle_age)
 }
 
-// A deep cycle started no more than 14 days before the log's end.
-pub spec fn cycled_lately(found: [Interval], log_end: Moment, settings: Settings) -> Bool {
+// A deep cycle started no more than 14 days before the unit's last row.
+pub spec fn cycled_lately(found: [Interval], last_row: Moment, settings: Settings) -> Bool {
   opaque
   any interval in found {
-    is_deep(interval, settings) and log_end <= interval.start + 336h
+    is_deep(interval, settings) and last_row <= interval.start + 336h
   }
 }
 
