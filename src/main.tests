@@ -299,6 +299,48 @@ test "unclear days are passed over" with scenarios {
   )
 }
 
+// Short days, of which every second one loses a reading, so that all of them are unclear.
+fn patchy_days(days: Size) -> List<Spell> {
+  List.filled_by(days, i => Spell { ..short(1), missed_hour: if i % 2 == 0 { 20 } else { none } })
+}
+
+test "healthy needs a full day in the last 14, and no other label does" with scenarios {
+  expected = """
+    a,healthy,100.0,90.3,105.1,0.250,10,0,39,39,"the capacity is good, and the battery gets full charges"
+    b,unknown,100.0,90.3,105.1,0.250,10,0,41,41,no full day has been seen in the last 14 days
+    c,healthy,100.0,90.7,104.7,0.250,16,0,57,57,"the capacity is good, and the battery gets full charges"
+    d,unknown,100.0,90.8,104.7,0.250,15,0,75,75,the latest cycles don't confirm the capacity
+    e,undercharged,100.0,90.5,104.9,0.250,10,20,60,60,"the capacity is good, but the battery has lately gone short of charge"
+    f,unknown,100.0,90.9,104.6,0.250,15,0,96,96,no full day has been seen in the last 14 days
+    g,worn,55.0,49.7,57.9,0.250,10,0,40,40,the whole range is below the threshold
+
+    """
+  only_charges = Spell { ..short(45), missed_hour: 20 }
+  units: List<List<Spell>> = [
+    [full(10)] + patchy_days(13),
+    [full(10)] + patchy_days(14),
+    [full(15), Spell { ..only_charges, days: 20 }, full(1), Spell { ..only_charges, days: 5 }],
+    [full(15), only_charges],
+    [full(10), short(20)],
+    [full(15)] + patchy_days(44),
+    [full(10, 55.0), Spell { ..short(20, 55.0), missed_hour: 20 }],
+  ]
+
+  expect_summary(units, expected)
+}
+
+test "a full day's age is counted to the last row, though that gives no reading" with scenarios {
+  expected = """
+    a,unknown,100.0,90.3,105.1,0.250,10,0,39,39,no full day has been seen in the last 14 days
+
+    """
+  input = diary_log([[full(10)] + patchy_days(13)]) + "a,2026-11-25T00:00:00Z,10.8,ERR\n"
+  with_tool(() => {
+    expect run_command("{skip_options} --summary -", input: input).stdout
+      == summary.header(defaults) + expected
+  })
+}
+
 test "short days don't relabel a battery that is or may be worn" with scenarios {
   expected = """
     a,worn,55.0,49.9,57.6,0.250,20,20,80,80,the whole range is below the threshold
