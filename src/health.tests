@@ -262,6 +262,31 @@ test "a good battery is labeled by its latest days, whatever came before" (
   expect (found.finding.label, found.finding.reason) == expected
 }
 
+type Minutes = Int where 0 <= it < 1440
+type BlankHours = Int where 0 <= it <= 400
+
+test "a battery is healthy only if it was full within 14 days of its last row" (
+  history: History,
+  minutes: Minutes,
+  blank_hours: BlankHours,
+) {
+  // Every day has rests, so that no gap hides another day's charge.
+  spells = [full(30)] + history.map(it => Spell { ..it.spell(), rests: true })
+
+  // These days are unclear but for the last two, whose cycles confirm the capacity.
+  ending = [Spell { ..short(each(1, 10, 20)), missed_hour: 8 }, short(2)]
+  readings = diaries.delayed(diaries.readings(spells + ending), 1m * minutes)
+  last_row = readings[readings.size - 1].time + 1h * blank_hours
+  finding = assess(Log(readings, last_row), Settings { ..usual, max_gap: 4h }).finding
+
+  was_full = readings.any(it => {
+    it.volts == 12.73 and it.time >= last_row.round_down(24h) - 24h * 14
+  })
+
+  if finding.label == :healthy { expect was_full }
+  if finding.reason == "no full day has been seen in the last 14 days" { expect not was_full }
+}
+
 type WornAh = Int where 20 <= it <= 60
 type Week = List<Weather> where it.size <= 7
 
