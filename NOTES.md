@@ -20,6 +20,7 @@ None.
 14. On logs with no bad rows, `--skip-bad-rows` changes nothing.
 15. However long a battery rests below `--full-at`, the rest adds no full day.
 16. No row gives a reading after a repeated header has shown that its file's columns moved.
+17. A unit is never healthy without both a full day and a deep cycle within 14 days of its last row.
 
 ## Other rules
 - Settled by the owner: the defaults stand, including the threshold of 80%, and 6 deep cycles of 20 points.

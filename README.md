@@ -100,6 +100,7 @@ Last, a label that may no longer describe the battery is withheld. The unit is u
 | healthy, undercharged or worn | Its latest deep cycle started more than 14 days (336 hours) before its last row. |
 | worn | The latest cycles alone give a best estimate of at least 80%. |
 | healthy or undercharged | The latest cycles alone give no estimate. This doesn't apply with `--min-cycles` below 6. |
+| healthy | It has no full day whose UTC date is at most 14 days before that of its last row. |
 
 A unit's **last row** is the latest in time that has the header's number of cells, its name and a readable time, even if the voltage or current is empty or bad. So a failed sensor makes a unit unknown within 14 days. The 60 days end at the last reading, so its numbers stay.
 
@@ -146,17 +147,18 @@ Proved, of the numbers and the label:
 - With too few deep cycles among the used intervals, the label is unknown.
 - A unit whose latest cycles give a best estimate below the threshold is never healthy or undercharged. With `--min-cycles` at 6 or more, nor is one whose latest cycles give no estimate. A best estimate counts charging losses as capacity, so a battery that has fallen to 76% can still be healthy weeks later.
 
-Proved, of the days. The "latest 14" pass over unclear days, so they can be up to 60 days old. A home with frequent gaps can be healthy though it hasn't had a full charge for weeks.
+Proved, of the days. The "latest 14" pass over unclear days, so they can be up to 60 days old.
 - All of the gap-free intervals that start in the last 60 days go to the counting of days, even after a change of capacity. The counting itself is only tested. The days that are reported are the ones that decide the label.
+- A unit is healthy only if a day that was counted full is dated at most 14 days before its last row. That's given as the reason only for a unit that would otherwise be healthy.
 - A unit that was short on 12 of its latest 14 days is never healthy, and one that was full on 7 of them is never undercharged.
-- Given 14 such days and a whole range at or above the threshold, 12 short ones mean undercharged and 7 full ones mean healthy, unless the rules above on cycles make the unit unknown.
+- Given 14 such days and a whole range at or above the threshold, 12 short ones mean undercharged and 7 full ones mean healthy, unless the rules above on cycles or on a recent full day make the unit unknown.
 - A healthy unit was full on 7 of its latest 14 days, or on one in five of all that were counted. An undercharged one was short on 12 of its latest 14, or on at least 7 in all and over four for each full one.
 
 Only tested:
 - **The fit,** including that its range holds the true capacity. So it's only tested that shade, a sensor's bias, a daily gap or a charger that stops within `--shortfall` seldom gets a good battery called worn. The fit is compared with plain least squares, and tried on simulated batteries whose capacity is known. It's a 95% range, so it sometimes misses, and there's no field data.
 - **That a change of capacity is noticed.** Large ones are drawn, with and without noise. So are collapses, and replacements whose true capacity is near the threshold, without noise.
 - **The level between two points of the curve,** its error, and the median of a rest's voltages.
-- **Counting the days:** telling full ones from short, that a day with a gap is never short, and putting them in order. That's compared with a plain count, and with made-up days whose truth is known, including homes that are switched off for up to three weeks. A peak that no rest sees is only as right as the estimate, so one near 90% can be counted either way.
+- **Counting the days:** telling full ones from short, that a day with a gap is never short, and dating them and putting them in order. That's compared with a plain count, and with made-up days whose truth is known, including homes that are switched off for up to three weeks. A peak that no rest sees is only as right as the estimate, so one near 90% can be counted either way.
 - **Which lines are bad rows, repeated headers or changes of columns,** that each good row gives its reading, the messages and count that are printed, and that `--skip-bad-rows` changes nothing on logs with none. Logs with drawn damage must give the report that they give with the bad lines deleted by hand, so long as none is its unit's last row.
 - **Reading the files and options, and printing,** including the limit on `--float-voltage`. Drawn fleets are shuffled over several files, and each unit must get the report that it gets alone. The printed reports of drawn homes with gaps, with and without finished charges, are read back, and checked against their readings, the rules on gaps, overlap, wear and cycles, and the summary.
 

@@ -8,9 +8,30 @@ import ./logs { Reading }
 import ./settings { Settings }
 import ./tracking
 
+// Healthy needs a full day whose date is at most this long before that of the unit's last row.
+const max_full_day_age = 24h * 14
+
 // A day in UTC that the intervals touch. It's short only if they cover all of it, since otherwise
 // the battery may have filled unseen.
 pub type Day = full | short | unclear
+
+// The date is the midnight at which the day starts.
+pub data DatedDay { date: Moment, kind: Day }
+
+pub fn kinds(days: [DatedDay]) -> List<Day> { days.map(it => it.kind) }
+
+pub fn has_recent_full_day(days: [DatedDay], last_row: Moment) -> Bool {
+  claim result == filled_lately(days, last_row)
+
+  days.any(it => it.kind == :full and last_row.round_down(24h) - it.date <= max_full_day_age)
+}
+
+pub spec fn filled_lately(days: [DatedDay], last_row: Moment) -> Bool {
+  opaque
+  any day in days {
+    day.kind == :full and last_row.round_down(24h) <= day.date + 336h
+  }
+}
 
 pub data Days { full: Size = 0, short: Size = 0, unclear: Size = 0 }
 
@@ -91,7 +112,7 @@ pub fn daily(
   readings: [Reading],
   estimate: Estimate,
   settings: Settings,
-) -> List<Day> {
+) -> List<DatedDay> {
   var days = Map<Moment, Seen>()
   for interval in used {
     own = readings[interval.opening.index..=interval.closing.index]
@@ -111,5 +132,5 @@ pub fn daily(
   }
 
   // An interval that spans several days adds its full ones first, so the map isn't in order.
-  days.entry_list().sorted_by(entry => entry.key).map(entry => entry.value.day())
+  days.map((date, seen) => DatedDay { date, kind: seen.day() }).sorted_by(it => it.date)
 }

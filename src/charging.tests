@@ -26,7 +26,7 @@ fn days_between(rest_hours: [Size], level: Level) -> Days {
   rests = rest_hours.map(index => KnownLevel { index, level, level_error: 1.0, drift: 0 })
   estimate = Estimate { low: 45, best: 50, high: 55, bias_amps: 2.0 }
   settings = Settings { rated_ah: 100.0, rest_current: 3.0 }
-  Days.of(daily(intervals.between(rests, log, 1h), log.readings, estimate, settings))
+  Days.of(kinds(daily(intervals.between(rests, log, 1h), log.readings, estimate, settings)))
 }
 
 test "a battery can fill between rests that never show it" {
@@ -44,15 +44,15 @@ test "days come in order of date, even when one interval spans short and full on
   rests = [0, 19].map(index => KnownLevel { index, level: 30, level_error: 1.0, drift: 0 })
   estimate = Estimate { low: 95, best: 100, high: 105, bias_amps: 0.25 }
   settings = Settings { rated_ah: 100.0, rest_current: 1.0 }
-  expect daily(intervals.between(rests, log, 4h), log.readings, estimate, settings)
+  expect kinds(daily(intervals.between(rests, log, 4h), log.readings, estimate, settings))
     == [:short, :short, :full, :unclear]
 }
 
 // Goes through the week a day at a time, and works out each level afresh. The log is hourly from a
 // midnight, the battery holds 100 Ah, and the sensor reads 2 A too high. Its readings are too far
 // apart to make a rest within an interval, which the holidays below are for.
-fn plain_days(used: [Interval], readings: [Reading]) -> List<Day> {
-  var days = List<Day>()
+fn plain_days(used: [Interval], readings: [Reading]) -> List<DatedDay> {
+  var days = List<DatedDay>()
   for day in 0..=7 {
     var hours_covered = 0, got_full = false
     for hour in 24 * day..24 * (day + 1) {
@@ -62,7 +62,8 @@ fn plain_days(used: [Interval], readings: [Reading]) -> List<Day> {
     }
 
     if hours_covered == 0 and not got_full { continue }
-    days.push(if got_full { :full } else if hours_covered == 24 { :short } else { :unclear })
+    kind: Day = if got_full { :full } else if hours_covered == 24 { :short } else { :unclear }
+    days.push(DatedDay { date: Moment.epoch() + 24h * day, kind })
   }
 
   days
@@ -149,7 +150,7 @@ test "each day counts as what it was, though the capacity and the bias stray fro
   estimate = Estimate { low: 95, best: 100, high: 105, bias_amps: 0.25 }
 
   // The log ends at the next day's dawn.
-  expect daily(intervals.find(log, settings), log.readings, estimate, settings)
+  expect kinds(daily(intervals.find(log, settings), log.readings, estimate, settings))
     == truth + [:unclear]
 }
 
@@ -165,13 +166,10 @@ test "the full days are the dates on which the battery was full, wherever midnig
   log = Log(diaries.delayed(diaries.readings(spells), delay))
   settings = Settings { rated_ah: 100.0, rest_current: 1.0, max_gap: 4h }
   estimate = Estimate { low: 95, best: 100, high: 105, bias_amps: 0.25 }
-  used = intervals.find(log, settings)
+  days = daily(intervals.find(log, settings), log.readings, estimate, settings)
 
-  first_date = used[0].start.round_down(24h)
   full_dates = log.readings.filter(it => it.volts == 12.73).map(it => it.time.round_down(24h))
-  days = daily(used, log.readings, estimate, settings)
-  expect days.count(day => day == :full) == Set.of(full_dates).size
-  for date in full_dates { expect days[(date - first_date) / 24h] == :full }
+  expect days.filter(it => it.kind == :full).map(it => it.date) == Set.of(full_dates).keys()
 }
 
 test "the days of a home that's switched off are full just when its battery is" (holiday: Holiday) {
@@ -180,7 +178,7 @@ test "the days of a home that's switched off are full just when its battery is" 
   settings = Settings { rated_ah: 100.0, rest_current: 1.0, max_gap: 1h }
   estimate = health.assess(log, settings).estimate else panic("it has enough deep cycles")
   used = intervals.find(log, settings)
-  days = daily(used, log.readings, estimate, settings)
+  days = kinds(daily(used, log.readings, estimate, settings))
 
   // A rest's level is read to a tenth of a point. Any other is only as right as the estimate.
   for i, day in truth.chunks(24).list()[..days.size - 1] {

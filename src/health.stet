@@ -1,5 +1,5 @@
 // Goes from one unit's log to its label.
-import ./charging { Charging, Day, Days, lately }
+import ./charging { Charging, Day, Days, filled_lately, kinds, lately }
 import ./curve { Percent }
 import ./fit { Estimate }
 import ./floats
@@ -24,6 +24,7 @@ pub table Finding  | label: Label  | reason: Str {
   no_recent_cycle  | :unknown      | "there has been no deep cycle in the last 14 days"
   capacity_risen   | :unknown      | "the latest cycles suggest that the capacity has risen"
   unconfirmed      | :unknown      | "the latest cycles don't confirm the capacity"
+  no_recent_full   | :unknown      | "no full day has been seen in the last 14 days"
   low_capacity     | :worn         | "the whole range is below the threshold"
   seldom_full      | :undercharged | "the capacity is good, but the battery seldom gets a full charge"
   lately_short     | :undercharged | "the capacity is good, but the battery has lately gone short of charge"
@@ -114,7 +115,7 @@ pub fn assess(log: Log, settings: Settings) -> Assessment {
 
   claim (result.days is none) == (result.estimate is none)
   claim if result.estimate is some(range) and result.days is some(days) {
-    are_counts_of(days, charging.daily(recent, log.readings, range, settings))
+    are_counts_of(days, kinds(charging.daily(recent, log.readings, range, settings)))
   }
 
   // No label outlives the battery's latest deep cycle by more than 14 days.
@@ -122,9 +123,22 @@ pub fn assess(log: Log, settings: Settings) -> Assessment {
   claim is_cycling or result.finding.label == :unknown
   claim if result.finding == :no_recent_cycle { not is_cycling }
 
+  // Nor does healthy outlive its latest full day by more than 14. Every other reason comes first.
+  spec now = period.latest_estimate(result.used, settings)
+  spec is_filling = log.last_row() is some(end)
+    and result.estimate is some(range)
+    and filled_lately(charging.daily(recent, log.readings, range, settings), end)
+  claim if result.finding.label == :healthy { is_filling }
+  claim if result.finding == :no_recent_full {
+    not is_filling
+      and is_cycling
+      and result.estimate is some(range)
+      and range.low >= settings.worn_below
+      and if now is some(it) { it.best >= settings.worn_below } else { settings.min_cycles < 6 }
+  }
+
   // A range below the threshold means worn, unless the latest cycles put it in doubt.
   spec is_low = result.estimate is some(range) and range.high < settings.worn_below
-  spec now = period.latest_estimate(result.used, settings)
   spec is_good_now = now is some(it) and it.best >= settings.worn_below
   claim (result.finding.label == :worn) == (is_low and is_cycling and not is_good_now)
   claim (result.finding == :capacity_risen) == (is_low and is_cycling and is_good_now)
@@ -167,14 +181,16 @@ pub fn assess(log: Log, settings: Settings) -> Assessment {
       now is some(it) and it.best < settings.worn_below
     } else if result.finding == :unconfirmed {
       is_cycling and now is none and settings.min_cycles >= 6
+    } else if result.finding == :no_recent_full {
+      fits_days(:healthy, kinds(charging.daily(recent, log.readings, range, settings)))
     } else if result.finding != :no_recent_cycle {
-      fits_days(result.finding.label, charging.daily(recent, log.readings, range, settings))
+      fits_days(result.finding.label, kinds(charging.daily(recent, log.readings, range, settings)))
     }
   }
 
   claim if result.finding.label == :healthy {
     result.estimate is some(range)
-      and lately(charging.daily(recent, log.readings, range, settings), :short) < 12
+      and lately(kinds(charging.daily(recent, log.readings, range, settings)), :short) < 12
   }
 
   claim if result.finding.label == :undercharged {
@@ -204,11 +220,13 @@ pub fn assess(log: Log, settings: Settings) -> Assessment {
 
   // The sun and the load are the home's, so the days from before a change of capacity count too.
   last_days = found[period.first_recent(found, last.time, settings)..]
-  history = charging.daily(last_days, log.readings, estimate, settings)
+  dated = charging.daily(last_days, log.readings, estimate, settings)
+  history = kinds(dated)
   latest = period.latest_estimate(used, settings)
 
   // Without these steps, the claims on the days and the latest cycles need a long search.
-  prove identical(history, charging.daily(recent, log.readings, estimate, settings))
+  prove identical(dated, charging.daily(recent, log.readings, estimate, settings))
+  prove identical(history, kinds(charging.daily(recent, log.readings, estimate, settings)))
   prove are_counts_of(Days.of(history), history)
   prove every start in 0..used.size {
     if starts_latest_cycles(used, start, settings) {
@@ -219,8 +237,13 @@ pub fn assess(log: Log, settings: Settings) -> Assessment {
   // A label ages while a failed sensor logs rows with no readings, though the numbers don't.
   last_row = log.last_row() else panic("a reading is a row")
   has_recent_cycle = period.has_recent_cycle(found, last_row, settings)
+  has_recent_full_day = charging.has_recent_full_day(dated, last_row)
   earned = judge(estimate, latest, charging.judge(history), settings.worn_below)
-  finding = confirm(earned, has_recent_cycle, latest, settings)
+  prove if earned.label is :healthy | :undercharged or earned == :charging_unclear {
+    fits_days(earned.label, history)
+  }
+
+  finding = confirm(earned, has_recent_cycle, has_recent_full_day, latest, settings)
   Assessment {
     finding,
     used,
@@ -264,6 +287,7 @@ fn judge(estimate: Estimate, latest: Estimate?, charged: Charging, worn_below: P
   claim (result == :capacity_fallen)
     == (estimate.low >= worn_below and latest is some(it) and it.best < worn_below)
   claim result is not :few_cycles | :no_fit | :no_recent_cycle | :capacity_risen | :unconfirmed
+  claim result != :no_recent_full
 
   if estimate.high < worn_below { return :low_capacity }
   if estimate.low < worn_below { return :near_threshold }
@@ -281,6 +305,7 @@ fn judge(estimate: Estimate, latest: Estimate?, charged: Charging, worn_below: P
 fn confirm(
   earned: Finding,
   has_recent_cycle: Bool,
+  has_recent_full_day: Bool,
   latest: Estimate?,
   settings: Settings,
 ) -> Finding {
@@ -290,12 +315,15 @@ fn confirm(
   spec has_risen = earned.label == :worn and latest is some(it) and it.best >= settings.worn_below
   spec is_unconfirmed =
     earned.label is :healthy | :undercharged and latest is none and settings.min_cycles >= 6
+  spec is_unfilled = earned.label == :healthy and not has_recent_full_day
   claim if earned.label != :unknown {
     match result {
       :no_recent_cycle => not has_recent_cycle
       :capacity_risen => has_recent_cycle and has_risen
       :unconfirmed => has_recent_cycle and is_unconfirmed
-      else => result == earned and has_recent_cycle and not has_risen and not is_unconfirmed
+      :no_recent_full => has_recent_cycle and not is_unconfirmed and is_unfilled
+      else =>
+        result == earned and has_recent_cycle and not (has_risen or is_unconfirmed or is_unfilled)
     }
   }
 
@@ -307,5 +335,6 @@ fn confirm(
     return :unconfirmed
   }
 
+  if earned.label == :healthy and not has_recent_full_day { return :no_recent_full }
   earned
 }

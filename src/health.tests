@@ -226,6 +226,12 @@ fn expected_verdict(days: [Weather]) -> (Label, Str) {
   overall
 }
 
+// The last of the days is that of the last row.
+fn unless_stale(verdict: (Label, Str), days: [Weather]) -> (Label, Str) {
+  if verdict.0 != :healthy or days.last_items(15).has(:sunny) { return verdict }
+  (:unknown, "no full day has been seen in the last 14 days")
+}
+
 test "a good battery is labeled by its latest days, whatever came before" (
   was_sunny: Bool,
   history: History,
@@ -259,7 +265,7 @@ test "a good battery is labeled by its latest days, whatever came before" (
     expected = (:unknown, "the latest cycles don't confirm the capacity")
   }
 
-  expect (found.finding.label, found.finding.reason) == expected
+  expect (found.finding.label, found.finding.reason) == unless_stale(expected, days)
 }
 
 type Minutes = Int where 0 <= it < 1440
@@ -315,7 +321,7 @@ test "a new battery is labeled by all of the home's days, before and after it ca
   }
 
   if found.follows_change {
-    expect (found.finding.label, found.finding.reason) == expected_verdict(days)
+    expect (found.finding.label, found.finding.reason) == unless_stale(expected_verdict(days), days)
   } else {
     // The two batteries together gave a range so wide that it meets the new one's.
     expect found.finding == :near_threshold

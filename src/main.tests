@@ -290,7 +290,7 @@ test "unclear days are passed over" with scenarios {
   patchy = Spell { ..short(2), missed_hour: 20 }  // The day after these is unclear too.
   expected = """
     a,undercharged,100.0,90.8,104.7,0.250,20,12,68,68,"the capacity is good, but the battery has lately gone short of charge"
-    b,healthy,100.0,90.8,104.7,0.250,20,11,66,66,"the capacity is good, and the battery gets full charges"
+    b,unknown,100.0,90.8,104.7,0.250,20,11,66,66,no full day has been seen in the last 14 days
 
     """
   expect_summary(
