@@ -226,7 +226,6 @@ pub fn assess(log: Log, settings: Settings) -> Assessment {
 
   // Without these steps, the claims on the days and the latest cycles need a long search.
   prove identical(dated, charging.daily(recent, log.readings, estimate, settings))
-  prove identical(history, kinds(charging.daily(recent, log.readings, estimate, settings)))
   prove are_counts_of(Days.of(history), history)
   prove every start in 0..used.size {
     if starts_latest_cycles(used, start, settings) {
