@@ -59,12 +59,13 @@ A bad row is a **repeated header** if at least three of `unit`, `time`, `voltage
 
     battery-health: joined.csv:22: the columns have changed
 
-Pass such exports as separate files. A change of columns still goes unnoticed, and its rows are misread, if:
+Pass such exports as separate files. A change of columns can still go unnoticed, and its rows be misread, if:
 - the second export's header is missing;
-- that header has fewer than three of the names, as `unit,time,amps,volts` does, when it also makes up a unit called `unit`;
+- that header has fewer than three of the names, as `unit,time,amps,volts` does, which also makes up a unit called `unit`;
+- its three names stay in place, and only a renamed column has moved, as in `unit,time,voltage,temp,amps` after `unit,time,voltage,current,temp`;
 - it has another number of cells or a stray quote, as when it's stuck to the end of a cut-off line.
 
-A change of units under the same names, such as to milliamps, isn't noticed either.
+A change of scale under the same names, such as to milliamps, isn't noticed either.
 
 ### Exit codes
 
@@ -77,7 +78,7 @@ The numbers here are defaults, and most have an option.
 1. A **rest** is 2 hours with a current of at most 1% of the rated capacity (1 A for 100 Ah). Its closing voltage gives the charge level. With `--float-voltage`, a **finished charge** is the end of an hour or more (half the rest time) at or above that voltage, with no gap and no more current than a rest's. Its level is 100%. It's passed over if the current stays that low, with no gap, until the end of a rest.
 2. An **interval** runs from one rest or finished charge to the next, unless two readings in it are over 15 minutes apart, or differ at one time. Those that start in the log's last 60 days are used. One whose level moves by 20 points is a **deep cycle**.
 3. It fits *counted charge = capacity × change in level + bias × hours*, with error in both charge and level. The **range** is that fit's 95% range. It's raised at the top if putting all of the error in the levels would give more, and widened for calibration error, unsettled voltages and charging losses. If the intervals have any finished charge, they're fitted again with each one 5 points short of full, and the range gets the higher of the two tops. A second fit that gives no estimate has a top of 200%.
-4. It follows the level through each interval of the last 60 days, from one known level to the next, to count the days that were **full** (reached 90%) or **short**. A level counts for the UTC date of its own reading. Through a rest, the voltage keeps the count from straying, so an idle battery has full days only while it's full.
+4. It follows the level through each interval of the last 60 days, from one known level to the next, to count the days that were **full** (reached 90%) or **short**. A level counts for the UTC date of its own reading. Through a rest, the voltage keeps the count from straying, so the rest's length adds no full day, and a battery that's left full stays full.
 
 | Label | When |
 |-|-|
@@ -102,7 +103,7 @@ Last, a label that may no longer describe the battery is withheld. The unit is u
 | healthy or undercharged | The latest cycles alone give no estimate. This doesn't apply with `--min-cycles` below 6. |
 | healthy | It has no full day whose UTC date is at most 14 days before that of its last row. |
 
-A unit's **last row** is the latest in time that has the header's number of cells, its name and a readable time, even if the voltage or current is empty or bad. So a failed sensor makes a unit unknown within 14 days. The 60 days end at the last reading, so its numbers stay.
+A unit's **last row** is the latest in time that has the header's number of cells, its name and a readable time, even if the voltage or current is empty or bad. So a sensor that logs only errors or blanks makes its unit unknown after 14 days. The 60 days end at the last reading, so its numbers stay.
 
 A few cycles can't always settle whether the capacity has fallen, so a small or very recent fall can still be missed. Even a collapse can go unseen for its first few deep cycles, or for longer with `--min-cycles` below 6, and a new battery can stay worn until it has had 6 of its own, or for as long as they give no estimate.
 
@@ -158,7 +159,7 @@ Only tested:
 - **The fit,** including that its range holds the true capacity. So it's only tested that shade, a sensor's bias, a daily gap or a charger that stops within `--shortfall` seldom gets a good battery called worn. The fit is compared with plain least squares, and tried on simulated batteries whose capacity is known. It's a 95% range, so it sometimes misses, and there's no field data.
 - **That a change of capacity is noticed.** Large ones are drawn, with and without noise. So are collapses, and replacements whose true capacity is near the threshold, without noise.
 - **The level between two points of the curve,** its error, and the median of a rest's voltages.
-- **Counting the days:** telling full ones from short, that a day with a gap is never short, and dating them and putting them in order. That's compared with a plain count, and with made-up days whose truth is known, including homes that are switched off for up to three weeks. A peak that no rest sees is only as right as the estimate, so one near 90% can be counted either way.
+- **Counting the days:** telling full ones from short, that a day with a gap is never short, and dating them and putting them in order. That's compared with a plain count, and with made-up days whose truth is known, including homes that are switched off for up to three weeks. A peak that no rest sees is only as right as the estimate, so one near 90% can be counted either way. So can a rest within about 3 points of it, if its voltage is noisy or still settling.
 - **Which lines are bad rows, repeated headers or changes of columns,** that each good row gives its reading, the messages and count that are printed, and that `--skip-bad-rows` changes nothing on logs with none. Logs with drawn damage must give the report that they give with the bad lines deleted by hand, so long as none is its unit's last row.
 - **Reading the files and options, and printing,** including the limit on `--float-voltage`. Drawn fleets are shuffled over several files, and each unit must get the report that it gets alone. The printed reports of drawn homes with gaps, with and without finished charges, are read back, and checked against their readings, the rules on gaps, overlap, wear and cycles, and the summary.
 
