@@ -88,19 +88,34 @@ pub spec fn cycled_lately(found: [Interval], last_row: Moment, settings: Setting
 // What the latest cycles say by themselves. They can hint at a fall that's too small for `current`
 // to be sure of.
 pub fn latest_estimate(found: [Interval], settings: Settings) -> Estimate? {
-  claim every start in 0..found.size {
-    if starts_latest_cycles(found, start, settings) {
-      identical(result, fit.estimate(found[start..], settings))
-    }
-  }
+  claim identical(result, fit_of_latest_cycles(found, settings))
 
   first = try latest_cycles(found, settings)
   fit.estimate(found[first..], settings)
 }
 
+pub spec fn fit_of_latest_cycles(found: [Interval], settings: Settings) -> Estimate? {
+  opaque
+  first = try start_of_latest_cycles(found, 0, settings)
+  fit.estimate(found[first..], settings)
+}
+
+// Looks for where the latest cycles start, at this position or a later one.
+spec fn start_of_latest_cycles(found: [Interval], from: Int, settings: Settings) -> Int? {
+  decreases found.size - from
+  claim if result is some(first) { starts_latest_cycles(found, first, settings) }
+  claim if result is none {
+    every i in from..found.size { not starts_latest_cycles(found, i, settings) }
+  }
+
+  if from >= found.size { return none }
+  if starts_latest_cycles(found, from, settings) { return from }
+  start_of_latest_cycles(found, from + 1, settings)
+}
+
 // The intervals from `first` on are the latest min_cycles deep ones, and those among and after
 // them.
-pub spec fn starts_latest_cycles(found: [Interval], first: Int, settings: Settings) -> Bool {
+spec fn starts_latest_cycles(found: [Interval], first: Int, settings: Settings) -> Bool {
   0 <= first < found.size
     and is_deep(found[first], settings)
     and found[first..].count(interval => is_deep(interval, settings)) == settings.min_cycles
