@@ -4,38 +4,72 @@ import random
 import server/scenarios { CommandResult, run_command, start_command, write_file }
 import ./diaries { Spell, floating, full, readings_with_lull, short }
 import ./homes { Conditions, Home }
+import ./logs { Reading }
 import ./printouts { Limits, Printout }
 
 const header = "unit,time,voltage,current\n"
 const one_reading = header + "a,2027-01-01T00:00:00Z,12.5,0\n"
+const worn_home = Home { capacity_ah: 55.0, days: 4 }
 
+// A diary's battery is rated at 100 Ah, and its readings are four hours apart.
+const diary_options = "--rated-ah 100 --max-gap 4h"
+const float_options = diary_options + " --float-voltage 13.2"
+const skip_options = diary_options + " --skip-bad-rows"
+
+const summary_titles = "unit,label,capacity_percent,low_percent,high_percent,bias_amps,"
+  + "full_days,short_days,intervals,deep_cycles,reason"
+
+// The scene may run the command, on a machine whose only file is one.csv.
 fn with_tool(scene: fn()) {
   scenarios.run(main, autostart: false, files: [("one.csv", one_reading)], scene)
 }
 
+// A line of CSV for each reading.
+fn rows_of(name: Str, readings: [Reading]) -> List<Text> {
+  readings.map(it => "{name},{it.time},{it.volts},{it.amps}\n")
+}
+
+// A whole file, whose units are named a, b, c and so on.
+fn log_of(units: [List<Reading>]) -> Text {
+  var text: Text = header
+  for i, readings in units { text.add(rows_of("{Char(u8('a' + i))}", readings).join("")) }
+  text
+}
+
+fn warnings(messages: [Text]) -> Text { messages.map(it => "battery-health: {it}\n").join("") }
+
 fn refusal(exit_code: u8, message: Str) -> CommandResult {
-  CommandResult { exit_code, stderr: "battery-health: {message}\n" }
+  CommandResult { exit_code, stderr: warnings([message]) }
 }
 
-fn rows_of(name: Str, home: Home) -> List<Text> { home.readings().map(it => row_of(name, it)) }
-
-fn row_of(name: Str, reading: logs.Reading) -> Text {
-  "{name},{reading.time},{reading.volts},{reading.amps}\n"
+// Expects the summary of a file of diaries to have these rows, and to skip this many bad ones.
+fn expect_summary(input: Str, rows: Str, options: Str = "", skipped: Size = 0) {
+  float_title = if options.contains("--float-voltage") { ",last_finished_charge" } else { "" }
+  with_tool(() => {
+    result = run_command("{diary_options} --summary {options} -", input: input)
+    expect (result.exit_code, result.stdout) == (0, "{summary_titles}{float_title}\n{rows}")
+    if skipped == 0 {
+      expect result.stderr == ""
+    } else {
+      expect result.stderr.ends_with(warnings(["skipped {skipped.with_noun("bad row")}"]))
+    }
+  })
 }
 
-const worn_home = Home { capacity_ah: 55.0, days: 4 }
 const worn_report: [u8] = embed "../test/worn.txt"
 
 test "a unit is reported with its evidence" with scenarios {
   with_tool(() => {
-    result =
-      run_command("--rated-ah 100 one.csv -", input: header + rows_of("b", worn_home).join(""))
+    result = run_command(
+      "--rated-ah 100 one.csv -",
+      input: header + rows_of("b", worn_home.readings()).join(""),
+    )
     expect result == CommandResult { stdout: worn_report.utf8_lossy() }
   })
 }
 
 test "rows may be out of order, repeated and spread over files" with scenarios {
-  rows = rows_of("b", worn_home)
+  rows = rows_of("b", worn_home.readings())
   with_tool(() => {
     write_file("late.csv", header + rows[200..].reversed().join(""))
     write_file("early.csv", header + rows[..300].join(""))
@@ -61,12 +95,12 @@ fn Sample.rows(self) -> List<List<Text>> {
     :shaded => diaries.readings([short(8)])
     // A second logger contradicts every reading under load, so no interval is left.
     :conflicting => diaries.readings([full(4)]).flat_map(it => {
-      if it.amps.abs() > 1.0 { [it, logs.Reading { ..it, amps: 2.0 * it.amps }] } else { [it] }
+      if it.amps.abs() > 1.0 { [it, Reading { ..it, amps: 2.0 * it.amps }] } else { [it] }
     })
     :never_read => return [[@unit, "2026-11-01T00:00:00Z", "", "0.1"]]
   }
 
-  readings.map(it => [@unit, "{it.time}", "{it.volts}", "{it.amps}"])
+  rows_of(@unit, readings).map(row => row.trim().split(',').map(cell => "{cell}"))
 }
 
 // Deals the rows out to some files, a few of them twice. Each file has its own order of columns.
@@ -96,7 +130,7 @@ test "each unit gets one label, however its rows are mixed with others'" (
   files = deal(drawn.flat_map(it => it.rows()), file_count, edit rng)
   samples = Sample.all.filter(it => drawn.has(it))
   with_tool(() => {
-    var command = "--rated-ah 100 --max-gap 4h -"
+    var command = "{diary_options} -"
     for i in 1..file_count {
       write_file("{i}.csv", files[i])
       command.add(" {i}.csv")
@@ -108,7 +142,7 @@ test "each unit gets one label, however its rows are mixed with others'" (
 
     alone = samples.map(sample => {
       input = header + sample.rows().map(row => row.join(",") + "\n").join("")
-      run_command("--rated-ah 100 --max-gap 4h -", input: input).stdout
+      run_command("{diary_options} -", input: input).stdout
     })
 
     expect run_command(command, input: files[0]) == CommandResult { stdout: alone.join("\n") }
@@ -123,7 +157,7 @@ test "the summary has a row for each unit" with scenarios {
 
     """
   with_tool(() => {
-    write_file("b.csv", header + rows_of("b", worn_home).join(""))
+    write_file("b.csv", header + rows_of("b", worn_home.readings()).join(""))
     expect run_command("--rated-ah 100 --summary b.csv one.csv")
       == CommandResult { stdout: expected }
   })
@@ -144,20 +178,19 @@ fn Outage.span(self) -> (Moment, Moment) {
 }
 
 // Returns the file, and the readings that are in it.
-fn damage(intact: [logs.Reading], outages: [Outage]) -> (Text, List<logs.Reading>) {
-  var file: Text = header, logged = List<logs.Reading>()
+fn damage(intact: [Reading], outages: [Outage]) -> (Text, List<Reading>) {
+  var file: Text = header, logged = List<Reading>()
   for reading in intact {
     outage = outages.first_where(it => it.span().0 <= reading.time < it.span().1)
     match outage?.fault {
       none => logged.push(reading)
       some(:silent) => {}
       some(:blank) => file.add("a,{reading.time},{reading.volts},\n")
-      some(:contradicted) =>
-        logged += [reading, logs.Reading { ..reading, amps: reading.amps + 0.1 }]
+      some(:contradicted) => logged += [reading, Reading { ..reading, amps: reading.amps + 0.1 }]
     }
   }
 
-  (file + logged.map(it => row_of("a", it)).join(""), logged)
+  (file + rows_of("a", logged).join(""), logged)
 }
 
 type CapacityAh = Int where 40 <= it <= 110
@@ -218,32 +251,11 @@ test "a unit's name can't run as a formula or control the terminal" with scenari
 }
 
 test "a change of capacity is pointed out" with scenarios {
-  rows = rows_of("b", Home { days: 20 }) + rows_of("b", Home { ..worn_home, first_day: 21 })
+  rows = rows_of("b", Home { days: 20 }.readings())
+    + rows_of("b", Home { ..worn_home, first_day: 21 }.readings())
   with_tool(() => {
     expect run_command("--rated-ah 100 -", input: header + rows.join("")).stdout
       .contains("\n  the capacity has changed, so only the latest cycles are used to estimate it\n")
-  })
-}
-
-// Names the units a, b, c and so on.
-fn fleet_log(units: [List<logs.Reading>]) -> Text {
-  var text: Text = header
-  for i, readings in units {
-    name = Char(u8('a' + i))
-    for it in readings { text.add("{name},{it.time},{it.volts},{it.amps}\n") }
-  }
-
-  text
-}
-
-fn diary_log(units: [List<Spell>]) -> Text { fleet_log(units.map(it => diaries.readings(it))) }
-
-fn expect_summary(units: [List<Spell>], rows: Str) { expect_log_summary(diary_log(units), rows) }
-
-fn expect_log_summary(input: Str, rows: Str) {
-  with_tool(() => {
-    expect run_command("--rated-ah 100 --max-gap 4h --summary -", input: input)
-      == CommandResult { stdout: summary.header(defaults) + rows }
   })
 }
 
@@ -252,14 +264,14 @@ test "old full days don't hide a shaded panel" with scenarios {
     a,undercharged,100.0,91.0,104.4,0.250,20,40,120,120,"the capacity is good, but the battery has lately gone short of charge"
 
     """
-  expect_summary([[full(20), short(40)]], expected)
+  expect_summary(log_of([diaries.readings([full(20), short(40)])]), expected)
 }
 
 const shaded_report: [u8] = embed "../test/shaded.txt"
 
 test "the report of a shaded panel still has every day and interval" with scenarios {
   with_tool(() => {
-    expect run_command("--rated-ah 100 --max-gap 4h -", input: diary_log([[full(6), short(12)]]))
+    expect run_command("{diary_options} -", input: log_of([diaries.readings([full(6), short(12)])]))
       == CommandResult { stdout: shaded_report.utf8_lossy() }
   })
 }
@@ -271,10 +283,12 @@ test "it takes 12 short days of the latest 14, in a row or not" with scenarios {
     c,undercharged,100.0,90.1,105.4,0.250,4,16,40,40,"the capacity is good, but the battery has lately gone short of charge"
 
     """
-  expect_summary(
-    [[full(20), short(11)], [full(20), short(6), full(1), short(6), full(1)], [full(4), short(16)]],
-    expected,
-  )
+  units = [
+    diaries.readings([full(20), short(11)]),
+    diaries.readings([full(20), short(6), full(1), short(6), full(1)]),
+    diaries.readings([full(4), short(16)]),
+  ]
+  expect_summary(log_of(units), expected)
 }
 
 test "a starved home is healthy after a week of full charges" with scenarios {
@@ -283,7 +297,8 @@ test "a starved home is healthy after a week of full charges" with scenarios {
     b,undercharged,100.0,90.7,104.7,0.250,6,39,92,92,"the capacity is good, but the battery seldom gets a full charge"
 
     """
-  expect_summary([[short(40), full(7)], [short(40), full(6)]], expected)
+  units = [diaries.readings([short(40), full(7)]), diaries.readings([short(40), full(6)])]
+  expect_summary(log_of(units), expected)
 }
 
 test "unclear days are passed over" with scenarios {
@@ -293,10 +308,11 @@ test "unclear days are passed over" with scenarios {
     b,unknown,100.0,90.8,104.7,0.250,20,11,66,66,no full day has been seen in the last 14 days
 
     """
-  expect_summary(
-    [[full(20), short(6), patchy, short(7)], [full(20), short(6), patchy, short(6)]],
-    expected,
-  )
+  units = [
+    diaries.readings([full(20), short(6), patchy, short(7)]),
+    diaries.readings([full(20), short(6), patchy, short(6)]),
+  ]
+  expect_summary(log_of(units), expected)
 }
 
 // Short days, of which every second one loses a reading, so that all of them are unclear.
@@ -316,17 +332,22 @@ test "healthy needs a full day in the last 14, and no other label does" with sce
 
     """
   only_charges = Spell { ..short(45), missed_hour: 20 }
-  units: List<List<Spell>> = [
-    [full(10)] + patchy_days(13),
-    [full(10)] + patchy_days(14),
-    [full(15), Spell { ..only_charges, days: 20 }, full(1), Spell { ..only_charges, days: 5 }],
-    [full(15), only_charges],
-    [full(10), short(20)],
-    [full(15)] + patchy_days(44),
-    [full(10, 55.0), Spell { ..short(20, 55.0), missed_hour: 20 }],
+  units = [
+    diaries.readings([full(10)] + patchy_days(13)),
+    diaries.readings([full(10)] + patchy_days(14)),
+    diaries.readings([
+      full(15),
+      Spell { ..only_charges, days: 20 },
+      full(1),
+      Spell { ..only_charges, days: 5 },
+    ]),
+    diaries.readings([full(15), only_charges]),
+    diaries.readings([full(10), short(20)]),
+    diaries.readings([full(15)] + patchy_days(44)),
+    diaries.readings([full(10, 55.0), Spell { ..short(20, 55.0), missed_hour: 20 }]),
   ]
 
-  expect_summary(units, expected)
+  expect_summary(log_of(units), expected)
 }
 
 test "a full day's age is counted to the last row, though that gives no reading" with scenarios {
@@ -334,11 +355,9 @@ test "a full day's age is counted to the last row, though that gives no reading"
     a,unknown,100.0,90.3,105.1,0.250,10,0,39,39,no full day has been seen in the last 14 days
 
     """
-  input = diary_log([[full(10)] + patchy_days(13)]) + "a,2026-11-25T00:00:00Z,10.8,ERR\n"
-  with_tool(() => {
-    expect run_command("{skip_options} --summary -", input: input).stdout
-      == summary.header(defaults) + expected
-  })
+  input =
+    log_of([diaries.readings([full(10)] + patchy_days(13))]) + "a,2026-11-25T00:00:00Z,10.8,ERR\n"
+  expect_summary(input, expected, "--skip-bad-rows", skipped: 1)
 }
 
 test "short days don't relabel a battery that is or may be worn" with scenarios {
@@ -347,7 +366,11 @@ test "short days don't relabel a battery that is or may be worn" with scenarios 
     b,unknown,80.0,72.7,83.7,0.250,20,20,80,80,the range includes the threshold
 
     """
-  expect_summary([[full(20, 55.0), short(20, 55.0)], [full(20, 80.0), short(20, 80.0)]], expected)
+  units = [
+    diaries.readings([full(20, 55.0), short(20, 55.0)]),
+    diaries.readings([full(20, 80.0), short(20, 80.0)]),
+  ]
+  expect_summary(log_of(units), expected)
 }
 
 test "old good cycles don't hide a fall to below the threshold" with scenarios {
@@ -356,7 +379,11 @@ test "old good cycles don't hide a fall to below the threshold" with scenarios {
     b,healthy,90.1,82.1,93.9,0.249,60,0,120,120,"the capacity is good, and the battery gets full charges"
 
     """
-  expect_summary([[full(50, 92.0), full(10, 78.0)], [full(50, 92.0), full(10, 80.0)]], expected)
+  units = [
+    diaries.readings([full(50, 92.0), full(10, 78.0)]),
+    diaries.readings([full(50, 92.0), full(10, 80.0)]),
+  ]
+  expect_summary(log_of(units), expected)
 }
 
 test "a fall in capacity comes before a shortage of charge" with scenarios {
@@ -365,10 +392,11 @@ test "a fall in capacity comes before a shortage of charge" with scenarios {
     b,unknown,90.3,81.6,95.0,0.247,0,33,68,68,the latest cycles suggest that the capacity has fallen
 
     """
-  expect_summary(
-    [[full(20, 92.0), short(14, 92.0), short(4, 76.0)], [short(30, 92.0), short(4, 76.0)]],
-    expected,
-  )
+  units = [
+    diaries.readings([full(20, 92.0), short(14, 92.0), short(4, 76.0)]),
+    diaries.readings([short(30, 92.0), short(4, 76.0)]),
+  ]
+  expect_summary(log_of(units), expected)
 }
 
 test "a battery that has stopped cycling doesn't keep its label" with scenarios {
@@ -382,7 +410,7 @@ test "a battery that has stopped cycling doesn't keep its label" with scenarios 
     readings_with_lull([full(10)], :idle, 24h * 45),
   ]
 
-  expect_log_summary(fleet_log(units), expected)
+  expect_summary(log_of(units), expected)
 }
 
 test "any label lasts for exactly 14 days from the start of the latest deep cycle" with scenarios {
@@ -404,7 +432,7 @@ test "any label lasts for exactly 14 days from the start of the latest deep cycl
     readings_with_lull([full(10, 80.0)], :restless, 360h),
   ]
 
-  expect_log_summary(fleet_log(units), expected)
+  expect_summary(log_of(units), expected)
 }
 
 test "a level counts for the date of its own reading" with scenarios {
@@ -418,7 +446,7 @@ test "a level counts for the date of its own reading" with scenarios {
   // Every second day, a rest at 100% ends at 00:00, at 00:05 or at 23:55.
   readings = diaries.readings(List.filled_by(10, i => if i % 2 == 0 { full(1) } else { short(1) }))
   units = [8h, 8h + 5m, 8h - 5m].map(delay => diaries.delayed(readings, delay))
-  expect_log_summary(fleet_log(units), expected)
+  expect_summary(log_of(units), expected)
 }
 
 test "a home that's switched off has full days only if it's left full" with scenarios {
@@ -434,15 +462,15 @@ test "a home that's switched off has full days only if it's left full" with scen
     diaries.lossy(top_volts: 12.5, amps_in: 13.8, amps_out: 12.5, days_off: 12),
   ]
 
-  expect_log_summary(fleet_log(units), expected)
+  expect_summary(log_of(units), expected)
 }
 
 const replaced_report: [u8] = embed "../test/replaced.txt"
 
 test "a starved home's new battery isn't healthy for filling once" with scenarios {
-  input = diary_log([[short(40, 50.0), short(12), full(1), short(2)]])
+  input = log_of([diaries.readings([short(40, 50.0), short(12), full(1), short(2)])])
   with_tool(() => {
-    expect run_command("--rated-ah 100 --max-gap 4h -", input: input)
+    expect run_command("{diary_options} -", input: input)
       == CommandResult { stdout: replaced_report.utf8_lossy() }
   })
 }
@@ -455,14 +483,14 @@ test "after a change of capacity, the days are still those of the last 60" with 
     d,undercharged,100.0,85.1,112.2,0.250,0,59,6,6,"the capacity is good, but the battery seldom gets a full charge"
 
     """
-  units: List<List<Spell>> = [
-    [short(40, 55.0), full(7)],
-    [short(40, 55.0), short(2), Spell { ..short(2), missed_hour: 20 }, short(4)],
-    [full(40), full(5, 50.0)],
-    [full(10, 55.0), short(55, 55.0), short(5)],
+  units = [
+    diaries.readings([short(40, 55.0), full(7)]),
+    diaries.readings([short(40, 55.0), short(2), Spell { ..short(2), missed_hour: 20 }, short(4)]),
+    diaries.readings([full(40), full(5, 50.0)]),
+    diaries.readings([full(10, 55.0), short(55, 55.0), short(5)]),
   ]
 
-  expect_summary(units, expected)
+  expect_summary(log_of(units), expected)
 }
 
 test "old worn cycles don't condemn a battery that has reached the threshold" with scenarios {
@@ -473,10 +501,12 @@ test "old worn cycles don't condemn a battery that has reached the threshold" wi
 
     """
   before = full(40, 68.0)
-  expect_summary(
-    [[before, full(7, 85.0)], [before, full(7, 80.0)], [before, full(7, 79.0)]],
-    expected,
-  )
+  units = [
+    diaries.readings([before, full(7, 85.0)]),
+    diaries.readings([before, full(7, 80.0)]),
+    diaries.readings([before, full(7, 79.0)]),
+  ]
+  expect_summary(log_of(units), expected)
 }
 
 test "latest cycles that give no estimate don't leave a battery passed as good" with scenarios {
@@ -486,10 +516,12 @@ test "latest cycles that give no estimate don't leave a battery passed as good" 
     c,worn,69.6,60.6,75.8,0.233,42,0,84,84,the whole range is below the threshold
 
     """
-  expect_summary(
-    [[full(40), full(2, 20.0)], [short(40), short(2, 20.0)], [full(40, 70.0), full(2, 10.0)]],
-    expected,
-  )
+  units = [
+    diaries.readings([full(40), full(2, 20.0)]),
+    diaries.readings([short(40), short(2, 20.0)]),
+    diaries.readings([full(40, 70.0), full(2, 10.0)]),
+  ]
+  expect_summary(log_of(units), expected)
 }
 
 test "with fewer than six cycles needed, the latest ones needn't give an estimate" with scenarios {
@@ -497,17 +529,13 @@ test "with fewer than six cycles needed, the latest ones needn't give an estimat
     a,healthy,99.2,86.7,107.5,0.228,42,0,84,84,"the capacity is good, and the battery gets full charges"
 
     """
-  input = diary_log([[full(40), full(2, 20.0)]])
-  with_tool(() => {
-    expect run_command("--rated-ah 100 --max-gap 4h --min-cycles 5 --summary -", input: input)
-      == CommandResult { stdout: summary.header(defaults) + expected }
-  })
+  input = log_of([diaries.readings([full(40), full(2, 20.0)])])
+  expect_summary(input, expected, "--min-cycles 5")
 }
 
-const float_options = "--rated-ah 100 --max-gap 4h --float-voltage 13.2"
-
 test "the last finished charge is reported, however old it is" with scenarios {
-  input = diary_log([[floating(2), short(70)], [short(1)]]) + "c,2026-11-01T00:00:00Z,,\n"
+  input = log_of([diaries.readings([floating(2), short(70)]), diaries.readings([short(1)])])
+    + "c,2026-11-01T00:00:00Z,,\n"
   with_tool(() => {
     lines = run_command("{float_options} -", input: input).stdout.lines()
     above_intervals = List
@@ -527,11 +555,11 @@ test "the last finished charge is reported, however old it is" with scenarios {
 fn one_day(name: Str, rows: [(Int, F64, F64)]) -> Text {
   morning: List<(Int, F64, F64)> = [(0, 11.81, 0.0), (120, 11.81, 0.0), (360, 13.0, 17.5)]
   night: List<(Int, F64, F64)> = [(1080, 11.81, 0.0), (1200, 11.81, 0.0)]
-  (morning + rows + night)
-    .map(((minutes, volts, amps)) => {
-      row_of(name, logs.Reading { time: diaries.first_midnight + 1m * minutes, volts, amps })
-    })
-    .join("")
+  readings = (morning + rows + night).map(((minutes, volts, amps)) => {
+    Reading { time: diaries.first_midnight + 1m * minutes, volts, amps }
+  })
+
+  rows_of(name, readings).join("")
 }
 
 const float_edges_report: [u8] = embed "../test/float_edges.txt"
@@ -568,21 +596,12 @@ const floating_unseen_report: [u8] = embed "../test/floating_unseen.txt"
 
 test "a home that floats until its lights come on is labeled, given the float voltage"
     with scenarios {
-  input = diary_log([[floating(4)]])
+  input = log_of([diaries.readings([floating(4)])])
   with_tool(() => {
     expect run_command("{float_options} -", input: input)
       == CommandResult { stdout: floating_report.utf8_lossy() }
-    expect run_command("--rated-ah 100 --max-gap 4h --shortfall 10 -", input: input)
+    expect run_command("{diary_options} --shortfall 10 -", input: input)
       == CommandResult { stdout: floating_unseen_report.utf8_lossy() }
-  })
-}
-
-fn expect_float_summary(options: Str, input: Str, rows: Str) {
-  titles = "unit,label,capacity_percent,low_percent,high_percent,bias_amps,"
-    + "full_days,short_days,intervals,deep_cycles,reason,last_finished_charge\n"
-  with_tool(() => {
-    expect run_command("{float_options} --summary {options} -", input: input)
-      == CommandResult { stdout: titles + rows }
   })
 }
 
@@ -603,7 +622,7 @@ test "a battery that floats is worn only if it would be with its charges short" 
     diaries.readings([floating(2)]),
   ]
 
-  expect_float_summary("", fleet_log(units), expected)
+  expect_summary(log_of(units), expected, "--float-voltage 13.2")
 }
 
 test "with no shortfall, a finished charge gives the range of a full rest" with scenarios {
@@ -612,8 +631,8 @@ test "with no shortfall, a finished charge gives the range of a full rest" with 
     b,worn,70.0,61.8,75.4,0.250,4,0,8,8,the whole range is below the threshold,2026-11-04T16:00:00Z
 
     """
-  input = diary_log([[floating(4, 55.0)], [floating(4, 70.0)]])
-  expect_float_summary("--shortfall 0", input, expected)
+  input = log_of([diaries.readings([floating(4, 55.0)]), diaries.readings([floating(4, 70.0)])])
+  expect_summary(input, expected, "--float-voltage 13.2 --shortfall 0")
 }
 
 test "a raised top doesn't hide a change of capacity" with scenarios {
@@ -621,7 +640,8 @@ test "a raised top doesn't hide a change of capacity" with scenarios {
     a,healthy,100.0,87.2,117.9,0.250,17,0,6,6,"the capacity is good, and the battery gets full charges",2026-11-17T16:00:00Z
 
     """
-  expect_float_summary("", diary_log([[floating(14, 70.0), floating(3)]]), expected)
+  input = log_of([diaries.readings([floating(14, 70.0), floating(3)])])
+  expect_summary(input, expected, "--float-voltage 13.2")
 }
 
 test "a shortfall that leaves no estimate raises the top to 200%" with scenarios {
@@ -629,7 +649,8 @@ test "a shortfall that leaves no estimate raises the top to 200%" with scenarios
     a,healthy,100.0,88.3,200.0,0.250,4,0,8,8,"the capacity is good, and the battery gets full charges",2026-11-04T16:00:00Z
 
     """
-  expect_float_summary("--shortfall 40", diary_log([[floating(4)]]), expected)
+  input = log_of([diaries.readings([floating(4)])])
+  expect_summary(input, expected, "--float-voltage 13.2 --shortfall 40")
 }
 
 test "the float voltage must be over three voltage errors above the curve's top" with scenarios {
@@ -671,7 +692,7 @@ test "each option reaches the estimate" with scenarios {
   )
 
   with_tool(() => {
-    write_file("b.csv", header + rows_of("b", worn_home).join(""))
+    write_file("b.csv", header + rows_of("b", worn_home.readings()).join(""))
     write_file("wide.csv", "voltage,charge\n10.2,0\n12.9,100\n")
     expect run_command("--rated-ah 100 {options} b.csv").stdout.contains(expected)
   })
@@ -683,8 +704,7 @@ test "a battery of any size is judged against its own rating" (rated: RatedAh) w
   (percent, label) = each((50, "worn"), (100, "healthy"))
   scale = F64(rated) / 100.0
   readings = diaries.readings([full(4, F64(percent))])
-  input =
-    header + readings.map(it => row_of("a", logs.Reading { ..it, amps: it.amps * scale })).join("")
+  input = log_of([readings.map(it => Reading { ..it, amps: it.amps * scale })])
   with_tool(() => {
     report_text = run_command("--rated-ah {rated} --max-gap 4h -", input: input).stdout
     expect report_text.starts_with("a: {label} (")
@@ -696,8 +716,9 @@ test "a battery of any size is judged against its own rating" (rated: RatedAh) w
 
 test "by default, a rest's current is at most a hundredth of the rated capacity" with scenarios {
   (rated, count) = each(("25", 8), ("24.9", 0))  // A diary's sensor reads 0.25 A at rest.
+  input = log_of([diaries.readings([full(4)])])
   with_tool(() => {
-    expect run_command("--rated-ah {rated} --max-gap 4h -", input: diary_log([[full(4)]])).stdout
+    expect run_command("--rated-ah {rated} --max-gap 4h -", input: input).stdout
       .contains("intervals: {count},")
   })
 }
@@ -748,15 +769,8 @@ test "a log that's damaged or missing stops the run" with scenarios {
   })
 }
 
-const skip_options = "--rated-ah 100 --max-gap 4h --skip-bad-rows"
 const bad_time = "the time must look like 2027-01-07T06:30:00+03:00"
 const bad_cell_count = "a row has a different number of cells than the header"
-
-fn diary_rows(name: Str, spell: Spell) -> List<Text> {
-  diaries.readings([spell]).map(it => row_of(name, it))
-}
-
-fn warnings(messages: [Text]) -> Text { messages.map(it => "battery-health: {it}\n").join("") }
 
 const good_and_worn = """
   KE-1,healthy,100.0,88.3,107.7,0.250,4,0,8,8,"the capacity is good, and the battery gets full charges"
@@ -765,8 +779,9 @@ const good_and_worn = """
   """
 
 test "a bad row is skipped and counted, but only with the option" with scenarios {
-  var rows = diary_rows("KE-1", full(4)) + diary_rows("KE-2", full(4, 50.0))
-  stdout = summary.header(defaults) + good_and_worn
+  var rows = rows_of("KE-1", diaries.readings([full(4)]))
+    + rows_of("KE-2", diaries.readings([full(4, 50.0)]))
+  stdout = "{summary_titles}\n{good_and_worn}"
   with_tool(() => {
     write_file("logs.csv", header + rows.join(""))
     expect run_command("{skip_options} --summary logs.csv") == CommandResult { stdout }
@@ -774,7 +789,7 @@ test "a bad row is skipped and counted, but only with the option" with scenarios
     rows.insert(3, "KE-1,2026-11-01T10:00:00Z,ERR,9.5\n")
     write_file("logs.csv", header + rows.join(""))
     message = "logs.csv:5: the voltage isn't a number"
-    expect run_command("--rated-ah 100 --max-gap 4h --summary logs.csv") == refusal(1, message)
+    expect run_command("{diary_options} --summary logs.csv") == refusal(1, message)
     expect run_command("{skip_options} --summary logs.csv")
       == CommandResult { stdout, stderr: warnings([message, "skipped 1 bad row"]) }
   })
@@ -783,7 +798,7 @@ test "a bad row is skipped and counted, but only with the option" with scenarios
 const skipped_gap_report: [u8] = embed "../test/skipped_gap.txt"
 
 test "a skipped row leaves a gap if its neighbors are too far apart" with scenarios {
-  var rows = diary_rows("KE-1", full(4))
+  var rows = rows_of("KE-1", diaries.readings([full(4)]))
   rows[8] = "KE-1,2026-11-02T08:00:00Z,13.2,NaN\n"
   with_tool(() => {
     expect run_command("{skip_options} -", input: header + rows.join("")) == CommandResult {
@@ -795,14 +810,14 @@ test "a skipped row leaves a gap if its neighbors are too far apart" with scenar
 
 test "stray quotes and a cut-off line spoil only themselves, and count as one run's"
     with scenarios {
-  var east = diary_rows("KE-1", full(4))
+  var east = rows_of("KE-1", diaries.readings([full(4)]))
   east.insert(9, "KE-1,2026-11-02T10:00:00Z,13.1\",4.0\n\nKE-1,2026-11-02T11:00:00Z,,\n")
   east.insert(2, "KE-1,\"2026-11-01T06:00:00Z,12.1,3.0\n")
-  input = header + diary_rows("KE-2", full(4, 50.0)).join("") + "KE-2,2026-11-05T0"
+  input = header + rows_of("KE-2", diaries.readings([full(4, 50.0)])).join("") + "KE-2,2026-11-05T0"
   with_tool(() => {
     write_file("east.csv", header + east.join(""))
     expect run_command("{skip_options} --summary east.csv -", input: input) == CommandResult {
-      stdout: summary.header(defaults) + good_and_worn,
+      stdout: "{summary_titles}\n{good_and_worn}",
       stderr: warnings([
         "east.csv:4: a quote isn't closed",
         "east.csv:12: an unquoted cell contains a quote",
@@ -816,7 +831,7 @@ test "stray quotes and a cut-off line spoil only themselves, and count as one ru
 const skipped_header_report: [u8] = embed "../test/skipped_header.txt"
 
 test "a repeated header, an extra cell and a missing name give no reading" with scenarios {
-  var rows = diary_rows("KE-1", full(4))
+  var rows = rows_of("KE-1", diaries.readings([full(4)]))
   rows.insert(12, header)
   rows += ["KE-1,2026-11-02T04:00:00Z,12.5,0.25,7\n", ",2026-11-03T04:00:00Z,12.5,0.25\n"]
   with_tool(() => {
@@ -835,7 +850,7 @@ test "a repeated header, an extra cell and a missing name give no reading" with 
 test "only the first 10 bad rows are shown, and none breaks a rest or a float" with scenarios {
   rows = diaries.readings([floating(5)]).flat_map(it => {
     errs = (it.time - diaries.first_midnight) / 1h % 12 == 0
-    [row_of("KE-3", it)] + if errs { ["KE-3,{it.time + 10m},13.6,ERR\n"] } else { [] }
+    rows_of("KE-3", [it]) + if errs { ["KE-3,{it.time + 10m},13.6,ERR\n"] } else { [] }
   })
 
   input = header + rows.join("") + "KE-3,31/12/2026 12:00,12.4,0.25\n"
@@ -861,31 +876,29 @@ test "a unit whose rows are all bad is unknown, but a torn line or a header make
     KE-unit,time,voltage,current
 
     """
-  with_tool(() => {
-    result = run_command("{skip_options} --summary -", input: input)
-    expect result.stderr.ends_with("skipped 7 bad rows\n")
-    expect result.stdout.lines()[1..] == [
-      "KE-1,unknown,,,,,,,0,0,there are too few deep cycles",
-      "KE-2,unknown,,,,,,,0,0,there are too few deep cycles",
-    ]
-  })
+  expected = """
+    KE-1,unknown,,,,,,,0,0,there are too few deep cycles
+    KE-2,unknown,,,,,,,0,0,there are too few deep cycles
+
+    """
+  expect_summary(input, expected, "--skip-bad-rows", skipped: 7)
 }
 
 test "a repeated header whose columns have moved stops the run" with scenarios {
   (titles, order) =
     each(("unit,time,current,voltage", [0, 1, 3, 2]), ("Time,Unit,Voltage,Current", [1, 0, 2, 3]))
 
-  rows = diary_rows("KE-1", full(5))
+  rows = rows_of("KE-1", diaries.readings([full(5)]))
   moved = rows[20..].map(row => order.map(i => row.trim().split(',').list()[i]).join(",") + "\n")
   with_tool(() => {
     write_file("log.csv", header + rows[..20].join("") + "{titles}\n" + moved.join(""))
-    expect run_command("--rated-ah 100 --max-gap 4h {each("--skip-bad-rows", "")} log.csv")
+    expect run_command("{diary_options} {each("--skip-bad-rows", "")} log.csv")
       == refusal(1, "log.csv:22: the columns have changed")
   })
 }
 
 test "a header in capitals is no unit, and a row that names a fault is no header" with scenarios {
-  var rows = diary_rows("KE-1", full(5)).map(row => row.replace("\n", ",\n"))
+  var rows = rows_of("KE-1", diaries.readings([full(5)])).map(row => row.replace("\n", ",\n"))
   rows.insert(8, "Unit,Time,Voltage,Current,Fault\n")
   rows.insert(17, "KE-unit,time,voltage,current,fault\n")
   rows.insert(29, "KE-1,2026-11-04T23:00:00Z,11.unit,time,voltage,current,fault\n")
@@ -895,15 +908,13 @@ test "a header in capitals is no unit, and a row that names a fault is no header
   ]
 
   input = "unit,time,voltage,current,fault\n" + rows.join("")
-  with_tool(() => {
-    result = run_command("{skip_options} --summary -", input: input)
-    expect result.exit_code == 0 and result.stderr.ends_with("skipped 5 bad rows\n")
-    expect result.stdout.lines()[1..] == [
-      `KE-1,healthy,100.0,88.8,107.1,0.250,5,0,10,10,"the capacity is good, and the battery gets full charges"`,
-      "KE-2,unknown,,,,,,,0,0,there are too few deep cycles",
-      "KE-3,unknown,,,,,,,0,0,there are too few deep cycles",
-    ]
-  })
+  expected = """
+    KE-1,healthy,100.0,88.8,107.1,0.250,5,0,10,10,"the capacity is good, and the battery gets full charges"
+    KE-2,unknown,,,,,,,0,0,there are too few deep cycles
+    KE-3,unknown,,,,,,,0,0,there are too few deep cycles
+
+    """
+  expect_summary(input, expected, "--skip-bad-rows", skipped: 5)
 }
 
 type Column = Int where 0 <= it < 6
@@ -971,8 +982,9 @@ test "a label doesn't outlast a sensor that logs errors" with scenarios {
     e,unknown,55.0,48.8,58.9,0.250,5,0,10,10,there has been no deep cycle in the last 14 days
 
     """
+  good = diaries.readings([full(5)])
   input = [
-    diary_log([[full(5)], [full(5)], [full(5)], [full(5)], [full(5, 55.0)]]),
+    log_of([good, good, good, good, diaries.readings([full(5, 55.0)])]),
     "a,2026-11-19T16:00:00Z,10.8,ERR\n",  // The latest cycle started 336 hours before.
     "b,2026-11-19T16:00:01Z,10.8,ERR\n",
     failed_rows("c", "10.8,ERR"),
@@ -980,11 +992,7 @@ test "a label doesn't outlast a sensor that logs errors" with scenarios {
     failed_rows("e", "NaN,0"),
   ].join("")
 
-  with_tool(() => {
-    result = run_command("{skip_options} --summary -", input: input)
-    expect (result.exit_code, result.stdout) == (0, summary.header(defaults) + expected)
-    expect result.stderr.ends_with("skipped 44 bad rows\n")
-  })
+  expect_summary(input, expected, "--skip-bad-rows", skipped: 44)
 }
 
 test "a label doesn't outlast a sensor that logs nothing" with scenarios {
@@ -993,14 +1001,15 @@ test "a label doesn't outlast a sensor that logs nothing" with scenarios {
     b,healthy,100.0,88.8,107.1,0.250,5,0,10,10,"the capacity is good, and the battery gets full charges"
 
     """
-  expect_log_summary(diary_log([[full(5)], [full(5)]]) + failed_rows("a", "10.8,"), expected)
+  good = diaries.readings([full(5)])
+  expect_summary(log_of([good, good]) + failed_rows("a", "10.8,"), expected)
 }
 
 test "a row with no reading bridges no gap" with scenarios {
-  var rows = diary_rows("KE-1", full(4))
+  var rows = rows_of("KE-1", diaries.readings([full(4)]))
   rows[8] = "KE-1,2026-11-02T08:00:00Z,13.2,\n"
   with_tool(() => {
-    expect run_command("--rated-ah 100 --max-gap 4h -", input: header + rows.join(""))
+    expect run_command("{diary_options} -", input: header + rows.join(""))
       == CommandResult { stdout: skipped_gap_report.utf8_lossy() }
   })
 }
@@ -1036,7 +1045,7 @@ test "a label needs a deep cycle within 14 days of the last row, and the numbers
   })
 
   with_tool(() => {
-    write_file("a.csv", diary_log([[spell]]))
+    write_file("a.csv", log_of([diaries.readings([spell])]))
     var expected = copy csv.rows(run_command("{skip_options} --summary a.csv").stdout, ',')[1]
     expect expected[1] != "unknown"
     if late.any(it => it.is_own and it.blank.is_whole and it.days > 14) {
@@ -1079,7 +1088,7 @@ fn problem_with(line: [u8]) -> Text? {
 test "skipping the lines that would stop the run is like deleting them by hand" (
   miscopies: Miscopies,
 ) with scenarios {
-  rows = diary_rows("KE-1", full(4))
+  rows = rows_of("KE-1", diaries.readings([full(4)]))
   with_tool(() => {
     var messages = List<Text>(), by_hand = concat([header])
     for name in ["east.csv", "west.csv"] {
@@ -1104,7 +1113,7 @@ test "skipping the lines that would stop the run is like deleting them by hand" 
       write_file("./{name}", lines.join([]))
     }
 
-    expected = run_command("--rated-ah 100 --max-gap 4h -", input: by_hand)
+    expected = run_command("{diary_options} -", input: by_hand)
     expect expected.exit_code == 0
     expect run_command("{skip_options} -", input: by_hand) == expected
 
