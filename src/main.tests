@@ -1,31 +1,30 @@
-// These tests run the real main on a simulated machine.
+// Helpers for the tests in command/, which run the real main on a simulated machine.
 import csv
 import random
-import server/scenarios { CommandResult, run_command, start_command, write_file }
+import server/scenarios { CommandResult, run_command, write_file }
 import ./diaries { Spell, floating, full, readings_with_lull, short }
-import ./homes { Conditions, Home }
+import ./homes { Home }
 import ./logs { Reading }
-import ./printouts { Limits, Printout }
 
-const header = "unit,time,voltage,current\n"
+pub const header = "unit,time,voltage,current\n"
 const one_reading = header + "a,2027-01-01T00:00:00Z,12.5,0\n"
-const worn_home = Home { capacity_ah: 55.0, days: 4 }
+pub const worn_home = Home { capacity_ah: 55.0, days: 4 }
 
 // A diary's battery is rated at 100 Ah, and its readings are four hours apart.
-const diary_options = "--rated-ah 100 --max-gap 4h"
+pub const diary_options = "--rated-ah 100 --max-gap 4h"
 const float_options = diary_options + " --float-voltage 13.2"
-const skip_options = diary_options + " --skip-bad-rows"
+pub const skip_options = diary_options + " --skip-bad-rows"
 
 const summary_titles = "unit,label,capacity_percent,low_percent,high_percent,bias_amps,"
   + "full_days,short_days,intervals,deep_cycles,reason"
 
 // The scene may run the command, on a machine whose only file is one.csv.
-fn with_tool(scene: fn()) {
+pub fn with_tool(scene: fn()) {
   scenarios.run(main, autostart: false, files: [("one.csv", one_reading)], scene)
 }
 
 // A line of CSV for each reading.
-fn rows_of(name: Str, readings: [Reading]) -> List<Text> {
+pub fn rows_of(name: Str, readings: [Reading]) -> List<Text> {
   readings.map(it => "{name},{it.time},{it.volts},{it.amps}\n")
 }
 
@@ -36,7 +35,7 @@ fn log_of(units: [List<Reading>]) -> Text {
   text
 }
 
-fn warnings(messages: [Text]) -> Text { messages.map(it => "battery-health: {it}\n").join("") }
+pub fn warnings(messages: [Text]) -> Text { messages.map(it => "battery-health: {it}\n").join("") }
 
 fn refusal(exit_code: u8, message: Str) -> CommandResult {
   CommandResult { exit_code, stderr: warnings([message]) }
@@ -56,29 +55,6 @@ fn expect_summary(input: Str, rows: Str, options: Str = "", skipped: Size = 0) {
   })
 }
 
-const worn_report: [u8] = embed "../test/worn.txt"
-
-test "a unit is reported with its evidence" with scenarios {
-  with_tool(() => {
-    result = run_command(
-      "--rated-ah 100 one.csv -",
-      input: header + rows_of("b", worn_home.readings()).join(""),
-    )
-    expect result == CommandResult { stdout: worn_report.utf8_lossy() }
-  })
-}
-
-test "rows may be out of order, repeated and spread over files" with scenarios {
-  rows = rows_of("b", worn_home.readings())
-  with_tool(() => {
-    write_file("late.csv", header + rows[200..].reversed().join(""))
-    write_file("early.csv", header + rows[..300].join(""))
-    expect run_command("--rated-ah 100 late.csv early.csv one.csv")
-      == CommandResult { stdout: worn_report.utf8_lossy() }
-  })
-}
-
-// The names are in the order of the output, and some differ only in case or in length.
 table Sample  | unit: Str | label: Str {
   good        | "KE-1"    | "healthy"
   worn        | "KE-10"   | "worn"
@@ -146,107 +122,6 @@ test "each unit gets one label, however its rows are mixed with others'" (
     })
 
     expect run_command(command, input: files[0]) == CommandResult { stdout: alone.join("\n") }
-  })
-}
-
-test "the summary has a row for each unit" with scenarios {
-  expected = """
-    unit,label,capacity_percent,low_percent,high_percent,bias_amps,full_days,short_days,intervals,deep_cycles,reason
-    a,unknown,,,,,,,0,0,there are too few deep cycles
-    b,worn,56.6,49.4,61.5,0.380,4,0,7,7,the whole range is below the threshold
-
-    """
-  with_tool(() => {
-    write_file("b.csv", header + rows_of("b", worn_home.readings()).join(""))
-    expect run_command("--rated-ah 100 --summary b.csv one.csv")
-      == CommandResult { stdout: expected }
-  })
-}
-
-type Fault = silent | blank | contradicted
-type DayNumber = Int where 0 <= it < 10
-type StepOfDay = Int where 0 <= it < 144
-type Steps = Int where 1 <= it <= 40
-
-// A run of a home's ten-minute readings that the logger got wrong.
-data Outage { fault: Fault, day: DayNumber, step: StepOfDay, steps: Steps }
-type Outages = List<Outage> where it.size <= 6
-
-fn Outage.span(self) -> (Moment, Moment) {
-  start = Moment.epoch() + 24h * @day + 10m * @step
-  (start, start + 10m * @steps)
-}
-
-// Returns the file, and the readings that are in it.
-fn damage(intact: [Reading], outages: [Outage]) -> (Text, List<Reading>) {
-  var file: Text = header, logged = List<Reading>()
-  for reading in intact {
-    outage = outages.first_where(it => it.span().0 <= reading.time < it.span().1)
-    match outage?.fault {
-      none => logged.push(reading)
-      some(:silent) => {}
-      some(:blank) => file.add("a,{reading.time},{reading.volts},\n")
-      some(:contradicted) => logged += [reading, Reading { ..reading, amps: reading.amps + 0.1 }]
-    }
-  }
-
-  (file + rows_of("a", logged).join(""), logged)
-}
-
-type CapacityAh = Int where 40 <= it <= 110
-type GapSteps = Int where 1 <= it <= 3
-type MinDepth = Int where 5 <= it <= 40
-type MinCycles = Int where 1 <= it <= 12
-type Threshold = Int where 60 <= it <= 95
-
-test "the report of a home with gaps keeps the rules, and agrees with the summary" (
-  conditions: Conditions,
-  capacity: CapacityAh,
-  outages: Outages,
-  gap_steps: GapSteps,
-  min_depth: MinDepth,
-  min_cycles: MinCycles,
-  worn_below: Threshold,
-) with scenarios {
-  resting = Home { ..conditions.home(F64(capacity)), days: 10 }
-  (home, options) = each((resting, ""), (resting.floating_until_dusk(), "--float-voltage 13.2"))
-  (input, logged) = damage(home.readings(), outages)
-  limits = Limits { max_gap: 10m * gap_steps, min_depth, min_cycles, worn_below }
-  command = "--rated-ah 100 --max-gap {limits.max_gap} --min-depth {min_depth} --min-cycles {min_cycles} --worn-below {worn_below} {options} -"
-  with_tool(() => {
-    result = run_command(command, input: input)
-    expect (result.exit_code, result.stderr) == (0, "")
-    printout = Printout.of(result.stdout)
-    printout.expect_rules(logged, limits)
-    summary_rows = csv.rows(run_command("--summary {command}", input: input).stdout, ',')
-    expect summary_rows[1..] == [printout.summary_cells()]
-  })
-}
-
-test "gaps cost a home only the intervals that they touch" (
-  conditions: Conditions,
-  outages: Outages,
-) with scenarios {
-  intact = Home { ..conditions.home(90.0), days: 10 }.readings()
-  with_tool(() => {
-    // With this many cycles needed, the period is never cut short.
-    command = "--rated-ah 100 --min-cycles 99 -"
-    all_rows = Printout.of(run_command(command, input: damage(intact, []).0).stdout).rows()
-    rows = Printout.of(run_command(command, input: damage(intact, outages).0).stdout).rows()
-    for row in all_rows {
-      // An interval also needs the two hours of rest before it.
-      is_touched = outages.any(it => it.span().0 <= row.end and row.start - 2h < it.span().1)
-      expect is_touched or rows.has(row)
-    }
-  })
-}
-
-test "a unit's name can't run as a formula or control the terminal" with scenarios {
-  input = header + "=1\u{1b}c,2027-01-01T00:00:00Z,12.5,0\n"
-  with_tool(() => {
-    expect run_command("--rated-ah 100 --summary -", input: input).stdout.contains("'=1")
-    expect not run_command("--rated-ah 100 {each("", "--summary")} -", input: input).stdout
-      .contains("\u{1b}")
   })
 }
 
@@ -795,19 +670,6 @@ test "a bad row is skipped and counted, but only with the option" with scenarios
   })
 }
 
-const skipped_gap_report: [u8] = embed "../test/skipped_gap.txt"
-
-test "a skipped row leaves a gap if its neighbors are too far apart" with scenarios {
-  var rows = rows_of("KE-1", diaries.readings([full(4)]))
-  rows[8] = "KE-1,2026-11-02T08:00:00Z,13.2,NaN\n"
-  with_tool(() => {
-    expect run_command("{skip_options} -", input: header + rows.join("")) == CommandResult {
-      stdout: skipped_gap_report.utf8_lossy(),
-      stderr: warnings(["-:10: the current isn't a number", "skipped 1 bad row"]),
-    }
-  })
-}
-
 test "stray quotes and a cut-off line spoil only themselves, and count as one run's"
     with scenarios {
   var east = rows_of("KE-1", diaries.readings([full(4)]))
@@ -1005,15 +867,6 @@ test "a label doesn't outlast a sensor that logs nothing" with scenarios {
   expect_summary(log_of([good, good]) + failed_rows("a", "10.8,"), expected)
 }
 
-test "a row with no reading bridges no gap" with scenarios {
-  var rows = rows_of("KE-1", diaries.readings([full(4)]))
-  rows[8] = "KE-1,2026-11-02T08:00:00Z,13.2,\n"
-  with_tool(() => {
-    expect run_command("{diary_options} -", input: header + rows.join(""))
-      == CommandResult { stdout: skipped_gap_report.utf8_lossy() }
-  })
-}
-
 // What follows the name and the time in a row that gives no reading.
 table Blank    | rest: [u8]             | is_whole: Bool {
   no_volts     | ",,0"                  | true
@@ -1158,13 +1011,5 @@ test "the rows that were skipped are counted even if a later file stops the run"
         "x.csv: no such file or folder",
       ]),
     }
-  })
-}
-
-test "a reader that goes away ends the tool with 141" with scenarios {
-  with_tool(() => {
-    process = start_command("--rated-ah 100 one.csv")
-    process.close_output()
-    expect process.wait_for_exit(1m) == 141
   })
 }
