@@ -1,13 +1,12 @@
 // Helpers for the tests in command/, which run the real main on a simulated machine.
 import csv
-import random
 import server/scenarios { CommandResult, run_command, write_file }
 import ./diaries { Spell, floating, full, readings_with_lull, short }
 import ./homes { Home }
 import ./logs { Reading }
 
 pub const header = "unit,time,voltage,current\n"
-const one_reading = header + "a,2027-01-01T00:00:00Z,12.5,0\n"
+pub const one_reading = header + "a,2027-01-01T00:00:00Z,12.5,0\n"
 pub const worn_home = Home { capacity_ah: 55.0, days: 4 }
 
 // A diary's battery is rated at 100 Ah, and its readings are four hours apart.
@@ -29,7 +28,7 @@ pub fn rows_of(name: Str, readings: [Reading]) -> List<Text> {
 }
 
 // A whole file, whose units are named a, b, c and so on.
-fn log_of(units: [List<Reading>]) -> Text {
+pub fn log_of(units: [List<Reading>]) -> Text {
   var text: Text = header
   for i, readings in units { text.add(rows_of("{Char(u8('a' + i))}", readings).join("")) }
   text
@@ -37,12 +36,12 @@ fn log_of(units: [List<Reading>]) -> Text {
 
 pub fn warnings(messages: [Text]) -> Text { messages.map(it => "battery-health: {it}\n").join("") }
 
-fn refusal(exit_code: u8, message: Str) -> CommandResult {
+pub fn refusal(exit_code: u8, message: Str) -> CommandResult {
   CommandResult { exit_code, stderr: warnings([message]) }
 }
 
 // Expects the summary of a file of diaries to have these rows, and to skip this many bad ones.
-fn expect_summary(input: Str, rows: Str, options: Str = "", skipped: Size = 0) {
+pub fn expect_summary(input: Str, rows: Str, options: Str = "", skipped: Size = 0) {
   float_title = if options.contains("--float-voltage") { ",last_finished_charge" } else { "" }
   with_tool(() => {
     result = run_command("{diary_options} --summary {options} -", input: input)
@@ -52,76 +51,6 @@ fn expect_summary(input: Str, rows: Str, options: Str = "", skipped: Size = 0) {
     } else {
       expect result.stderr.ends_with(warnings(["skipped {skipped.with_noun("bad row")}"]))
     }
-  })
-}
-
-table Sample  | unit: Str | label: Str {
-  good        | "KE-1"    | "healthy"
-  worn        | "KE-10"   | "worn"
-  shaded      | "KE-2"    | "undercharged"
-  conflicting | "ke-1"    | "unknown"
-  never_read  | "ke-2"    | "unknown"
-}
-
-// The cells are the unit, time, voltage and current.
-fn Sample.rows(self) -> List<List<Text>> {
-  readings = match self {
-    :good => diaries.readings([full(4)])
-    :worn => diaries.readings([full(4, 50.0)])
-    :shaded => diaries.readings([short(8)])
-    // A second logger contradicts every reading under load, so no interval is left.
-    :conflicting => diaries.readings([full(4)]).flat_map(it => {
-      if it.amps.abs() > 1.0 { [it, Reading { ..it, amps: 2.0 * it.amps }] } else { [it] }
-    })
-    :never_read => return [[@unit, "2026-11-01T00:00:00Z", "", "0.1"]]
-  }
-
-  rows_of(@unit, readings).map(row => row.trim().split(',').map(cell => "{cell}"))
-}
-
-// Deals the rows out to some files, a few of them twice. Each file has its own order of columns.
-fn deal(rows: [List<Text>], file_count: Size, edit rng: random.Rng) -> List<Text> {
-  var dealt = rows + rows.filter(_ => rng.below(4) == 0)
-  rng.shuffle(edit dealt)
-  var piles = List.filled(file_count, List<List<Text>>())
-  for row in dealt { piles[rng.below(file_count)].push(row) }
-
-  titles: List<Text> = ["unit", "time", "voltage", "current"]
-  piles.map(pile => {
-    var columns: List<Int> = [0, 1, 2, 3]
-    rng.shuffle(edit columns)
-    ([titles] + pile).map(row => columns.map(i => row[i]).join(",") + "\n").join("")
-  })
-}
-
-type Samples = List<Sample> where it.size <= 6
-type FileCount = Int where 1 <= it <= 4
-
-test "each unit gets one label, however its rows are mixed with others'" (
-  drawn: Samples,
-  file_count: FileCount,
-  seed: u16,
-) with scenarios {
-  var rng = random.new(seed)
-  files = deal(drawn.flat_map(it => it.rows()), file_count, edit rng)
-  samples = Sample.all.filter(it => drawn.has(it))
-  with_tool(() => {
-    var command = "{diary_options} -"
-    for i in 1..file_count {
-      write_file("{i}.csv", files[i])
-      command.add(" {i}.csv")
-    }
-
-    summary_rows = run_command("{command} --summary", input: files[0]).stdout.lines()[1..]
-    expect summary_rows.map(row => row.split(',').list()[..2].join(" "))
-      == samples.map(it => "{it.unit} {it.label}")
-
-    alone = samples.map(sample => {
-      input = header + sample.rows().map(row => row.join(",") + "\n").join("")
-      run_command("{diary_options} -", input: input).stdout
-    })
-
-    expect run_command(command, input: files[0]) == CommandResult { stdout: alone.join("\n") }
   })
 }
 
@@ -548,56 +477,6 @@ test "the float voltage must be over three voltage errors above the curve's top"
   })
 }
 
-test "each option reaches the estimate" with scenarios {
-  (options, expected) = each(
-    ("--worn-below 40", "b: healthy"),
-    ("--full-at 100", "days: 1 full, 1 short, 2 unclear"),
-    ("--min-cycles 8", "too few deep cycles"),
-    ("--min-depth 95", "deep cycles: 0"),
-    ("--last-days 2", "intervals: 3,"),
-    ("--last-days 9223372036854775807", "intervals: 7,"),
-    ("--max-gap 9m", "intervals: 0"),
-    ("--rest-time 9h", "intervals: 0"),
-    ("--rest-current 0.1", "intervals: 0"),
-    ("--voltage-error 0.3", "b: unknown"),
-    ("--current-error 60", "b: unknown"),
-    ("--calibration-error 40", "includes the threshold"),
-    ("--charge-loss 0", "from 52.0% (52.0 Ah) to 61.5%"),
-    ("--curve wide.csv", "b: healthy"),
-  )
-
-  with_tool(() => {
-    write_file("b.csv", header + rows_of("b", worn_home.readings()).join(""))
-    write_file("wide.csv", "voltage,charge\n10.2,0\n12.9,100\n")
-    expect run_command("--rated-ah 100 {options} b.csv").stdout.contains(expected)
-  })
-}
-
-type RatedAh = Int where 5 <= it <= 400
-
-test "a battery of any size is judged against its own rating" (rated: RatedAh) with scenarios {
-  (percent, label) = each((50, "worn"), (100, "healthy"))
-  scale = F64(rated) / 100.0
-  readings = diaries.readings([full(4, F64(percent))])
-  input = log_of([readings.map(it => Reading { ..it, amps: it.amps * scale })])
-  with_tool(() => {
-    report_text = run_command("--rated-ah {rated} --max-gap 4h -", input: input).stdout
-    expect report_text.starts_with("a: {label} (")
-    expect report_text.contains(
-      "capacity: {percent}.0% ({(F64(percent * rated) / 100.0).to_fixed(1)} Ah)"
-    )
-  })
-}
-
-test "by default, a rest's current is at most a hundredth of the rated capacity" with scenarios {
-  (rated, count) = each(("25", 8), ("24.9", 0))  // A diary's sensor reads 0.25 A at rest.
-  input = log_of([diaries.readings([full(4)])])
-  with_tool(() => {
-    expect run_command("--rated-ah {rated} --max-gap 4h -", input: input).stdout
-      .contains("intervals: {count},")
-  })
-}
-
 test "the defaults are those that the owner settled" {
   expect (defaults.worn_below, defaults.full_at) == (80, 90)
   expect (defaults.min_cycles, defaults.min_depth) == (6, 20)
@@ -605,43 +484,6 @@ test "the defaults are those that the owner settled" {
   expect (defaults.voltage_error, defaults.current_error) == (0.02, 2)
   expect (defaults.calibration_error, defaults.charge_loss) == (3, 10)
   expect (defaults.float_voltage, defaults.shortfall) == (none, 5)
-}
-
-test "a value that makes no sense is refused" with scenarios {
-  options = each(
-    "",
-    "--rated-ah 0",
-    "--rated-ah 100 --min-depth 0",
-    "--rated-ah 100 --min-cycles 0",
-    "--rated-ah 100 --worn-below 101",
-    "--rated-ah 100 --rest-time 0s",
-    "--rated-ah 100 --shortfall 100.1",
-    "--rated-ah 100 --shortfall -1",
-  )
-
-  with_tool(() => {
-    result = run_command("one.csv {options}")
-    expect (result.exit_code, result.stdout) == (2, "")
-  })
-}
-
-test "a curve that's damaged or missing stops the run" with scenarios {
-  with_tool(() => {
-    write_file("flat.csv", "voltage,charge\n12,50\n13,50\n")
-    expect run_command("--rated-ah 100 --curve flat.csv one.csv")
-      == refusal(1, "flat.csv: a curve needs two or more points, whose charge rises with voltage")
-    expect run_command("--rated-ah 100 --curve x.csv one.csv")
-      == refusal(2, "x.csv: no such file or folder")
-  })
-}
-
-test "a log that's damaged or missing stops the run" with scenarios {
-  with_tool(() => {
-    write_file("bad.csv", one_reading + "a,2027-01-01T00:05:00Z,high,0\n")
-    expect run_command("--rated-ah 100 one.csv bad.csv")
-      == refusal(1, "bad.csv:3: the voltage isn't a number")
-    expect run_command("--rated-ah 100 x.csv") == refusal(2, "x.csv: no such file or folder")
-  })
 }
 
 const bad_time = "the time must look like 2027-01-07T06:30:00+03:00"
@@ -744,88 +586,6 @@ test "a unit whose rows are all bad is unknown, but a torn line or a header make
 
     """
   expect_summary(input, expected, "--skip-bad-rows", skipped: 7)
-}
-
-test "a repeated header whose columns have moved stops the run" with scenarios {
-  (titles, order) =
-    each(("unit,time,current,voltage", [0, 1, 3, 2]), ("Time,Unit,Voltage,Current", [1, 0, 2, 3]))
-
-  rows = rows_of("KE-1", diaries.readings([full(5)]))
-  moved = rows[20..].map(row => order.map(i => row.trim().split(',').list()[i]).join(",") + "\n")
-  with_tool(() => {
-    write_file("log.csv", header + rows[..20].join("") + "{titles}\n" + moved.join(""))
-    expect run_command("{diary_options} {each("--skip-bad-rows", "")} log.csv")
-      == refusal(1, "log.csv:22: the columns have changed")
-  })
-}
-
-test "a header in capitals is no unit, and a row that names a fault is no header" with scenarios {
-  var rows = rows_of("KE-1", diaries.readings([full(5)])).map(row => row.replace("\n", ",\n"))
-  rows.insert(8, "Unit,Time,Voltage,Current,Fault\n")
-  rows.insert(17, "KE-unit,time,voltage,current,fault\n")
-  rows.insert(29, "KE-1,2026-11-04T23:00:00Z,11.unit,time,voltage,current,fault\n")
-  rows += [
-    "KE-2,2027-01-01T00:00:00Z,12.5,ERR,current\n",
-    "KE-3,2027-01-01T00:00:00Z,ERR,0,voltage\n",
-  ]
-
-  input = "unit,time,voltage,current,fault\n" + rows.join("")
-  expected = """
-    KE-1,healthy,100.0,88.8,107.1,0.250,5,0,10,10,"the capacity is good, and the battery gets full charges"
-    KE-2,unknown,,,,,,,0,0,there are too few deep cycles
-    KE-3,unknown,,,,,,,0,0,there are too few deep cycles
-
-    """
-  expect_summary(input, expected, "--skip-bad-rows", skipped: 5)
-}
-
-type Column = Int where 0 <= it < 6
-type Swaps = List<(Column, Column)> where it.size <= 2
-type Word = unit | time | voltage | current | sensor
-
-// How one export writes its header.
-data Style { in_capitals: Bool, is_quoted: Bool, is_padded: Bool, has_mark: Bool, is_latin1: Bool }
-
-fn Style.header(self, order: [Int]) -> List<u8> {
-  last = if @is_latin1 { concat([[0xb0], "C"]) } else { concat(["°C"]) }
-  titles = ["unit", "time", "voltage", "current", "fault"].map(it => concat([it])) + [last]
-  cells = order.map(i => {
-    title = if @in_capitals { titles[i].upper_ascii() } else { titles[i] }
-    padded = if @is_padded { concat([" ", title]) } else { title }
-    if @is_quoted { concat(["\"", padded, "\""]) } else { padded }
-  })
-
-  concat([if @has_mark { "\u{feff}" } else { "" }, cells.join([',']), "\n"])
-}
-
-test "joined exports give just their own units, or stop the run where a column has moved" (
-  swaps: Swaps,
-  style: Style,
-  faults: (Word, Word),
-) with scenarios {
-  var order: List<Int> = [0, 1, 2, 3, 4, 5]
-  for (i, j) in swaps { order.swap(i, j) }
-
-  east = "unit,time,voltage,current,fault,°C\n"
-    + Sample.good.rows().map(it => it.join(",") + ",,\n").join("")
-  failed: List<Text> = ["KE-3", "2026-11-01T00:00:00Z", "ERR", "0", faults.0.name, faults.1.name]
-  west = Sample.worn.rows().map(it => it + ["", ""]) + [failed]
-  input = concat([
-    east,
-    style.header(order),
-    west.map(row => order.map(i => row[i]).join(",") + "\n").join(""),
-  ])
-
-  with_tool(() => {
-    result = run_command("{skip_options} --summary -", input: input)
-    if order[..4] == [0, 1, 2, 3] {
-      expect result.stderr.ends_with("skipped 2 bad rows\n")
-      expect result.stdout.lines()[1..].map(row => row.split(',').list()[..2].join(" "))
-        == ["KE-1 healthy", "KE-10 worn", "KE-3 unknown"]
-    } else {
-      expect result == refusal(1, "-:28: the columns have changed")
-    }
-  })
 }
 
 // A row at noon on each of 20 days, from the day on which five days' diary ends.
@@ -973,31 +733,6 @@ test "skipping the lines that would stop the run is like deleting them by hand" 
     count = "skipped {messages.size.with_noun("bad row")}"
     stderr = if messages.is_empty() { "" } else { warnings(messages.first_items(10) + [count]) }
     expect run_command("{skip_options} east.csv west.csv") == CommandResult { ..expected, stderr }
-  })
-}
-
-test "a log's own bad header stops the run, even when bad rows are skipped" with scenarios {
-  (start, message) = each(
-    ("unit,time,volts,current\n", "1: the header has no column named voltage"),
-    ("\n\"unit,time,voltage,current\n", "2: a quote isn't closed"),
-    ("unit,time,time,voltage,current\n", "1: two columns have the same name"),
-    ("ERR\n", "1: the header has no column named unit"),
-  )
-
-  with_tool(() => {
-    write_file("west.csv", start + one_reading)
-    expect run_command("--rated-ah 100 {each("", "--skip-bad-rows")} one.csv west.csv")
-      == refusal(1, "west.csv:{message}")
-  })
-}
-
-test "a bad curve or option stops the run, even when bad rows are skipped" with scenarios {
-  (options, exit_code) = each(("--curve torn.csv", 1), ("--float-voltage 12", 2))
-  with_tool(() => {
-    write_file("torn.csv", "voltage,charge\n11,0\nERR,50\n13,100\n")
-    result = run_command("{skip_options} {options} one.csv")
-    expect result.exit_code == exit_code
-    expect result == run_command("--rated-ah 100 {options} one.csv")
   })
 }
 
