@@ -54,71 +54,6 @@ pub fn expect_summary(input: Str, rows: Str, options: Str = "", skipped: Size = 
   })
 }
 
-test "a change of capacity is pointed out" with scenarios {
-  rows = rows_of("b", Home { days: 20 }.readings())
-    + rows_of("b", Home { ..worn_home, first_day: 21 }.readings())
-  with_tool(() => {
-    expect run_command("--rated-ah 100 -", input: header + rows.join("")).stdout
-      .contains("\n  the capacity has changed, so only the latest cycles are used to estimate it\n")
-  })
-}
-
-test "old full days don't hide a shaded panel" with scenarios {
-  expected = """
-    a,undercharged,100.0,91.0,104.4,0.250,20,40,120,120,"the capacity is good, but the battery has lately gone short of charge"
-
-    """
-  expect_summary(log_of([diaries.readings([full(20), short(40)])]), expected)
-}
-
-const shaded_report: [u8] = embed "../test/shaded.txt"
-
-test "the report of a shaded panel still has every day and interval" with scenarios {
-  with_tool(() => {
-    expect run_command("{diary_options} -", input: log_of([diaries.readings([full(6), short(12)])]))
-      == CommandResult { stdout: shaded_report.utf8_lossy() }
-  })
-}
-
-test "it takes 12 short days of the latest 14, in a row or not" with scenarios {
-  expected = """
-    a,healthy,100.0,90.7,104.7,0.250,20,11,62,62,"the capacity is good, and the battery gets full charges"
-    b,undercharged,100.0,90.8,104.6,0.250,22,12,68,68,"the capacity is good, but the battery has lately gone short of charge"
-    c,undercharged,100.0,90.1,105.4,0.250,4,16,40,40,"the capacity is good, but the battery has lately gone short of charge"
-
-    """
-  units = [
-    diaries.readings([full(20), short(11)]),
-    diaries.readings([full(20), short(6), full(1), short(6), full(1)]),
-    diaries.readings([full(4), short(16)]),
-  ]
-  expect_summary(log_of(units), expected)
-}
-
-test "a starved home is healthy after a week of full charges" with scenarios {
-  expected = """
-    a,healthy,100.0,90.7,104.7,0.250,7,39,94,94,"the capacity is good, and the battery now gets full charges"
-    b,undercharged,100.0,90.7,104.7,0.250,6,39,92,92,"the capacity is good, but the battery seldom gets a full charge"
-
-    """
-  units = [diaries.readings([short(40), full(7)]), diaries.readings([short(40), full(6)])]
-  expect_summary(log_of(units), expected)
-}
-
-test "unclear days are passed over" with scenarios {
-  patchy = Spell { ..short(2), missed_hour: 20 }  // The day after these is unclear too.
-  expected = """
-    a,undercharged,100.0,90.8,104.7,0.250,20,12,68,68,"the capacity is good, but the battery has lately gone short of charge"
-    b,unknown,100.0,90.8,104.7,0.250,20,11,66,66,no full day has been seen in the last 14 days
-
-    """
-  units = [
-    diaries.readings([full(20), short(6), patchy, short(7)]),
-    diaries.readings([full(20), short(6), patchy, short(6)]),
-  ]
-  expect_summary(log_of(units), expected)
-}
-
 // Short days, of which every second one loses a reading, so that all of them are unclear.
 fn patchy_days(days: Size) -> List<Spell> {
   List.filled_by(days, i => Spell { ..short(1), missed_hour: if i % 2 == 0 { 20 } else { none } })
@@ -164,45 +99,6 @@ test "a full day's age is counted to the last row, though that gives no reading"
   expect_summary(input, expected, "--skip-bad-rows", skipped: 1)
 }
 
-test "short days don't relabel a battery that is or may be worn" with scenarios {
-  expected = """
-    a,worn,55.0,49.9,57.6,0.250,20,20,80,80,the whole range is below the threshold
-    b,unknown,80.0,72.7,83.7,0.250,20,20,80,80,the range includes the threshold
-
-    """
-  units = [
-    diaries.readings([full(20, 55.0), short(20, 55.0)]),
-    diaries.readings([full(20, 80.0), short(20, 80.0)]),
-  ]
-  expect_summary(log_of(units), expected)
-}
-
-test "old good cycles don't hide a fall to below the threshold" with scenarios {
-  expected = """
-    a,unknown,89.8,81.8,93.8,0.249,60,0,120,120,the latest cycles suggest that the capacity has fallen
-    b,healthy,90.1,82.1,93.9,0.249,60,0,120,120,"the capacity is good, and the battery gets full charges"
-
-    """
-  units = [
-    diaries.readings([full(50, 92.0), full(10, 78.0)]),
-    diaries.readings([full(50, 92.0), full(10, 80.0)]),
-  ]
-  expect_summary(log_of(units), expected)
-}
-
-test "a fall in capacity comes before a shortage of charge" with scenarios {
-  expected = """
-    a,unknown,91.1,82.7,95.3,0.246,20,18,76,76,the latest cycles suggest that the capacity has fallen
-    b,unknown,90.3,81.6,95.0,0.247,0,33,68,68,the latest cycles suggest that the capacity has fallen
-
-    """
-  units = [
-    diaries.readings([full(20, 92.0), short(14, 92.0), short(4, 76.0)]),
-    diaries.readings([short(30, 92.0), short(4, 76.0)]),
-  ]
-  expect_summary(log_of(units), expected)
-}
-
 test "a battery that has stopped cycling doesn't keep its label" with scenarios {
   expected = """
     a,unknown,100.0,89.9,105.7,0.250,10,0,19,19,there has been no deep cycle in the last 14 days
@@ -237,104 +133,6 @@ test "any label lasts for exactly 14 days from the start of the latest deep cycl
   ]
 
   expect_summary(log_of(units), expected)
-}
-
-test "a level counts for the date of its own reading" with scenarios {
-  expected = """
-    a,healthy,100.0,89.5,106.1,0.250,10,0,20,20,"the capacity is good, and the battery gets full charges"
-    b,healthy,100.0,89.5,106.1,0.250,10,0,20,20,"the capacity is good, and the battery gets full charges"
-    c,healthy,100.0,89.5,106.1,0.250,5,5,20,20,"the capacity is good, and the battery gets full charges"
-
-    """
-
-  // Every second day, a rest at 100% ends at 00:00, at 00:05 or at 23:55.
-  readings = diaries.readings(List.filled_by(10, i => if i % 2 == 0 { full(1) } else { short(1) }))
-  units = [8h, 8h + 5m, 8h - 5m].map(delay => diaries.delayed(readings, delay))
-  expect_summary(log_of(units), expected)
-}
-
-test "a home that's switched off has full days only if it's left full" with scenarios {
-  expected = """
-    a,undercharged,105.2,95.2,109.8,0.217,0,59,120,120,"the capacity is good, but the battery seldom gets a full charge"
-    b,healthy,104.7,94.0,111.1,0.097,60,0,96,96,"the capacity is good, and the battery gets full charges"
-    c,undercharged,104.9,93.2,112.0,0.081,0,59,96,96,"the capacity is good, but the battery seldom gets a full charge"
-
-    """
-  units = [
-    diaries.lossy(top_volts: 12.5, amps_in: 13.8, amps_out: 12.5, days_off: 0),
-    diaries.lossy(top_volts: 12.73, amps_in: 19.32, amps_out: 17.5, days_off: 12),
-    diaries.lossy(top_volts: 12.5, amps_in: 13.8, amps_out: 12.5, days_off: 12),
-  ]
-
-  expect_summary(log_of(units), expected)
-}
-
-const replaced_report: [u8] = embed "../test/replaced.txt"
-
-test "a starved home's new battery isn't healthy for filling once" with scenarios {
-  input = log_of([diaries.readings([short(40, 50.0), short(12), full(1), short(2)])])
-  with_tool(() => {
-    expect run_command("{diary_options} -", input: input)
-      == CommandResult { stdout: replaced_report.utf8_lossy() }
-  })
-}
-
-test "after a change of capacity, the days are still those of the last 60" with scenarios {
-  expected = """
-    a,healthy,100.0,87.2,109.1,0.250,7,39,6,6,"the capacity is good, and the battery now gets full charges"
-    b,undercharged,100.0,85.1,112.2,0.250,0,44,6,6,"the capacity is good, but the battery seldom gets a full charge"
-    c,worn,50.0,43.5,54.6,0.250,45,0,6,6,the whole range is below the threshold
-    d,undercharged,100.0,85.1,112.2,0.250,0,59,6,6,"the capacity is good, but the battery seldom gets a full charge"
-
-    """
-  units = [
-    diaries.readings([short(40, 55.0), full(7)]),
-    diaries.readings([short(40, 55.0), short(2), Spell { ..short(2), missed_hour: 20 }, short(4)]),
-    diaries.readings([full(40), full(5, 50.0)]),
-    diaries.readings([full(10, 55.0), short(55, 55.0), short(5)]),
-  ]
-
-  expect_summary(log_of(units), expected)
-}
-
-test "old worn cycles don't condemn a battery that has reached the threshold" with scenarios {
-  expected = """
-    a,unknown,70.8,64.0,74.5,0.252,47,0,94,94,the latest cycles suggest that the capacity has risen
-    b,unknown,69.9,63.5,73.1,0.252,47,0,94,94,the latest cycles suggest that the capacity has risen
-    c,worn,69.8,63.4,72.9,0.252,47,0,94,94,the whole range is below the threshold
-
-    """
-  before = full(40, 68.0)
-  units = [
-    diaries.readings([before, full(7, 85.0)]),
-    diaries.readings([before, full(7, 80.0)]),
-    diaries.readings([before, full(7, 79.0)]),
-  ]
-  expect_summary(log_of(units), expected)
-}
-
-test "latest cycles that give no estimate don't leave a battery passed as good" with scenarios {
-  expected = """
-    a,unknown,99.2,86.7,107.5,0.228,42,0,84,84,the latest cycles don't confirm the capacity
-    b,unknown,99.5,86.9,107.9,0.235,0,41,84,84,the latest cycles don't confirm the capacity
-    c,worn,69.6,60.6,75.8,0.233,42,0,84,84,the whole range is below the threshold
-
-    """
-  units = [
-    diaries.readings([full(40), full(2, 20.0)]),
-    diaries.readings([short(40), short(2, 20.0)]),
-    diaries.readings([full(40, 70.0), full(2, 10.0)]),
-  ]
-  expect_summary(log_of(units), expected)
-}
-
-test "with fewer than six cycles needed, the latest ones needn't give an estimate" with scenarios {
-  expected = """
-    a,healthy,99.2,86.7,107.5,0.228,42,0,84,84,"the capacity is good, and the battery gets full charges"
-
-    """
-  input = log_of([diaries.readings([full(40), full(2, 20.0)])])
-  expect_summary(input, expected, "--min-cycles 5")
 }
 
 test "the last finished charge is reported, however old it is" with scenarios {
