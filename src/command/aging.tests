@@ -2,7 +2,7 @@
 import csv
 import server/scenarios { run_command, write_file }
 import ../diaries { Spell, full, readings_with_lull, short }
-import ../main { expect_summary, header, log_of, skip_options, with_tool }
+import ../main { expect_summary, header, log_of, rows_of, skip_options, with_tool }
 
 test "a battery that has stopped cycling doesn't keep its label" with scenarios {
   expected = """
@@ -112,6 +112,23 @@ test "a label doesn't outlast a sensor that logs errors" with scenarios {
   ].join("")
 
   expect_summary(input, expected, "--skip-bad-rows", skipped: 44)
+}
+
+test "a row that's cut off or has a stray quote doesn't age a label" with scenarios {
+  expected = """
+    cut-off,healthy,100.0,88.8,107.1,0.250,5,0,10,10,"the capacity is good, and the battery gets full charges"
+    stray-quote,healthy,100.0,88.8,107.1,0.250,5,0,10,10,"the capacity is good, and the battery gets full charges"
+    whole,unknown,100.0,88.8,107.1,0.250,5,0,10,10,there has been no deep cycle in the last 14 days
+
+    """
+  good = diaries.readings([full(5)])
+  rows = ["cut-off", "stray-quote", "whole"].flat_map(name => rows_of(name, good)) + [
+    "whole,2026-12-11T00:00:00Z,10.8,ERR\n",
+    "cut-off,2026-12-11T00:00:00Z,10.\n",
+    "stray-quote,2026-12-11T00:00:00Z,10\"8,0.25\n",
+  ]
+
+  expect_summary(header + rows.join(""), expected, "--skip-bad-rows", skipped: 3)
 }
 
 test "a label doesn't outlast a sensor that logs nothing" with scenarios {

@@ -1,7 +1,8 @@
 // How a battery's full and short days make it healthy or undercharged.
 import server/scenarios { CommandResult, run_command }
 import ../diaries { Spell, full, short }
-import ../main { diary_options, expect_summary, log_of, with_tool }
+import ../logs { Reading }
+import ../main { diary_options, expect_summary, header, log_of, rows_of, with_tool }
 
 const shaded_report: [u8] = embed "../../test/shaded.txt"
 
@@ -57,6 +58,21 @@ test "unclear days are passed over" with scenarios {
     diaries.readings([full(20), short(6), patchy, short(6)]),
   ]
   expect_summary(log_of(units), expected)
+}
+
+test "a unit is unknown with under seven short days, or with its sensor wired backward"
+    with scenarios {
+  expected = """
+    backward,unknown,,,,,,,10,10,the intervals don't pin the capacity down
+    seven-days,undercharged,100.0,88.4,107.6,0.250,0,7,16,16,"the capacity is good, but the battery seldom gets a full charge"
+    six-days,unknown,100.0,88.2,107.9,0.250,0,6,14,14,"the capacity is good, but too few whole days show the charging"
+
+    """
+  backward = diaries.readings([full(5)]).map(it => Reading { ..it, amps: -it.amps })
+  rows = rows_of("backward", backward)
+    + rows_of("six-days", diaries.readings([short(7)]))
+    + rows_of("seven-days", diaries.readings([short(8)]))
+  expect_summary(header + rows.join(""), expected)
 }
 
 test "short days don't relabel a battery that is or may be worn" with scenarios {

@@ -7,6 +7,25 @@ import ../main {
   diary_options, expect_summary, header, one_reading, refusal, rows_of, skip_options, with_tool,
 }
 
+const mixed_report: [u8] = embed "../../test/mixed_exports.txt"
+
+test "exports may overlap or be empty, and differ in columns, time zone and line endings"
+    with scenarios {
+  readings = diaries.readings([full(1), short(1), full(2)])
+  late = readings[10..].reversed().map(it => {
+    in_kenya = "{it.time + 3h}".replace("Z", "+03:00")
+    "{it.amps},Kisumu,{in_kenya},KE-1,{it.volts}\r\n"
+  })
+
+  input = header + rows_of("KE-1", readings[..15]).join("")
+  with_tool(() => {
+    write_file("late.csv", "current,site,time,unit,voltage\r\n" + late.join(""))
+    write_file("empty.csv", "")
+    expect run_command("{diary_options} late.csv empty.csv -", input: input)
+      == CommandResult { stdout: mixed_report.utf8_lossy() }
+  })
+}
+
 test "a log that's damaged or missing stops the run" with scenarios {
   with_tool(() => {
     write_file("bad.csv", one_reading + "a,2027-01-01T00:05:00Z,high,0\n")

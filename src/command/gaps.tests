@@ -8,6 +8,7 @@ import ../main { diary_options, header, rows_of, skip_options, warnings, with_to
 import ../printouts { Limits, Printout }
 
 const skipped_gap_report: [u8] = embed "../../test/skipped_gap.txt"
+const conflicting_report: [u8] = embed "../../test/conflicting.txt"
 
 test "a skipped row leaves a gap if its neighbors are too far apart" with scenarios {
   var rows = rows_of("KE-1", diaries.readings([full(4)]))
@@ -26,6 +27,16 @@ test "a row with no reading bridges no gap" with scenarios {
   with_tool(() => {
     expect run_command("{diary_options} -", input: header + rows.join(""))
       == CommandResult { stdout: skipped_gap_report.utf8_lossy() }
+  })
+}
+
+test "two different readings at one time cost the intervals that have that time" with scenarios {
+  readings = diaries.readings([full(5)])
+  rows = rows_of("at-a-rest", readings + [Reading { ..readings[10], volts: 12.72 }])
+    + rows_of("under-charge", readings + [Reading { ..readings[8], amps: 18.75 }])
+  with_tool(() => {
+    expect run_command("{diary_options} -", input: header + rows.join(""))
+      == CommandResult { stdout: conflicting_report.utf8_lossy() }
   })
 }
 

@@ -1,8 +1,12 @@
 // What each option does, and which values and curves are refused.
-import server/scenarios { run_command, write_file }
-import ../diaries { full }
+import server/scenarios { CommandResult, run_command, write_file }
+import ../diaries { full, short }
 import ../logs { Reading }
-import ../main { header, log_of, refusal, rows_of, skip_options, with_tool, worn_home }
+import ../main {
+  expect_summary, header, log_of, refusal, rows_of, skip_options, with_tool, worn_home,
+}
+
+const bank_report: [u8] = embed "../../test/24_volts.txt"
 
 test "each option reaches the estimate" with scenarios {
   (options, expected) = each(
@@ -27,6 +31,19 @@ test "each option reaches the estimate" with scenarios {
     write_file("wide.csv", "voltage,charge\n10.2,0\n12.9,100\n")
     expect run_command("--rated-ah 100 {options} b.csv").stdout.contains(expected)
   })
+}
+
+test "the thresholds and the period can be changed together" with scenarios {
+  expected = """
+    holds-50,worn,50.0,44.9,52.9,0.250,10,0,20,20,the whole range is below the threshold
+    holds-75,healthy,75.0,67.4,79.3,0.250,10,0,20,20,"the capacity is good, and the battery gets full charges"
+    peaks-at-70,healthy,100.0,88.9,107.0,0.250,10,0,20,20,"the capacity is good, and the battery gets full charges"
+
+    """
+  rows = rows_of("peaks-at-70", diaries.readings([short(12)]))
+    + rows_of("holds-75", diaries.readings([full(12, 75.0)]))
+    + rows_of("holds-50", diaries.readings([full(12, 50.0)]))
+  expect_summary(header + rows.join(""), expected, "--worn-below 60 --full-at 70 --last-days 10")
 }
 
 type RatedAh = Int where 5 <= it <= 400
@@ -54,6 +71,34 @@ test "by default, a rest's current is at most a hundredth of the rated capacity"
   })
 }
 
+test "a larger rest current shows the rests of a sensor whose bias is within it" with scenarios {
+  expected = """
+    bias-1.5,healthy,100.0,88.2,107.8,1.500,4,0,8,8,"the capacity is good, and the battery gets full charges"
+    bias-1.6,unknown,,,,,,,0,0,there are too few deep cycles
+
+    """
+  readings = diaries.readings([full(4)])
+  rows = rows_of("bias-1.5", readings.map(it => Reading { ..it, amps: it.amps + 1.25 }))
+    + rows_of("bias-1.6", readings.map(it => Reading { ..it, amps: it.amps + 1.35 }))
+  expect_summary(header + rows.join(""), expected, "--rest-current 1.5")
+}
+
+test "a 24 V bank is judged by its own curve" with scenarios {
+  curve = "charge,voltage\n100,25.46\n90,25.24\n80,25.0\n70,24.74\n60,24.48\n50,24.2\n"
+    + "40,23.92\n30,23.62\n20,23.32\n10,23.02\n0,22.72\n"
+  rows = [("bank-1", 200.0), ("bank-2", 110.0)].flat_map(((name, capacity_ah)) => {
+    readings = diaries.readings([full(4, capacity_ah)])
+    rows_of(name, readings.map(it => Reading { ..it, volts: 2.0 * it.volts, amps: it.amps + 1.25 }))
+  })
+
+  with_tool(() => {
+    write_file("24v.csv", curve)
+    write_file("log.csv", header + rows.join(""))
+    expect run_command("--rated-ah 200 --max-gap 4h --curve 24v.csv log.csv")
+      == CommandResult { stdout: bank_report.utf8_lossy() }
+  })
+}
+
 test "a value that makes no sense is refused" with scenarios {
   options = each(
     "",
@@ -73,8 +118,9 @@ test "a value that makes no sense is refused" with scenarios {
 }
 
 test "a curve that's damaged or missing stops the run" with scenarios {
+  points = each("12,50\n13,50\n", "11.4,0\n12.1,50\n12.4,50\n12.7,100\n")
   with_tool(() => {
-    write_file("flat.csv", "voltage,charge\n12,50\n13,50\n")
+    write_file("flat.csv", "voltage,charge\n{points}")
     expect run_command("--rated-ah 100 --curve flat.csv one.csv")
       == refusal(1, "flat.csv: a curve needs two or more points, whose charge rises with voltage")
     expect run_command("--rated-ah 100 --curve x.csv one.csv")
