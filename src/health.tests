@@ -269,12 +269,12 @@ test "a good battery is labeled by its latest days, whatever came before" (
 }
 
 type Minutes = Int where 0 <= it < 1440
-type BlankHours = Int where 0 <= it <= 400
+type LateHours = Int where 0 <= it <= 400
 
 test "a battery is healthy only if it was full within 14 days of its last row" (
   history: History,
   minutes: Minutes,
-  blank_hours: BlankHours,
+  late_hours: LateHours,
 ) {
   // Every day has rests, so that no gap hides another day's charge.
   spells = [full(30)] + history.map(it => Spell { ..it.spell(), rests: true })
@@ -282,7 +282,7 @@ test "a battery is healthy only if it was full within 14 days of its last row" (
   // These days are unclear but for the last two, whose cycles confirm the capacity.
   ending = [Spell { ..short(each(1, 10, 20)), missed_hour: 8 }, short(2)]
   readings = diaries.delayed(diaries.readings(spells + ending), 1m * minutes)
-  last_row = readings[readings.size - 1].time + 1h * blank_hours
+  last_row = readings[readings.size - 1].time + 1h * late_hours
   finding = assess(Log(readings, last_row), Settings { ..usual, max_gap: 4h }).finding
 
   was_full = readings.any(it => {

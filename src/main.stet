@@ -3,8 +3,9 @@ import cli
 import io
 import system
 import ./curve { Curve, Positive }
+import ./fleets
 import ./health
-import ./logs
+import ./parsing
 import ./report
 import ./settings { Count, Depth, Settings, Share, Span }
 import ./summary
@@ -123,34 +124,39 @@ fn locate(file: cli.FileOrDash, line: Int, problem: Str) -> Text {
   "{file.text()}:{line}: {problem}"
 }
 
-fn read_log(file: cli.FileOrDash, skip_bad_rows: Bool, edit fleet: logs.Fleet, edit skipped: Int) {
+fn read_log(
+  file: cli.FileOrDash,
+  skip_bad_rows: Bool,
+  edit fleet: fleets.Fleet,
+  edit skipped: Int,
+) {
   // Just the refused lines are counted, each once. A call that failed has no result.
   claim if succeeds {
-    skipped == old skipped + logs.Parser.add_line.calls.count(call => call.result is none)
+    skipped == old skipped + parsing.Parser.add_line.calls.count(call => call.result is none)
   }
 
   // Without the option, no run gets past a bad row.
-  claim if succeeds and not skip_bad_rows { logs.Parser.add_line never failed _ }
+  claim if succeeds and not skip_bad_rows { parsing.Parser.add_line never failed _ }
 
   // With it or without, no line is read once the columns have changed, and the run stops.
-  claim before logs.Parser.add_line(_, _, _) {
-    logs.Parser.add_line never failed logs.ColumnsChanged
+  claim before parsing.Parser.add_line(_, _, _) {
+    parsing.Parser.add_line never failed parsing.ColumnsChanged
   }
 
-  claim if succeeds { logs.Parser.add_line never failed logs.ColumnsChanged }
+  claim if succeeds { parsing.Parser.add_line never failed parsing.ColumnsChanged }
 
-  var parser = logs.Parser()
+  var parser = parsing.Parser()
   io.reader_or_stdin(file.path()).each_line(line => {
     may_skip = skip_bad_rows and parser.is_past_header()
-    parser.add_line(line, edit fleet) catch logs.BadLog(bad) {
+    parser.add_line(line, edit fleet) catch parsing.BadLog(bad) {
       if not may_skip { fail bad }
       skipped += 1
       if skipped <= max_bad_rows_shown { warn(locate(file, bad.line, bad.problem)) }
     }
   }) catch e {
     match e {
-      logs.BadLog(bad) => fail Failure.bad_input(locate(file, bad.line, bad.problem))
-      logs.ColumnsChanged(at) =>
+      parsing.BadLog(bad) => fail Failure.bad_input(locate(file, bad.line, bad.problem))
+      parsing.ColumnsChanged(at) =>
         fail Failure.bad_input(locate(file, at.line, "the columns have changed"))
       io.Error(reason) => fail Failure.read_failed(reason.unquoted())
     }
@@ -163,8 +169,8 @@ fn report_skipped(count: Int) {
   }
 }
 
-fn read_units(files: [cli.FileOrDash], skip_bad_rows: Bool) -> List<logs.Unit> {
-  var fleet = logs.Fleet(), skipped = 0
+fn read_units(files: [cli.FileOrDash], skip_bad_rows: Bool) -> List<fleets.Unit> {
+  var fleet = fleets.Fleet(), skipped = 0
   for file in files {
     read_log(file, skip_bad_rows, edit fleet, edit skipped) catch failure {
       report_skipped(skipped)

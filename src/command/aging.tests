@@ -142,7 +142,7 @@ test "a label doesn't outlast a sensor that logs nothing" with scenarios {
 }
 
 // What follows the name and the time in a row that gives no reading.
-table Blank    | rest: [u8]             | is_whole: Bool {
+table Ending   | bytes: [u8]            | is_whole: Bool {
   no_volts     | ",,0"                  | true
   no_amps      | ",10.8,"               | true
   bad_volts    | ",NaN,0"               | true
@@ -154,7 +154,7 @@ table Blank    | rest: [u8]             | is_whole: Bool {
 }
 
 type DaysLater = Int where -5 <= it <= 70
-data LateRow { blank: Blank, days: DaysLater, is_own: Bool }
+data LateRow { ending: Ending, days: DaysLater, is_own: Bool }
 type LateRows = List<LateRow> where it.size <= 4
 
 test "a label needs a deep cycle within 14 days of the last row, and the numbers stay" (
@@ -166,7 +166,7 @@ test "a label needs a deep cycle within 14 days of the last row, and the numbers
     concat([
       if it.is_own { "a" } else { "b" },
       ",{last_cycle + 24h * it.days}",
-      it.blank.rest,
+      it.ending.bytes,
       "\n",
     ])
   })
@@ -175,7 +175,7 @@ test "a label needs a deep cycle within 14 days of the last row, and the numbers
     write_file("a.csv", log_of([diaries.readings([spell])]))
     var expected = copy csv.rows(run_command("{skip_options} --summary a.csv").stdout, ',')[1]
     expect expected[1] != "unknown"
-    if late.any(it => it.is_own and it.blank.is_whole and it.days > 14) {
+    if late.any(it => it.is_own and it.ending.is_whole and it.days > 14) {
       (expected[1], expected[10]) = ("unknown", "there has been no deep cycle in the last 14 days")
     }
 

@@ -40,7 +40,7 @@ test "two different readings at one time cost the intervals that have that time"
   })
 }
 
-type Fault = silent | blank | contradicted
+type Fault = silent | empty | contradicted
 type DayNumber = Int where 0 <= it < 10
 type StepOfDay = Int where 0 <= it < 144
 type Steps = Int where 1 <= it <= 40
@@ -62,7 +62,7 @@ fn damage(intact: [Reading], outages: [Outage]) -> (Text, List<Reading>) {
     match outage?.fault {
       none => logged.push(reading)
       some(:silent) => {}
-      some(:blank) => file.add("a,{reading.time},{reading.volts},\n")
+      some(:empty) => file.add("a,{reading.time},{reading.volts},\n")
       some(:contradicted) => logged += [reading, Reading { ..reading, amps: reading.amps + 0.1 }]
     }
   }
