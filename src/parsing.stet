@@ -1,7 +1,9 @@
-// Reads the CSV files that the logs come in.
+// Reads the CSV files that the logs come in. After the header, each line that isn't blank is split
+// into cells and read as a row. A row that's bad is refused, but so long as it has the header's
+// number of cells, it still counts as a missed reading of its unit, or else as a repeated header.
 import csv
 import time
-import ./fleets { Fleet, Row }
+import ./fleets { Fleet }
 import ./logs { Reading }
 
 pub data BadLog { line: Int, problem: Text }
@@ -11,10 +13,10 @@ pub data ColumnsChanged { line: Int }
 
 const columns = ["unit", "time", "voltage", "current"]
 const byte_order_mark = "\u{feff}"
-const not_utf8 = "\u{fffd}"  // what `salvage` leaves in place of such bytes
+const not_utf8 = "\u{fffd}"  // what `split_mended` leaves in place of such bytes
 
 // Reads one CSV file a line at a time.
-pub type Parser { reader: csv.LineReader }
+pub type Parser { reader: csv.LineReader, line_number: Int = 0 }
   // A stray quote is never left open for the next line.
   claim not @reader.is_mid_row() and not @reader.reread_after_error
 
@@ -33,21 +35,20 @@ pub fn Parser.add_line(edit self, line: [u8], edit fleet: Fleet) {
     }
   }
 
+  @line_number += 1
   match @split(line) {
-    :row => @add_row(edit fleet) catch bad {
-      @add_bad_row(@reader.row, edit fleet)
-      fail bad
-    }
     // This was the header or a blank line.
     :need_input => if @is_past_header() { @check_header() }
-    :invalid(reason) => {
-      if @salvage(line, reason) is some(cells) { @add_bad_row(cells, edit fleet) }
-      fail @error("{reason.message()}")
+    :row => @add_row(none, edit fleet)
+    :invalid(damage) => {
+      if not @split_mended(line, damage) { fail @error("{damage.message()}") }
+      @add_row(damage, edit fleet)
     }
   }
 }
 
-// No cell has a line break, so a row ends with its line, and a stray quote spoils no other.
+// Leaves the cells in the reader. No cell has a line break, so a row ends with its line, and a
+// stray quote spoils no other.
 fn Parser.split(edit self, line: [u8]) -> csv.LineResult {
   outcome = @reader.add_line(line)
   if not @reader.is_mid_row() { return outcome }
@@ -57,73 +58,85 @@ fn Parser.split(edit self, line: [u8]) -> csv.LineResult {
   if outcome is :invalid(_) { outcome } else { ending }
 }
 
+// A line may have the header's number of cells though it isn't all UTF-8, or has a byte-order mark
+// before a quote, as where two exports were joined. Splits it without that damage, and says whether
+// it does.
+fn Parser.split_mended(edit self, line: [u8], damage: csv.ErrorKind) -> Bool {
+  if not @is_past_header() or damage is not :invalid_utf8 | :bare_quote { return false }
+
+  // An export that held nothing but its mark leaves two in a row.
+  text = line.utf8_lossy()
+  mended = text.trim_prefix(byte_order_mark).trim_prefix(byte_order_mark)
+
+  // Mending can lengthen a line, which mustn't make it too long.
+  limit = replace(edit @reader.max_row_bytes, mended.size + 1)
+  outcome = @split(mended)
+  @reader.max_row_bytes = limit
+  outcome is :row
+}
+
 fn Parser.check_header(self) {
   for column in columns {
     if not @reader.names.has(column) { fail @error("the header has no column named {column}") }
   }
 }
 
-fn Parser.add_row(self, edit fleet: Fleet) {
-  name = @cell(@reader.row, "unit")
-  if name.is_empty() { fail @error("the unit has no name") }
-  fleet.add(name, @read_row())
-}
-
-// A line can have the header's number of cells though it isn't all UTF-8, or has a byte-order mark
-// before a quote, as where two exports were joined.
-fn Parser.salvage(self, line: [u8], reason: csv.ErrorKind) -> List<Text>? {
-  if reason is not :invalid_utf8 | :bare_quote { return none }
-  [cells] = (csv.rows(line.utf8_lossy().trim_prefix(byte_order_mark), ',') catch _ { return none })
-    else return none
-  if cells.size == @reader.names.size { cells } else { none }
-}
-
-// A unit gets a label even if its sensor or its clock has spoiled every row, and the label ages
-// while the sensor does.
-fn Parser.add_bad_row(self, cells: [Text], edit fleet: Fleet) {
-  if is_repeated_header(cells) { return @check_columns(cells) }
-
-  name = @cell(cells, "unit")
-  if name.is_empty() or name.contains(not_utf8) { return }
-  fleet.add(name, :missed(time.parse(@cell(cells, "time"))))
-}
-
-fn Parser.check_columns(self, titles: [Text]) {
-  for i, title in titles {
-    if columns.any(column => says(title, column) and not says(@reader.names[i], column)) {
-      fail ColumnsChanged { line: @reader.line }
+// Gives the line that has just been split to its unit, and fails if it's a bad row.
+fn Parser.add_row(self, damage: csv.ErrorKind?, edit fleet: Fleet) {
+  (name, moment) = (@cell("unit"), time.parse(@cell("time")))
+  reading = @reading(name, moment, damage) catch bad {
+    // A unit gets a label even if its sensor or its clock has spoiled every row, and the label ages
+    // while the sensor does.
+    if @is_repeated_header() {
+      @check_columns()
+    } else if not name.is_empty() and not name.contains(not_utf8) {
+      fleet.add(name, :missed(moment))
     }
+
+    fail bad
   }
+
+  fleet.add(name, if reading is some(it) { :reading(it) } else { :missed(moment) })
+}
+
+// Fails with a bad row's first problem. Returns none if the voltage or the current is just empty.
+fn Parser.reading(self, name: Str, moment: Moment?, damage: csv.ErrorKind?) -> Reading? {
+  if damage is some(it) { fail @error("{it.message()}") }
+  if name.is_empty() { fail @error("the unit has no name") }
+  at = moment else fail @error("the time must look like 2027-01-07T06:30:00+03:00")
+  (some(volts), some(amps)) = (@number("voltage"), @number("current")) else return none
+  Reading { time: at, volts, amps }
+}
+
+// Returns none for an empty cell.
+fn Parser.number(self, column: Str) -> F64? {
+  text = @cell(column)
+  if text.is_empty() { return none }
+  number = text.to_float() else fail @error("the {column} isn't a number")
+  number
+}
+
+fn Parser.cell(self, column: Str) -> Str {
+  from self
+
+  @reader.row[@reader.names.find(column) else panic("the header was checked")].trim()
 }
 
 // Three names will do, since the first may be stuck to a cut-off line.
-fn is_repeated_header(cells: [Text]) -> Bool {
-  columns.count(column => cells.any(cell => says(cell, column))) >= 3
+fn Parser.is_repeated_header(self) -> Bool {
+  columns.count(column => @reader.row.any(cell => says(cell, column))) >= 3
+}
+
+fn Parser.check_columns(self) {
+  for i, title in @reader.row {
+    if columns.any(column => says(title, column) and not says(@reader.names[i], column)) {
+      fail ColumnsChanged { line: @line_number }
+    }
+  }
 }
 
 fn says(cell: Str, column: Str) -> Bool {
   cell.trim_prefix(byte_order_mark).trim().equals_no_case_ascii(column)
 }
 
-fn Parser.read_row(self) -> Row {
-  moment = time.parse(@cell(@reader.row, "time"))
-    else fail @error("the time must look like 2027-01-07T06:30:00+03:00")
-  (some(volts), some(amps)) = (@number("voltage"), @number("current")) else return :missed(moment)
-  :reading(Reading { time: moment, volts, amps })
-}
-
-fn Parser.cell(self, cells: [Text], column: Str) -> Str {
-  from cells
-
-  cells[@reader.names.find(column) else panic("the header was checked")].trim()
-}
-
-// Returns none for an empty cell, which is a measurement that the logger missed.
-fn Parser.number(self, column: Str) -> F64? {
-  text = @cell(@reader.row, column)
-  if text.is_empty() { return none }
-  number = text.to_float() else fail @error("the {column} isn't a number")
-  number
-}
-
-fn Parser.error(self, problem: Str) -> BadLog { BadLog { line: @reader.line, problem } }
+fn Parser.error(self, problem: Str) -> BadLog { BadLog { line: @line_number, problem } }

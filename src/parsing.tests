@@ -29,6 +29,22 @@ test "a name that isn't UTF-8 makes up no unit" {
   expect fleet.into_units().is_empty()
 }
 
+test "a line that only its encoding spoils names its unit, but gives no reading" {
+  (start, end) = each(
+    (concat(["a"]), concat([[0xff]])),
+    (concat(["a"]), List.filled(1 << 19, u8(0xff))),
+    (concat([byte_order_mark.repeat(each(1, 2)), "\"a\""]), concat(["x"])),
+  )
+
+  var fleet = Fleet(), parser = Parser()
+  parser.add_line("unit,time,voltage,current,note", edit fleet)
+  line = concat([start, ",1970-01-01T00:00:00Z,12,0,", end])
+  expect parser.add_line(line, edit fleet) fails BadLog { line: 2, .. }
+  expect parser.add_line("b", edit fleet) fails BadLog { line: 3, .. }
+  parser.add_line("c,1970-01-01T00:00:00Z,12,0,{"x".repeat(1000)}", edit fleet)
+  expect fleet.into_units().map(unit => (unit.name, unit.log.readings.size)) == [("a", 0), ("c", 1)]
+}
+
 test "a bad row is refused, with its line" {
   (row, problem) = each(
     (",1970-01-01T00:00:00Z,12,0", "the unit has no name"),
