@@ -21,22 +21,22 @@ fn three_days() -> Log {
 }
 
 // The battery holds 50 Ah, so that's 40 points a day.
-fn days_between(rest_hours: [Size], level: Level) -> Days {
+fn days_between(rest_hours: [Size], level: Level) -> DayCounts {
   log = three_days()
   rests = rest_hours.map(index => KnownLevel { index, level, level_error: 1.0, drift: 0 })
   estimate = Estimate { low: 45, best: 50, high: 55, bias_amps: 2.0 }
   settings = Settings { rated_ah: 100.0, rest_current: 3.0 }
-  Days.of(kinds(daily(intervals.between(rests, log, 1h), log.readings, estimate, settings)))
+  DayCounts.of(daily(intervals.between(rests, log, 1h), log.readings, estimate, settings))
 }
 
 test "a battery can fill between rests that never show it" {
-  expect days_between([0, 72], 50.1) == Days { full: 3 }
-  expect days_between([0, 72], 49.9) == Days { short: 3 }
+  expect days_between([0, 72], 50.1) == DayCounts { full: 3 }
+  expect days_between([0, 72], 49.9) == DayCounts { short: 3 }
 }
 
 test "a day is short only if the intervals cover all of it" {
-  expect days_between([5, 29, 53], 30) == Days { short: 1, unclear: 2 }
-  expect days_between([5, 29, 53], 55) == Days { full: 2, unclear: 1 }
+  expect days_between([5, 29, 53], 30) == DayCounts { short: 1, unclear: 2 }
+  expect days_between([5, 29, 53], 55) == DayCounts { full: 2, unclear: 1 }
 }
 
 test "days come in order of date, even when one interval spans short and full ones" {
@@ -44,15 +44,15 @@ test "days come in order of date, even when one interval spans short and full on
   rests = [0, 19].map(index => KnownLevel { index, level: 30, level_error: 1.0, drift: 0 })
   estimate = Estimate { low: 95, best: 100, high: 105, bias_amps: 0.25 }
   settings = Settings { rated_ah: 100.0, rest_current: 1.0 }
-  expect kinds(daily(intervals.between(rests, log, 4h), log.readings, estimate, settings))
-    == [:short, :short, :full, :unclear]
+  days = daily(intervals.between(rests, log, 4h), log.readings, estimate, settings)
+  expect days.map(it => it.kind) == [:short, :short, :full, :unclear]
 }
 
 // Goes through the week a day at a time, and works out each level afresh. The log is hourly from a
 // midnight, the battery holds 100 Ah, and the sensor reads 2 A too high. Its readings are too far
 // apart to make a rest within an interval, which the holidays below are for.
-fn plain_days(used: [Interval], readings: [Reading]) -> List<DatedDay> {
-  var days = List<DatedDay>()
+fn plain_days(used: [Interval], readings: [Reading]) -> List<Day> {
+  var days = List<Day>()
   for day in 0..=7 {
     var hours_covered = 0, got_full = false
     for hour in 24 * day..24 * (day + 1) {
@@ -62,8 +62,8 @@ fn plain_days(used: [Interval], readings: [Reading]) -> List<DatedDay> {
     }
 
     if hours_covered == 0 and not got_full { continue }
-    kind: Day = if got_full { :full } else if hours_covered == 24 { :short } else { :unclear }
-    days.push(DatedDay { date: Moment.epoch() + 24h * day, kind })
+    kind: DayKind = if got_full { :full } else if hours_covered == 24 { :short } else { :unclear }
+    days.push(Day { date: Moment.epoch() + 24h * day, kind })
   }
 
   days
@@ -112,6 +112,12 @@ test "the days agree with a plain count, wherever the rests and gaps fall" (
     == plain_days(used, log.readings)
 }
 
+// Runs of like days, one after another from a diary's first midnight.
+fn calendar(runs: [(Size, DayKind)]) -> List<Day> {
+  kinds = runs.flat_map(((days, kind)) => List.filled(days, kind))
+  List.filled_by(kinds.size, i => Day { date: diaries.first_midnight + 24h * i, kind: kinds[i] })
+}
+
 // Where no rest sees the day's peak, only the count can, so the capacity has to be nearer the
 // estimate.
 type AnyAh = Int where 50 <= it <= 150
@@ -143,15 +149,16 @@ test "each day counts as what it was, though the capacity and the bias stray fro
   stretches: Stretches,
 ) {
   spells = [diaries.full(1)] + stretches.flat_map(it => it.spells())
-  truth = spells.flat_map(it => run_of(it.days, if it.fills { :full } else { :short }))
+
+  // The log ends at the next day's dawn.
+  truth = calendar(
+    spells.map(it => (it.days, if it.fills { DayKind.full } else { :short })) + [(1, :unclear)]
+  )
 
   log = Log(diaries.readings(spells))
   settings = Settings { rated_ah: 100.0, rest_current: 1.0, max_gap: 4h }
   estimate = Estimate { low: 95, best: 100, high: 105, bias_amps: 0.25 }
-
-  // The log ends at the next day's dawn.
-  expect kinds(daily(intervals.find(log, settings), log.readings, estimate, settings))
-    == truth + [:unclear]
+  expect daily(intervals.find(log, settings), log.readings, estimate, settings) == truth
 }
 
 type Minutes = Int where 0 <= it < 1440
@@ -178,17 +185,17 @@ test "the days of a home that's switched off are full just when its battery is" 
   settings = Settings { rated_ah: 100.0, rest_current: 1.0, max_gap: 1h }
   estimate = health.assess(log, settings).estimate else panic("it has enough deep cycles")
   used = intervals.find(log, settings)
-  days = kinds(daily(used, log.readings, estimate, settings))
+  days = daily(used, log.readings, estimate, settings)
 
   // A rest's level is read to a tenth of a point. Any other is only as right as the estimate.
   for i, day in truth.chunks(24).list()[..days.size - 1] {
     if day.all(((reading, level)) => level < if reading.amps.abs() <= 1.0 { 89.8 } else { 85.0 }) {
-      expect days[i] != :full
+      expect days[i].kind != :full
     }
 
     is_seen = day.any(((reading, level)) => level > 90.2 and reading.amps.abs() <= 1.0)
     if (is_seen and not holiday.ends_unsettled) or day.any(it => it.1 >= 95.0) {
-      expect days[i] == :full
+      expect days[i].kind == :full
     }
   }
 }
@@ -205,7 +212,7 @@ const left_charged = Holiday {
   ends_unsettled: false,
 }
 
-fn days_of(readings: [Reading], full_at: Level = 90) -> Days {
+fn days_of(readings: [Reading], full_at: Level = 90) -> DayCounts {
   settings = Settings { rated_ah: 100.0, rest_current: 1.0, max_gap: 1h, full_at }
   health.assess(Log(readings), settings).days else panic("it has enough deep cycles")
 }
@@ -243,15 +250,13 @@ test "a battery that lies flat for days gets no full day from it" {
   expect days_of(readings).full == 0
 }
 
-fn run_of(days: Size, kind: Day) -> List<Day> { List.filled(days, kind) }
-
 // It takes 14 full or short days to overrule the whole period, and unclear ones don't help.
-expect judge(run_of(30, :unclear) + run_of(13, :full) + run_of(30, :unclear)) == :unclear
-expect judge(run_of(30, :unclear) + run_of(14, :full) + run_of(30, :unclear)) == :now_enough
+expect Charging.of(calendar([(30, :unclear), (13, :full), (30, :unclear)])) == :unclear
+expect Charging.of(calendar([(30, :unclear), (14, :full), (30, :unclear)])) == :now_enough
 
-expect Days {}.charging() == :unclear
-expect Days { full: 2, short: 8 }.charging() == :enough
-expect Days { full: 2, short: 9 }.charging() == :chronically_short
-expect Days { full: 2, short: 8, unclear: 1 }.charging() == :unclear
-expect Days { short: 7, unclear: 2 }.charging() == :chronically_short
-expect Days { short: 6, unclear: 20 }.charging() == :unclear
+expect DayCounts {}.charging() == :unclear
+expect DayCounts { full: 2, short: 8 }.charging() == :enough
+expect DayCounts { full: 2, short: 9 }.charging() == :chronically_short
+expect DayCounts { full: 2, short: 8, unclear: 1 }.charging() == :unclear
+expect DayCounts { short: 7, unclear: 2 }.charging() == :chronically_short
+expect DayCounts { short: 6, unclear: 20 }.charging() == :unclear

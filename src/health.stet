@@ -1,5 +1,5 @@
 // Goes from one unit's log to its label.
-import ./charging { Charging, Days, kinds }
+import ./charging { Charging, DayCounts }
 import ./curve { Percent }
 import ./fit { Estimate }
 import ./floats
@@ -37,7 +37,7 @@ pub data Assessment {
   finding: Finding,
   used: List<Interval>,
   estimate: Estimate? = none,
-  days: Days? = none,
+  days: DayCounts? = none,
   follows_change: Bool = false,
   last_finished_charge: Moment? = none,
 }
@@ -45,7 +45,7 @@ pub data Assessment {
 // The claims name the rules, and rules.stet spells them out.
 pub fn assess(log: Log, settings: Settings) -> Assessment {
   spec all = intervals.find(log, settings)
-  spec days = if result.estimate is some(range) {
+  spec recent_days = if result.estimate is some(range) {
     charging.daily(rules.recent(all, log, settings), log.readings, range, settings)
   } else {
     []
@@ -60,11 +60,11 @@ pub fn assess(log: Log, settings: Settings) -> Assessment {
 
   // The numbers.
   claim rules.reports_the_fit(result, settings)
-  claim rules.reports_the_days(result, days)
+  claim rules.reports_the_days(result, recent_days)
   claim floats.is_latest(result.last_finished_charge, log.readings, settings)
 
   // The label.
-  claim rules.justifies_finding(result, all, days, log, settings)
+  claim rules.justifies_finding(result, all, recent_days, log, settings)
   claim if result.finding.label == :worn { rules.is_worn_either_way(result.used, settings) }
 
   last = log.readings.last() else return Assessment { finding: :few_cycles, used: [] }
@@ -82,31 +82,30 @@ pub fn assess(log: Log, settings: Settings) -> Assessment {
   estimate = shortfall.allow_for(fitted, used, settings)
 
   // The sun and the load are the home's, so the days from before a change of capacity count too.
-  last_days = found[period.first_recent(found, last.time, settings)..]
-  dated = charging.daily(last_days, log.readings, estimate, settings)
-  history = kinds(dated)
+  recent = found[period.first_recent(found, last.time, settings)..]
+  days = charging.daily(recent, log.readings, estimate, settings)
   latest = period.latest_estimate(used, settings)
 
   // Without these steps, the claims on the days need a long search.
   prove identical(
-    dated,
+    days,
     charging.daily(rules.recent(all, log, settings), log.readings, estimate, settings),
   )
-  prove Days.of(history).full == history.count_of(:full)
-  prove Days.of(history).short == history.count_of(:short)
-  prove Days.of(history).unclear == history.count_of(:unclear)
+  prove DayCounts.of(days).full == days.count(day => day.kind == :full)
+  prove DayCounts.of(days).short == days.count(day => day.kind == :short)
+  prove DayCounts.of(days).unclear == days.count(day => day.kind == :unclear)
 
   // A label ages while a failed sensor logs rows with no readings, though the numbers don't.
   last_row = log.last_row() else panic("a reading is a row")
   has_recent_cycle = period.has_recent_cycle(found, last_row, settings)
-  has_recent_full_day = charging.has_recent_full_day(dated, last_row)
-  earned = judge(estimate, latest, charging.judge(history), settings.worn_below)
+  has_recent_full_day = charging.has_recent_full_day(days, last_row)
+  earned = judge(estimate, latest, Charging.of(days), settings.worn_below)
   finding = confirm(earned, has_recent_cycle, has_recent_full_day, latest, settings)
   Assessment {
     finding,
     used,
     estimate,
-    days: Days.of(history),
+    days: DayCounts.of(days),
     follows_change,
     last_finished_charge,
   }

@@ -314,7 +314,7 @@ test "a new battery is labeled by all of the home's days, before and after it ca
   if not was_sunny { days[0] = :unlogged }
 
   found = assessed_diary(spells)
-  expect found.days == Days {
+  expect found.days == DayCounts {
     full: days.count(it => it == :sunny),
     short: days.count(it => it == :shaded),
     unclear: days.count(it => it == :unlogged),

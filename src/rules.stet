@@ -1,6 +1,6 @@
 // The rules that `health.assess` is proved to keep: first those on the intervals, then the numbers,
 // and then the label. They're stated apart from the code, so that one slip can't change both.
-import ./charging { DatedDay, Day, filled_lately, kinds, lately }
+import ./charging { Day, filled_lately, lately }
 import ./fit { Estimate }
 import ./health { Assessment, Label }
 import ./intervals { Interval, is_fully_logged, is_totaled, joins_levels }
@@ -63,12 +63,12 @@ pub spec fn recent(found: [Interval], log: Log, settings: Settings) -> [Interval
 }
 
 // The days are reported whenever an estimate is, and are the ones that decide the label.
-pub spec fn reports_the_days(result: Assessment, days: [DatedDay]) -> Bool {
+pub spec fn reports_the_days(result: Assessment, days: [Day]) -> Bool {
   counts = result.days else return result.estimate is none
   result.estimate is not none
-    and counts.full == kinds(days).count_of(:full)
-    and counts.short == kinds(days).count_of(:short)
-    and counts.unclear == kinds(days).count_of(:unclear)
+    and counts.full == days.count(day => day.kind == :full)
+    and counts.short == days.count(day => day.kind == :short)
+    and counts.unclear == days.count(day => day.kind == :unclear)
 }
 
 // A battery isn't condemned for its charger: it's worn whether or not the charges stopped short.
@@ -85,7 +85,7 @@ pub spec fn is_worn_either_way(used: [Interval], settings: Settings) -> Bool {
 pub spec fn justifies_finding(
   result: Assessment,
   found: [Interval],
-  days: [DatedDay],
+  days: [Day],
   log: Log,
   settings: Settings,
 ) -> Bool {
@@ -106,13 +106,11 @@ pub spec fn justifies_finding(
   is_filling = log.last_row() is some(end) and filled_lately(days, end)
 
   is_worth_keeping = is_good and is_cycling and not is_low_now and not is_unconfirmed
-  history = kinds(days)
   match result.finding {
     :low_capacity => is_low and is_cycling and not is_good_now
-    :sound | :now_full => is_worth_keeping and fits_days(:healthy, history) and is_filling
-    :lately_short => is_worth_keeping and fits_days(:undercharged, history)
-    :seldom_full =>
-      is_worth_keeping and fits_days(:undercharged, history) and is_seldom_full(history)
+    :sound | :now_full => is_worth_keeping and fits_days(:healthy, days) and is_filling
+    :lately_short => is_worth_keeping and fits_days(:undercharged, days)
+    :seldom_full => is_worth_keeping and fits_days(:undercharged, days) and is_seldom_full(days)
 
     // The unit is unknown.
     :near_threshold => not is_low and not is_good
@@ -120,27 +118,27 @@ pub spec fn justifies_finding(
     :capacity_risen => is_low and is_cycling and is_good_now
     :capacity_fallen => is_good and is_low_now
     :unconfirmed => is_good and is_cycling and is_unconfirmed
-    :charging_unclear => is_good and fits_days(:unknown, history)
-    :no_recent_full => is_worth_keeping and fits_days(:healthy, history) and not is_filling
+    :charging_unclear => is_good and fits_days(:unknown, days)
+    :no_recent_full => is_worth_keeping and fits_days(:healthy, days) and not is_filling
     :few_cycles | :no_fit => false
   }
 }
 
 // What a good battery's label says about its days.
-pub spec fn fits_days(label: Label, history: [Day]) -> Bool {
-  full = history.count(day => day == :full)
-  short = history.count(day => day == :short)
-  is_starved = lately(history, :short) >= 12
-  is_fed = lately(history, :full) >= 7
+spec fn fits_days(label: Label, days: [Day]) -> Bool {
+  full = days.count(day => day.kind == :full)
+  short = days.count(day => day.kind == :short)
+  is_starved = lately(days, :short) >= 12
+  is_fed = lately(days, :full) >= 7
   match label {
-    :healthy => not is_starved and (is_fed or (full > 0 and history.size <= 5 * full))
-    :undercharged => not is_fed and (is_starved or is_seldom_full(history))
+    :healthy => not is_starved and (is_fed or (full > 0 and days.size <= 5 * full))
+    :undercharged => not is_fed and (is_starved or is_seldom_full(days))
     :unknown => full + short < 14 or not (is_starved or is_fed)
     :worn => false
   }
 }
 
-spec fn is_seldom_full(history: [Day]) -> Bool {
-  short = history.count(day => day == :short)
-  short >= 7 and short > 4 * history.count(day => day == :full)
+spec fn is_seldom_full(days: [Day]) -> Bool {
+  short = days.count(day => day.kind == :short)
+  short >= 7 and short > 4 * days.count(day => day.kind == :full)
 }

@@ -19,7 +19,7 @@ data Step {
 // The time and level of each of the interval's own readings but the first. The count strays as it
 // goes, so what it misses the closing level by is shared out, in proportion to the charge that has
 // flowed outside rests.
-pub fn levels(
+pub fn follow_level(
   interval: Interval,
   own: [Reading],
   estimate: Estimate,
