@@ -115,7 +115,7 @@ pub fn daily(
   for interval in recent {
     own = readings[interval.opening.index..=interval.closing.index]
     for (time, level) in tracking.follow_level(interval, own, estimate, settings) {
-      // Without this margin, rounding would decide the days of a rest that's exactly at the limit.
+      // Without this margin, rounding would decide the days of a pause that's exactly at the limit.
       if level >= F64(settings.full_at) - 1e-9 {
         days.get_or_insert(time.round_down(24h), Seen {}).got_full = true
       }

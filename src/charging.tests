@@ -50,7 +50,7 @@ test "days come in order of date, even when one interval spans short and full on
 
 // Goes through the week a day at a time, and works out each level afresh. The log is hourly from a
 // midnight, the battery holds 100 Ah, and the sensor reads 2 A too high. Its readings are too far
-// apart to make a rest within an interval, which the holidays below are for.
+// apart to make a pause within an interval, which the holidays below are for.
 fn plain_days(used: [Interval], readings: [Reading]) -> List<Day> {
   var days = List<Day>()
   for day in 0..=7 {

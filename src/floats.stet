@@ -1,7 +1,8 @@
 // Finds the finished charges: times when the charger holds the battery at its float voltage, and
 // the battery takes next to no current.
 import ./logs { Reading, is_gap }
-import ./rests { is_quiet_step, shares_time_with_next }
+import ./quiet_runs { is_quiet_step }
+import ./rests { shares_time_with_next }
 import ./settings { Settings }
 
 // Says whether a finished charge ends at this reading. It looks back only from the end of a run, so

@@ -2,9 +2,8 @@
 import ./curve { Level, Percent }
 import ./floats { is_finished_at }
 import ./logs { Reading }
-import ./rests {
-  follows_calm, is_in_order, is_quiet_step, quiet_since, rest_at, shares_time_with_next,
-}
+import ./quiet_runs { is_quiet_step, quiet_since }
+import ./rests { follows_calm, is_in_order, rest_at, shares_time_with_next }
 import ./settings { Settings }
 
 pub type Source = rest | finished_charge
@@ -36,29 +35,25 @@ pub fn find(readings: [Reading], settings: Settings) -> List<KnownLevel> {
     every it in result { it.source == :rest }
   }
 
-  var known = List<KnownLevel>(), first = 0
-  for last in 0..readings.size {
-    invariant first == quiet_since(readings, last, settings)
-    invariant every it in known { it.index < first }
-    invariant every i in 0..first {
-      if level_at(readings, i, settings) is not none {
+  runs = quiet_runs.find(readings, settings)
+  proof follows_a_quiet_step(readings, settings)
+
+  var known = List<KnownLevel>()
+  for done, run in runs {
+    invariant every it in known { done > 0 and it.index <= runs[done - 1].last }
+    invariant every i in 0..readings.size {
+      if done > 0 and i <= runs[done - 1].last and level_at(readings, i, settings) is not none {
         any it in known { it.index == i }
       }
     }
 
-    if last + 1 < readings.size
-        and rests.stays_quiet(readings[last], readings[last + 1], settings) {
-      continue
-    }
-
-    known += in_quiet_run(readings, first, last, settings)
-    first = last + 1
+    known += in_quiet_run(readings, run.first, run.last, settings)
   }
 
   known
 }
 
-// A run of quiet readings gives the rest that it ends in, or failing that, its finished charges.
+// A quiet run gives its level if it's a rest, or failing that, its finished charges.
 fn in_quiet_run(
   readings: [Reading],
   first: Size,
@@ -136,6 +131,13 @@ pub spec fn leads_into_rest(readings: [Reading], first: Int, settings: Settings)
   any last in first..readings.size {
     rest_at(readings, last, settings) is not none
       and every i in first..last { is_quiet_step(readings, i, settings) }
+  }
+}
+
+// No level is known outside the quiet runs.
+proof fn follows_a_quiet_step(readings: [Reading], settings: Settings) {
+  claim every i in 0..readings.size {
+    if level_at(readings, i, settings) is not none { is_quiet_step(readings, i - 1, settings) }
   }
 }
 

@@ -1,32 +1,14 @@
-// Measures the rests: times when so little current flows, for so long, that the voltage reveals the
-// charge level.
+// Measures the rests: quiet runs that last so long, and settle so well, that the voltage reveals
+// the charge level.
 import sorted
 import ./curve { Level, Percent }
 import ./levels { KnownLevel }
-import ./logs { Reading, is_gap }
+import ./logs { Reading }
+import ./quiet_runs { is_quiet_step, quiet_since }
 import ./settings { Settings }
 
 // A level that moves by more than this in half the rest time hasn't settled.
 const max_drift: Percent = 5
-
-pub fn stays_quiet(earlier: Reading, later: Reading, settings: Settings) -> Bool {
-  earlier.amps.abs() <= settings.rest_current
-    and later.amps.abs() <= settings.rest_current
-    and not is_gap(earlier, later, settings.max_gap)
-}
-
-// The first and last position of each run of quiet readings that lasts for the rest time, whether
-// or not it gives a level.
-pub fn spans(readings: [Reading], settings: Settings) -> List<(Size, Size)> {
-  var found = List<(Size, Size)>(), first: Size = 0
-  for last, reading in readings {
-    if last + 1 < readings.size and stays_quiet(reading, readings[last + 1], settings) { continue }
-    if reading.time - readings[first].time >= settings.rest_time { found.push((first, last)) }
-    first = last + 1
-  }
-
-  found
-}
 
 // Returns none if the quiet readings are too few, off the curve or still settling.
 pub fn measure(quiet: [Reading], index: Size, settings: Settings) -> KnownLevel? {
@@ -35,9 +17,9 @@ pub fn measure(quiet: [Reading], index: Size, settings: Settings) -> KnownLevel?
 
   claim identical(result, rest_in(quiet, index, settings))
 
-  end = quiet[quiet.size - 1].time
-  if end - quiet[0].time < settings.rest_time { return none }
+  if not quiet_runs.is_pause(quiet, settings) { return none }
 
+  end = quiet[quiet.size - 1].time
   earlier = quiet[..quiet.partition_point(it => it.time <= end - settings.rest_time / 2)]
   proof opening_readings(quiet, end - settings.rest_time / 2, earlier.size)
   volts = closing_volts(quiet, settings)
@@ -85,26 +67,6 @@ pub spec fn rest_at(readings: [Reading], last: Int, settings: Settings) -> Known
 
 pub spec fn shares_time_with_next(readings: [Reading], i: Int) -> Bool {
   0 <= i < readings.size - 1 and readings[i].time == readings[i + 1].time
-}
-
-// Little current flows from this reading to the next, and there's no gap between them.
-pub spec fn is_quiet_step(readings: [Reading], i: Int, settings: Settings) -> Bool {
-  0 <= i < readings.size - 1
-    and readings[i].amps.abs() <= settings.rest_current
-    and readings[i + 1].amps.abs() <= settings.rest_current
-    and 0s < readings[i + 1].time - readings[i].time <= settings.max_gap
-}
-
-// Where the quiet steps that lead up to this reading begin.
-pub spec fn quiet_since(readings: [Reading], last: Int, settings: Settings) -> Int {
-  claim result <= last and (last < 0 or result >= 0)
-  claim every i in result..last { is_quiet_step(readings, i, settings) }
-
-  if is_quiet_step(readings, last - 1, settings) {
-    quiet_since(readings, last - 1, settings)
-  } else {
-    last
-  }
 }
 
 spec fn rest_in(quiet: [Reading], index: Int, settings: Settings) -> KnownLevel? {

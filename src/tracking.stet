@@ -1,24 +1,25 @@
-// Follows the charge level through an interval, from one known level to the next.
+// Follows the charge level through an interval, from one known level to the next. Every pause
+// on the way steadies the count, whether or not it's a rest.
 import ./fit { Estimate }
 import ./intervals { Interval, hours }
 import ./logs { Reading }
-import ./rests
+import ./quiet_runs { QuietRun }
 import ./settings { Settings }
 
-// In a rest that's shorter than this, the voltage may be settling for much of the time.
-const long_rest = 24h
+// In a pause that's shorter than this, the voltage may be settling for much of the time.
+const long_pause = 24h
 
 // What happened between a reading and the one before it.
 data Step {
   hours: F64 = 0.0,
   points: F64 = 0.0,     // how far the level moved, by the count
-  flow_ah: F64 = 0.0,    // the charge that flowed either way, unless it was in a rest
-  ceiling: F64? = none,  // if the reading is in a rest, the level that its voltage shows
+  flow_ah: F64 = 0.0,    // the charge that flowed either way, unless it was in a pause
+  ceiling: F64? = none,  // if the reading is in a pause, the level that its voltage shows
 }
 
 // The time and level of each of the interval's own readings but the first. The count strays as it
 // goes, so what it misses the closing level by is shared out, in proportion to the charge that has
-// flowed outside rests.
+// flowed outside pauses.
 pub fn follow_level(
   interval: Interval,
   own: [Reading],
@@ -26,8 +27,10 @@ pub fn follow_level(
   settings: Settings,
 ) -> List<(Moment, F64)> {
   var steps = count_steps(own, estimate, settings)
-  for (first, last) in rests.spans(own, settings) {
-    hold_to_voltage(edit steps[first..=last], own[first..=last], settings)
+  for QuietRun { first, last } in quiet_runs.find(own, settings) {
+    if quiet_runs.is_pause(own[first..=last], settings) {
+      hold_to_voltage(edit steps[first..=last], own[first..=last], settings)
+    }
   }
 
   miss = F64(interval.swing()) - steps.sum(it => it.points)
@@ -55,20 +58,20 @@ fn count_steps(own: [Reading], estimate: Estimate, settings: Settings) -> List<S
   })
 }
 
-// The fitted bias is never exact, and includes charging losses that a battery at rest doesn't have.
-// So the count strays for as long as a rest lasts, and only the voltage can say how fast.
-fn hold_to_voltage(edit steps: [Step], quiet: [Reading], settings: Settings) {
+// The fitted bias is never exact, and includes charging losses that an idle battery doesn't have.
+// So the count strays for as long as a pause lasts, and only the voltage can say how fast.
+fn hold_to_voltage(edit steps: [Step], pause: [Reading], settings: Settings) {
   var errors = List<F64>(), counted = 0.0
-  for i, reading in quiet {
+  for i, reading in pause {
     shown = shown_level(reading.volts, settings)
     steps[i].ceiling = shown
     if i > 0 { counted += steps[i].points }
     errors.push(counted - shown)
   }
 
-  var stray = median_rate(errors, quiet)
-  length = quiet[quiet.size - 1].time - quiet[0].time
-  if length < long_rest {
+  var stray = median_rate(errors, pause)
+  length = pause[pause.size - 1].time - pause[0].time
+  if length < long_pause {
     // A settling voltage isn't a change of level, so it may only cancel a change that was counted.
     counted_rate = counted / hours(length)
     stray = min(max(stray, min(counted_rate, 0.0)), max(counted_rate, 0.0))
@@ -80,7 +83,7 @@ fn hold_to_voltage(edit steps: [Step], quiet: [Reading], settings: Settings) {
   }
 }
 
-// A resting battery that's off the curve is either held up by its charger, or flat.
+// An idle battery that's off the curve is either held up by its charger, or flat.
 fn shown_level(volts: F64, settings: Settings) -> F64 {
   F64(settings.curve.level(volts) else if volts > settings.curve.top_volts() { 100 } else { 0 })
 }
