@@ -5,6 +5,10 @@ import ./health
 import ./holidays { Holiday }
 import ./levels { KnownLevel }
 import ./logs { Log }
+import ./samples { hourly, sparse, usual }
+
+// The made-up sensors below read 2 A too high.
+const allowing_bias = Settings { ..usual, rest_current: 3.0 }
 
 // Hourly readings for three days, in each of which 20 Ah go in by noon and come out by night. The
 // sensor reads 2 A too high.
@@ -25,8 +29,7 @@ fn days_between(rest_hours: [Size], level: Level) -> DayCounts {
   log = three_days()
   rests = rest_hours.map(index => KnownLevel { index, level, level_error: 1.0, drift: 0 })
   estimate = Estimate { low: 45, best: 50, high: 55, bias_amps: 2.0 }
-  settings = Settings { rated_ah: 100.0, rest_current: 3.0 }
-  DayCounts.of(daily(intervals.between(rests, log, 1h), log.readings, estimate, settings))
+  DayCounts.of(daily(intervals.between(rests, log, 1h), log.readings, estimate, allowing_bias))
 }
 
 test "a battery can fill between rests that never show it" {
@@ -43,8 +46,7 @@ test "days come in order of date, even when one interval spans short and full on
   log = Log(diaries.readings([diaries.short(2), diaries.full(1)]))
   rests = [0, 19].map(index => KnownLevel { index, level: 30, level_error: 1.0, drift: 0 })
   estimate = Estimate { low: 95, best: 100, high: 105, bias_amps: 0.25 }
-  settings = Settings { rated_ah: 100.0, rest_current: 1.0 }
-  days = daily(intervals.between(rests, log, 4h), log.readings, estimate, settings)
+  days = daily(intervals.between(rests, log, 4h), log.readings, estimate, usual)
   expect days.map(it => it.kind) == [:short, :short, :full, :unclear]
 }
 
@@ -108,8 +110,7 @@ test "the days agree with a plain count, wherever the rests and gaps fall" (
 
   used = intervals.between(rests, log, 1h).filter(_ => rng.below(5) > 0)
   estimate = Estimate { low: 95, best: 100, high: 105, bias_amps: 2.0 }
-  expect daily(used, log.readings, estimate, Settings { rated_ah: 100.0, rest_current: 3.0 })
-    == plain_days(used, log.readings)
+  expect daily(used, log.readings, estimate, allowing_bias) == plain_days(used, log.readings)
 }
 
 // Runs of like days, one after another from a diary's first midnight.
@@ -125,11 +126,11 @@ type NearAh = Int where 95 <= it <= 120
 type Pace = resting(AnyAh) | restless(NearAh)
 type Length = Int where 1 <= it <= 25
 type Centiamps = Int where -25 <= it <= 25
-data Stretch { fills: Bool, pace: Pace, days: Length, drift: Centiamps }
-type Stretches = List<Stretch> where it.size <= 4
+data Phase { fills: Bool, pace: Pace, days: Length, drift: Centiamps }
+type Phases = List<Phase> where it.size <= 4
 
-// It begins and ends with a day that has rests, so that no interval spans two stretches.
-fn Stretch.spells(self) -> List<Spell> {
+// It begins and ends with a day that has rests, so that no interval spans two phases.
+fn Phase.spells(self) -> List<Spell> {
   (capacity, rests) = match @pace {
     :resting(ah) => (ah, true)
     :restless(ah) => (ah, false)
@@ -146,9 +147,9 @@ fn Stretch.spells(self) -> List<Spell> {
 }
 
 test "each day counts as what it was, though the capacity and the bias stray from the estimate" (
-  stretches: Stretches,
+  phases: Phases,
 ) {
-  spells = [diaries.full(1)] + stretches.flat_map(it => it.spells())
+  spells = [diaries.full(1)] + phases.flat_map(it => it.spells())
 
   // The log ends at the next day's dawn.
   truth = calendar(
@@ -156,9 +157,8 @@ test "each day counts as what it was, though the capacity and the bias stray fro
   )
 
   log = Log(diaries.readings(spells))
-  settings = Settings { rated_ah: 100.0, rest_current: 1.0, max_gap: 4h }
   estimate = Estimate { low: 95, best: 100, high: 105, bias_amps: 0.25 }
-  expect daily(intervals.find(log, settings), log.readings, estimate, settings) == truth
+  expect daily(intervals.find(log, sparse), log.readings, estimate, sparse) == truth
 }
 
 type Minutes = Int where 0 <= it < 1440
@@ -171,9 +171,8 @@ test "the full days are the dates on which the battery was full, wherever midnig
   spells = [diaries.short(1)] + fills.map(it => Spell { days: 1, fills: it })
   delay = each(1m * minutes, 1h * (minutes / 60))
   log = Log(diaries.delayed(diaries.readings(spells), delay))
-  settings = Settings { rated_ah: 100.0, rest_current: 1.0, max_gap: 4h }
   estimate = Estimate { low: 95, best: 100, high: 105, bias_amps: 0.25 }
-  days = daily(intervals.find(log, settings), log.readings, estimate, settings)
+  days = daily(intervals.find(log, sparse), log.readings, estimate, sparse)
 
   full_dates = log.readings.filter(it => it.volts == 12.73).map(it => it.time.round_down(24h))
   expect days.filter(it => it.kind == :full).map(it => it.date) == Set.of(full_dates).keys()
@@ -182,10 +181,9 @@ test "the full days are the dates on which the battery was full, wherever midnig
 test "the days of a home that's switched off are full just when its battery is" (holiday: Holiday) {
   truth = holiday.readings()
   log = Log(truth.map(it => it.0))
-  settings = Settings { rated_ah: 100.0, rest_current: 1.0, max_gap: 1h }
-  estimate = health.assess(log, settings).estimate else panic("it has enough deep cycles")
-  used = intervals.find(log, settings)
-  days = daily(used, log.readings, estimate, settings)
+  estimate = health.assess(log, hourly).estimate else panic("it has enough deep cycles")
+  used = intervals.find(log, hourly)
+  days = daily(used, log.readings, estimate, hourly)
 
   // A rest's level is read to a tenth of a point. Any other is only as right as the estimate.
   for i, day in truth.chunks(24).list()[..days.size - 1] {
@@ -213,7 +211,7 @@ const left_charged = Holiday {
 }
 
 fn days_of(readings: [Reading], full_at: Level = 90) -> DayCounts {
-  settings = Settings { rated_ah: 100.0, rest_current: 1.0, max_gap: 1h, full_at }
+  settings = Settings { ..hourly, full_at }
   health.assess(Log(readings), settings).days else panic("it has enough deep cycles")
 }
 

@@ -1,9 +1,9 @@
 import math { pi }
 import random
 import ./levels { KnownLevel }
+import ./samples { usual }
 
-const rated = Settings { rated_ah: 100.0, rest_current: 1.0 }
-const no_margin = Settings { ..rated, calibration_error: 0, charge_loss: 0 }
+const no_margin = Settings { ..usual, calibration_error: 0, charge_loss: 0 }
 
 // A battery that goes up for 8 hours and down for 16, by about `depth` points.
 data Cycling {
@@ -123,20 +123,20 @@ test "there's no estimate from too little, from nonsense or beyond the search" {
     Cycling { capacity_ah: 1e300 },
   )
 
-  expect estimate(cycling.intervals(), rated) is none
+  expect estimate(cycling.intervals(), usual) is none
 }
 
 test "there's no estimate with a bias that would have hidden the rests" {
   // A rest has up to 1 A, and a tenth of these intervals' mean current of 2.4 A may be lost.
   (bias_amps, has_estimate) = each((1.2, true), (1.3, false))
   cycling = Cycling { bias_amps: bias_amps * each(-1.0, 1.0) }
-  expect (estimate(cycling.intervals(), rated) is not none) == has_estimate
+  expect (estimate(cycling.intervals(), usual) is not none) == has_estimate
 }
 
 test "intervals that are all alike can't tell capacity from bias" {
   discharges = Cycling { count: 60 }.intervals().filter(it => it.swing() == -40)
   expect discharges.size == 10
-  expect estimate(discharges, rated) is none
+  expect estimate(discharges, usual) is none
 }
 
 // The covariance of two intervals' misfits. A rest that they share adds to both, with opposite
@@ -191,7 +191,7 @@ test "a trial agrees with least squares on the whole covariance, whichever inter
   left = List.filled_by(kept.size, i => misfits[i] - bias_amps * hours[i])
   chi_squared = weighted_product(left, left, kept, ah_per_point)
 
-  trial = try_capacity(Percent(capacity), kept, rated)
+  trial = try_capacity(Percent(capacity), kept, usual)
   expect (trial.bias_amps - bias_amps).abs() < 1e-9
   expect (trial.chi_squared - chi_squared).abs() < 1e-9 * (1.0 + chi_squared)
 }
@@ -214,5 +214,5 @@ test "the table of Student's t gives a range of at least 95%, and not much more"
 }
 
 test "errors that could account for the whole swing leave no estimate" {
-  expect estimate(Cycling {}.intervals(), Settings { ..rated, calibration_error: 100 }) is none
+  expect estimate(Cycling {}.intervals(), Settings { ..usual, calibration_error: 100 }) is none
 }

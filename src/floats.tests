@@ -1,16 +1,11 @@
 import ./logs { Log }
+import ./samples { timed, with_float }
 
-const floating = Settings { rated_ah: 100.0, rest_current: 1.0, max_gap: 1h, float_voltage: 13.2 }
+const floating = Settings { ..with_float, max_gap: 1h }
 
-// Each row is a time in minutes, a voltage and a current.
-fn log_of(rows: [(Int, F64, F64)]) -> List<Reading> {
-  Log(rows.map(((minutes, volts, amps)) => {
-    Reading { time: Moment.epoch() + 1m * minutes, volts, amps }
-  })).readings
-}
-
+// Returns the minute of each finished charge.
 fn finished(rows: [(Int, F64, F64)], settings: Settings = floating) -> List<Int> {
-  readings = log_of(rows)
+  readings = Log(timed(rows)).readings
   List
     .filled_by(readings.size, i => i)
     .filter(i => finishes_charge(readings, i, settings))
@@ -46,7 +41,7 @@ test "one reading is never a finished charge, however short the rest time" {
 }
 
 test "the last finished charge is the latest, and there's none without a float voltage" {
-  readings = log_of([(0, 13.6, 0.5), (60, 13.6, 0.5), (200, 13.6, 0.5), (260, 13.6, 0.5)])
+  readings = timed([(0, 13.6, 0.5), (60, 13.6, 0.5), (200, 13.6, 0.5), (260, 13.6, 0.5)])
   expect latest(readings, floating) == Moment.epoch() + 260m
   expect latest(readings, Settings { ..floating, float_voltage: none }) is none
   expect latest([], floating) is none

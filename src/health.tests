@@ -2,8 +2,7 @@ import ./diaries { Spell, full, short }
 import ./homes { Conditions, Home }
 import ./levels
 import ./logs { Reading }
-
-const usual = Settings { rated_ah: 100.0, rest_current: 1.0 }
+import ./samples { sparse, usual, with_float }
 
 fn assessed(home: Home, settings: Settings = usual) -> Assessment {
   assess(Log(home.readings()), settings)
@@ -187,10 +186,10 @@ test "a battery that rests at 100% every day isn't undercharged, though it holds
 
 type Weather = sunny | shaded | unlogged
 type Length = Int where 1 <= it <= 13
-data Stretch { weather: Weather, days: Length, rests: Bool }
-type History = List<Stretch> where it.size <= 4
+data Season { weather: Weather, days: Length, rests: Bool }
+type History = List<Season> where it.size <= 4
 
-fn Stretch.spell(self) -> Spell {
+fn Season.spell(self) -> Spell {
   match @weather {
     :sunny => Spell { ..full(@days), rests: @rests }
     :shaded => Spell { ..short(@days), rests: @rests }
@@ -198,7 +197,7 @@ fn Stretch.spell(self) -> Spell {
   }
 }
 
-fn Weather.day(self) -> Spell { Stretch { weather: self, days: 1, rests: true }.spell() }
+fn Weather.day(self) -> Spell { Season { weather: self, days: 1, rests: true }.spell() }
 
 // What the owner asks of a battery whose capacity is good, given each day's weather in order.
 fn expected_verdict(days: [Weather]) -> (Label, Str) {
@@ -238,23 +237,23 @@ test "a good battery is labeled by its latest days, whatever came before" (
 ) {
   // The opening has enough deep cycles, and enough days to outweigh the history.
   opening = if was_sunny {
-    Stretch { weather: :sunny, days: 7, rests: true }
+    Season { weather: :sunny, days: 7, rests: true }
   } else {
-    Stretch { weather: :shaded, days: 13, rests: true }
+    Season { weather: :shaded, days: 13, rests: true }
   }
 
-  stretches = List.filled(each(1, 3), opening) + history
-  var days = stretches.flat_map(it => List.filled(it.days, it.weather))
+  seasons = List.filled(each(1, 3), opening) + history
+  var days = seasons.flat_map(it => List.filled(it.days, it.weather))
 
   // The log covers only a part of its first and last days.
   if not was_sunny { days[0] = :unlogged }
   days.push(:unlogged)
 
-  found = assessed_diary(stretches.map(it => it.spell()), Settings { ..usual, last_days: 100 })
+  found = assessed_diary(seasons.map(it => it.spell()), Settings { ..usual, last_days: 100 })
   var expected = expected_verdict(days)
 
   // The latest deep cycle starts on the last day that has rests.
-  has_rests = stretches.flat_map(it => List.filled(it.days, it.spell().rests))
+  has_rests = seasons.flat_map(it => List.filled(it.days, it.spell().rests))
   if expected.0 != :unknown and not has_rests.last_items(14).has(true) {
     expected = (:unknown, "there has been no deep cycle in the last 14 days")
   }
@@ -283,7 +282,7 @@ test "a battery is healthy only if it was full within 14 days of its last row" (
   ending = [Spell { ..short(each(1, 10, 20)), missed_hour: 8 }, short(2)]
   readings = diaries.delayed(diaries.readings(spells + ending), 1m * minutes)
   last_row = readings[readings.size - 1].time + 1h * late_hours
-  finding = assess(Log(readings, last_row), Settings { ..usual, max_gap: 4h }).finding
+  finding = assess(Log(readings, last_row), sparse).finding
 
   was_full = readings.any(it => {
     it.volts == 12.73 and it.time >= last_row.round_down(24h) - 24h * 14
@@ -376,7 +375,7 @@ test "a replacement is called worn only if it's worn itself" (
 test "a missing deep cycle is the reason, whatever the latest ones suggest" {
   spells = each([full(40, 68.0), full(7, 85.0)], [full(40), full(2, 20.0)])
   readings = diaries.readings_with_lull(spells, :restless, 24h * 14)
-  expect assess(Log(readings), Settings { ..usual, max_gap: 4h }).finding == :no_recent_cycle
+  expect assess(Log(readings), sparse).finding == :no_recent_cycle
 }
 
 // A diary's smaller batteries draw so little that their cycles pass for rests.
@@ -402,10 +401,8 @@ test "a collapse to half is never passed as good after four deep cycles, nor one
 
 test "too few days are still the reason when the deep cycles have stopped" {
   readings = diaries.readings_with_lull([short(5)], :restless, 24h * 14)
-  expect assess(Log(readings), Settings { ..usual, max_gap: 4h }).finding == :charging_unclear
+  expect assess(Log(readings), sparse).finding == :charging_unclear
 }
-
-const with_float = Settings { ..usual, float_voltage: 13.2 }
 
 test "a home that rests only at dawn gets its label from its finished charges" {
   (home, finding) = each(

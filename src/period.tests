@@ -3,9 +3,7 @@ import ./diaries { Spell, full }
 import ./health { Assessment }
 import ./homes { Conditions, Home }
 import ./logs { Log, Reading }
-
-const usual = Settings { rated_ah: 100.0, rest_current: 1.0 }
-const sparse = Settings { ..usual, max_gap: 4h }
+import ./samples { sparse, usual }
 
 fn assessed(spells: [Spell]) -> Assessment { health.assess(Log(diaries.readings(spells)), sparse) }
 

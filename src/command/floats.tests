@@ -2,10 +2,10 @@
 import csv
 import server/scenarios { CommandResult, run_command, write_file }
 import ../diaries { floating, full, short }
-import ../logs { Reading }
 import ../main {
   diary_options, expect_summary, float_options, header, log_of, refusal, rows_of, with_tool,
 }
+import ../samples { timed }
 
 const float_edges_report: [u8] = embed "../../test/float_edges.txt"
 const floating_report: [u8] = embed "../../test/floating.txt"
@@ -33,11 +33,7 @@ test "the last finished charge is reported, however old it is" with scenarios {
 fn one_day(name: Str, rows: [(Int, F64, F64)]) -> Text {
   morning: List<(Int, F64, F64)> = [(0, 11.81, 0.0), (120, 11.81, 0.0), (360, 13.0, 17.5)]
   night: List<(Int, F64, F64)> = [(1080, 11.81, 0.0), (1200, 11.81, 0.0)]
-  readings = (morning + rows + night).map(((minutes, volts, amps)) => {
-    Reading { time: diaries.first_midnight + 1m * minutes, volts, amps }
-  })
-
-  rows_of(name, readings).join("")
+  rows_of(name, timed(morning + rows + night, diaries.first_midnight)).join("")
 }
 
 test "an interval ends at a finished charge, and at nothing that falls short of one"
