@@ -68,24 +68,6 @@ pub fn delayed(log: [Reading], delay: Duration) -> List<Reading> {
 
 fn hour_of(reading: Reading) -> Int { (reading.time - first_midnight) / 1h % 24 }
 
-// Sixty days of a battery that takes in more than it gives back, as a sensor with no bias sees it.
-// The home is switched off once the 48th day's charge is over.
-pub fn lossy(top_volts: F64, amps_in: F64, amps_out: F64, days_off: Size) -> List<Reading> {
-  off = first_midnight + 24h * 47 + 12h
-  readings([full(60)]).map(it => {
-    is_off = off <= it.time < off + 24h * days_off
-    (volts, amps) = match hour_of(it) {
-      _ if is_off => (top_volts, 0.0)
-      8 => (it.volts, amps_in)
-      12 | 16 => (top_volts, 0.0)
-      20 => (it.volts, -amps_out)
-      else => (it.volts, 0.0)
-    }
-
-    Reading { ..it, volts, amps }
-  })
-}
-
 // What a battery does once it has stopped cycling.
 pub table Lull | volts: F64 | stir_amps: F64 {
   dead         | 10.8       | 0.0

@@ -23,10 +23,11 @@ pub data Holiday {
   ends_unsettled: Bool,  // The voltage jumps as the holiday ends, so that its rest is dropped.
 }
 
-const bottom = 20.0
+// The true current in each hour so far, and the level that they lead to. The battery starts at
+// `bottom`, and each evening takes it back there.
+data Plan { bottom: F64, amps: List<F64> = [], level: F64 }
 
-// The true current in each hour so far, and the level that they lead to.
-data Plan { amps: List<F64> = [], level: F64 = bottom }
+fn Plan.new(bottom: F64) -> Plan { Plan { bottom, level: bottom } }
 
 fn Plan.move_to(edit self, level: F64, hours: Size) {
   @amps.grow_by(hours, (level - @level) / F64(hours))
@@ -43,7 +44,7 @@ fn Plan.discharge(edit self, hides_peak: Bool) {
     @amps.push(if not hides_peak { 0.0 } else if hour % 2 == 0 { -2.0 } else { 2.0 })
   }
 
-  @move_to(bottom, 4)
+  @move_to(@bottom, 4)
   @amps.grow_by(2, 0.0)
 }
 
@@ -54,9 +55,23 @@ fn Plan.live(edit self, days: Size, top: Top, hides_peak: Bool = false) {
   }
 }
 
+// The efficiency is the percentage of the charging current that's stored.
+fn Plan.readings(self, efficiency: F64, bias_amps: F64) -> List<(Reading, F64)> {
+  var readings = List<(Reading, F64)>(), level = @bottom
+  for hour, amps in @amps {
+    if hour > 0 { level += (@amps[hour - 1] + amps) / 2.0 }
+    volts = volts_at(level / 100.0) + if amps.abs() > 1.0 { 0.02 * amps } else { 0.0 }
+    drawn = if amps > 0.0 { amps * 100.0 / efficiency } else { amps }
+    time = first_midnight + 1h * hour
+    readings.push((Reading { time, volts, amps: drawn + bias_amps }, level))
+  }
+
+  readings
+}
+
 // Returns each reading, with the battery's true level then.
 pub fn Holiday.readings(self) -> List<(Reading, F64)> {
-  var plan = Plan {}
+  var plan = Plan(bottom: 20.0)
   plan.live(7, @top)
   plan.live(1, @top, @hides_peak)
   if @is_left_charged { plan.charge(@top) }
@@ -70,15 +85,23 @@ pub fn Holiday.readings(self) -> List<(Reading, F64)> {
   plan.discharge(hides_peak: @is_left_charged)
   plan.live(3, @top)
 
-  var readings = List<(Reading, F64)>(), level = bottom
-  for hour, amps in plan.amps {
-    if hour > 0 { level += (plan.amps[hour - 1] + amps) / 2.0 }
-    jump = if @ends_unsettled and hour == last_hour_off { -0.2 } else { 0.0 }
-    volts = volts_at(level / 100.0) + jump + if amps.abs() > 1.0 { 0.02 * amps } else { 0.0 }
-    drawn = if amps > 0.0 { amps * 100.0 / F64(@efficiency) } else { amps }
-    time = first_midnight + 1h * hour
-    readings.push((Reading { time, volts, amps: drawn + F64(@bias) / 100.0 }, level))
-  }
-
+  var readings = plan.readings(F64(@efficiency), F64(@bias) / 100.0)
+  if @ends_unsettled { readings[last_hour_off].0.volts -= 0.2 }
   readings
+}
+
+// Sixty days of a battery that's charged from 30% to `top`, read every four hours as a diary is.
+// The home is switched off once the 48th day's charge is over.
+pub fn two_months(top: Top, days_off: Days) -> List<Reading> {
+  var plan = Plan(bottom: 30.0)
+  plan.live(47, top)
+  plan.charge(top)
+  plan.move_to(plan.level, 24 * days_off)
+  plan.discharge(hides_peak: false)
+  plan.live(60 - 48 - days_off, top)
+  plan.move_to(plan.level, 5)  // The log closes with the rest at the next dawn.
+
+  // It takes 55.2 Ah to store 50, a loss that's just within the default --charge-loss.
+  hourly = plan.readings(efficiency: 100.0 * 50.0 / 55.2, bias_amps: 0.0)
+  hourly.chunks(4).map(four => four[0].0)
 }

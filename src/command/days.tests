@@ -1,6 +1,7 @@
 // How a battery's full and short days make it healthy or undercharged.
 import server/scenarios { CommandResult, run_command }
 import ../diaries { Spell, full, short }
+import ../holidays
 import ../logs { Reading }
 import ../main { diary_options, expect_summary, header, log_of, rows_of, with_tool }
 
@@ -110,9 +111,9 @@ test "a home that's switched off has full days only if it's left full" with scen
 
     """
   units = [
-    diaries.lossy(top_volts: 12.5, amps_in: 13.8, amps_out: 12.5, days_off: 0),
-    diaries.lossy(top_volts: 12.73, amps_in: 19.32, amps_out: 17.5, days_off: 12),
-    diaries.lossy(top_volts: 12.5, amps_in: 13.8, amps_out: 12.5, days_off: 12),
+    holidays.two_months(top: 80, days_off: 0),
+    holidays.two_months(top: 100, days_off: 12),
+    holidays.two_months(top: 80, days_off: 12),
   ]
 
   expect_summary(log_of(units), expected)
