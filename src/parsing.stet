@@ -11,12 +11,17 @@ pub data BadLog { line: Int, problem: Text }
 // A repeated header has shown that the rows after it don't follow the file's first one.
 pub data ColumnsChanged { line: Int }
 
-const columns = ["unit", "time", "voltage", "current"]
+type Column = unit | time | voltage | current
+
 const byte_order_mark = "\u{feff}"
 const not_utf8 = "\u{fffd}"  // what `split_mended` leaves in place of such bytes
 
 // Reads one CSV file a line at a time.
-pub type Parser { reader: csv.LineReader, line_number: Int = 0 }
+pub type Parser {
+  reader: csv.LineReader,
+  line_number: Int = 0,
+  positions: [Size; 4] = [0; 4],  // where the header has each Column
+}
   // A stray quote is never left open for the next line.
   claim not @reader.is_mid_row() and not @reader.reread_after_error
 
@@ -38,7 +43,7 @@ pub fn Parser.add_line(edit self, line: [u8], edit fleet: Fleet) {
   @line_number += 1
   match @split(line) {
     // This was the header or a blank line.
-    :need_input => if @is_past_header() { @check_header() }
+    :need_input => if @is_past_header() { @find_columns() }
     :row => @add_row(none, edit fleet)
     :invalid(damage) => {
       if not @split_mended(line, damage) { fail @error("{damage.message()}") }
@@ -62,7 +67,8 @@ fn Parser.split(edit self, line: [u8]) -> csv.LineResult {
 // before a quote, as where two exports were joined. Splits it without that damage, and says whether
 // it does.
 fn Parser.split_mended(edit self, line: [u8], damage: csv.ErrorKind) -> Bool {
-  if not @is_past_header() or damage is not :invalid_utf8 | :bare_quote { return false }
+  has_marked_quote = damage == :bare_quote and line.starts_with(byte_order_mark)
+  if not @is_past_header() or not (damage == :invalid_utf8 or has_marked_quote) { return false }
 
   // An export that held nothing but its mark leaves two in a row.
   text = line.utf8_lossy()
@@ -75,15 +81,19 @@ fn Parser.split_mended(edit self, line: [u8], damage: csv.ErrorKind) -> Bool {
   outcome is :row
 }
 
-fn Parser.check_header(self) {
-  for column in columns {
-    if not @reader.names.has(column) { fail @error("the header has no column named {column}") }
+fn Parser.find_columns(edit self) {
+  for column in Column.all {
+    @positions[Int(column)] = @reader.names.find(column.name)
+      else fail @error("the header has no column named {column.name}")
   }
 }
 
 // Gives the line that has just been split to its unit, and fails if it's a bad row.
 fn Parser.add_row(self, damage: csv.ErrorKind?, edit fleet: Fleet) {
-  (name, moment) = (@cell("unit"), time.parse(@cell("time")))
+  name = @cell(:unit)
+
+  // Parsing a time is slow, and a row with no name has no use for one.
+  moment = if name.is_empty() { none } else { time.parse(@cell(:time)) }
   reading = @reading(name, moment, damage) catch bad {
     // A unit gets a label even if its sensor or its clock has spoiled every row, and the label ages
     // while the sensor does.
@@ -104,39 +114,39 @@ fn Parser.reading(self, name: Str, moment: Moment?, damage: csv.ErrorKind?) -> R
   if damage is some(it) { fail @error("{it.message()}") }
   if name.is_empty() { fail @error("the unit has no name") }
   at = moment else fail @error("the time must look like 2027-01-07T06:30:00+03:00")
-  (some(volts), some(amps)) = (@number("voltage"), @number("current")) else return none
+  (some(volts), some(amps)) = (@number(:voltage), @number(:current)) else return none
   Reading { time: at, volts, amps }
 }
 
 // Returns none for an empty cell.
-fn Parser.number(self, column: Str) -> F64? {
+fn Parser.number(self, column: Column) -> F64? {
   text = @cell(column)
   if text.is_empty() { return none }
-  number = text.to_float() else fail @error("the {column} isn't a number")
+  number = text.to_float() else fail @error("the {column.name} isn't a number")
   number
 }
 
-fn Parser.cell(self, column: Str) -> Str {
+fn Parser.cell(self, column: Column) -> Str {
   from self
 
-  @reader.row[@reader.names.find(column) else panic("the header was checked")].trim()
+  @reader.row[@positions[Int(column)]].trim()
 }
 
 // Three names will do, since the first may be stuck to a cut-off line.
 fn Parser.is_repeated_header(self) -> Bool {
-  columns.count(column => @reader.row.any(cell => says(cell, column))) >= 3
+  Column.all.count(column => @reader.row.any(cell => says(cell, column))) >= 3
 }
 
 fn Parser.check_columns(self) {
   for i, title in @reader.row {
-    if columns.any(column => says(title, column) and not says(@reader.names[i], column)) {
+    if Column.all.any(column => says(title, column) and not says(@reader.names[i], column)) {
       fail ColumnsChanged { line: @line_number }
     }
   }
 }
 
-fn says(cell: Str, column: Str) -> Bool {
-  cell.trim_prefix(byte_order_mark).trim().equals_no_case_ascii(column)
+fn says(cell: Str, column: Column) -> Bool {
+  cell.trim_prefix(byte_order_mark).trim().equals_no_case_ascii(column.name)
 }
 
 fn Parser.error(self, problem: Str) -> BadLog { BadLog { line: @line_number, problem } }
