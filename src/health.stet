@@ -86,20 +86,18 @@ pub fn assess(log: Log, settings: Settings) -> Assessment {
   days = charging.daily(recent, log.readings, estimate, settings)
   latest = period.latest_estimate(used, settings)
 
-  // Without these steps, the claims on the days need a long search.
+  // Without this step, the claims on the days need a long search.
   prove identical(
     days,
     charging.daily(rules.recent(all, log, settings), log.readings, estimate, settings),
   )
-  prove DayCounts.of(days).full == days.count(day => day.kind == :full)
-  prove DayCounts.of(days).short == days.count(day => day.kind == :short)
-  prove DayCounts.of(days).unclear == days.count(day => day.kind == :unclear)
 
   // A label ages while a failed sensor logs rows with no readings, though the numbers don't.
   last_row = log.last_row() else panic("a reading is a row")
   has_recent_cycle = period.has_recent_cycle(found, last_row, settings)
   has_recent_full_day = charging.has_recent_full_day(days, last_row)
   earned = judge(estimate, latest, Charging.of(days), settings.worn_below)
+
   finding = confirm(earned, has_recent_cycle, has_recent_full_day, latest, settings)
   Assessment {
     finding,
